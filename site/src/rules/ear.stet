@@ -1,0 +1,85 @@
+// The band's ear. It keeps a few dozen guesses at the step and the tempo, and after each stomp it
+// weighs them again by how well they explain it.
+import ./guess { Guess, fresh_guesses }
+import ./meter { Meter }
+import ./step { Stomp }
+
+const most_guesses = 48
+
+// The chance, at any one stomp, that the dancer has begun something new.
+const change_odds = 0.02
+
+// Stomps that are closer than this are one jump with both feet.
+const jump_ms = 70.0
+
+// How far each stomp moves the confidence toward its own verdict.
+const confidence_gain = 0.16
+
+pub type Percent = Int where 0 <= it <= 100
+
+pub type Ear {
+  // The likeliest comes first, and their weights add up to 1.
+  pub readonly guesses: List<Guess> = [],
+  pub readonly last_stomp: Stomp? = none,
+  sureness: F64 = 0.0,
+}
+
+pub fn Ear.new() -> Ear { Ear {} }
+
+// This grows while the stomps land where they were expected, and one meter explains them.
+pub fn Ear.confidence(self) -> Percent { (100.0 * @sureness).round().to_int_clamped(0, 100) }
+
+// How much of the weight is on a meter, from 0 to 1.
+pub fn Ear.share(self, meter: Meter) -> F64 { @weight_where(guess => guess.meter() == meter) }
+
+// The likeliest guess of the meter that has the most weight.
+pub fn Ear.leader(self) -> Guess? { @best_in(try Meter.all.max_by(meter => @share(meter))) }
+
+pub fn Ear.best_in(self, meter: Meter) -> Guess? {
+  @guesses.first_where(guess => guess.meter() == meter)
+}
+
+pub fn Ear.hear(edit self, stomp: Stomp) {
+  if @last_stomp is some(previous) {
+    if stomp.time - previous.time < jump_ms { return }
+    foreseen = @weight_where(guess => guess.foresaw(stomp))
+    fresh = fresh_guesses(previous, stomp, change_odds, @leader()?.period)
+    @guesses = likeliest(@guesses.flat_map(guess => guess.explanations(stomp)) + fresh)
+    @sureness += confidence_gain * (foreseen * @clarity() - @sureness)
+  }
+
+  @last_stomp = stomp
+}
+
+// How plain the meter is, from 0 to 1.
+fn Ear.clarity(self) -> F64 {
+  leader = @leader() else return 0.0
+  @share(leader.meter()) * (if leader.step.has_accents() { 1.0 } else { 0.6 })
+}
+
+fn Ear.weight_where(self, counts: fn(Guess) -> Bool) -> F64 {
+  @guesses.sum(guess => if counts(guess) { guess.weight } else { 0.0 })
+}
+
+// Guesses that have come to agree are pooled, so that they can't crowd out the real rivals.
+fn likeliest(candidates: [Guess]) -> List<Guess> {
+  var kept = List<Guess>()
+  for candidate in candidates.sorted_by(guess => -guess.weight) {
+    if kept.find_where(guess => agree(guess, candidate)) is some(at) {
+      kept[at].weight += candidate.weight
+    } else if kept.size < most_guesses {
+      kept.push(candidate)
+    }
+  }
+
+  total = kept.sum(guess => guess.weight)
+  for edit guess in kept { guess.weight /= total }
+  kept.sorted_by(guess => -guess.weight)
+}
+
+fn agree(a: Guess, b: Guess) -> Bool {
+  a.step == b.step
+    and a.beat == b.beat
+    and (a.period - b.period).abs() < 0.12 * a.period
+    and (a.time - b.time).abs() < 0.15 * a.period
+}
