@@ -12,6 +12,9 @@ const change_odds = 0.02
 // Stomps that are closer than this are one jump with both feet.
 const jump_ms = 70.0
 
+// However quick the dance, a silence as short as this isn't the end of it.
+const least_patience_ms = 900.0
+
 // How far each stomp moves the confidence toward its own verdict.
 const confidence_gain = 0.16
 
@@ -37,6 +40,12 @@ pub fn Ear.leader(self) -> Guess? { @best_in(try Meter.all.max_by(meter => @shar
 
 pub fn Ear.best_in(self, meter: Meter) -> Guess? {
   @guesses.first_where(guess => guess.meter() == meter)
+}
+
+// Whether the dancer has stopped, supposing that there's no other stomp before this time.
+pub fn Ear.has_stopped_by(self, time: F64) -> Bool {
+  (some(last), some(leader)) = (@last_stomp, @leader()) else return true
+  time - last.time > max(leader.patience(), least_patience_ms)
 }
 
 pub fn Ear.hear(edit self, stomp: Stomp) {

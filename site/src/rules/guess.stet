@@ -4,15 +4,15 @@ import ./meter { Meter }
 import ./step { Foot, Step, Stomp }
 
 // The quickest and slowest beats that the band can play, which are 500 and 40 a minute.
-pub const shortest_period = 120.0
-pub const longest_period = 1500.0
+const shortest_period = 120.0
+const longest_period = 1500.0
 
 // How often a dancer is expected to slip in each way.
 const wrong_foot_odds = 0.04
 const missed_step_odds = 0.05
 const stray_stomps_per_ms = 0.00004
 
-pub const most_missed_steps = 2
+const most_missed_steps = 2
 
 // How much of a timing error goes into the beat's time, and how much into the tempo. The second is
 // what lets a guess follow a rush.
@@ -35,11 +35,20 @@ pub fn Guess.meter(self) -> Meter { @step.meter }
 
 pub fn Guess.tempo(self) -> Int { (60_000.0 / @period).round().to_int_clamped() }
 
-// Returns the first beat that falls at or after a time, and its place in the bar.
-pub fn Guess.beat_from(self, earliest: F64) -> (F64, Int) {
-  ahead = ((earliest - @time) / @period).ceil()
-  (@time + ahead * @period, (@beat + ahead.to_int_clamped()).floor_mod(@meter().beats))
+// When the first beat falls that's no earlier than a time.
+pub fn Guess.beat_from(self, earliest: F64) -> F64 { @time + F64(@beats_until(earliest)) * @period }
+
+// The same, for the first beat of a bar.
+pub fn Guess.downbeat_from(self, earliest: F64) -> F64 {
+  ahead = @beats_until(earliest)
+  rest_of_bar = (-@beat - ahead).floor_mod(@meter().beats)
+  @time + F64(ahead + rest_of_bar) * @period
 }
+
+fn Guess.beats_until(self, time: F64) -> Int { ((time - @time) / @period).ceil().to_int_clamped() }
+
+// How long a silence can be put down to missed steps.
+pub fn Guess.patience(self) -> F64 { (F64(@coming_stomps()[most_missed_steps]) + 0.5) * @period }
 
 // The stomp may be a stray one, the next of the step, or a later one after some were missed.
 pub fn Guess.explanations(self, stomp: Stomp) -> List<Guess> {

@@ -1,0 +1,122 @@
+// The band decides when its next beat falls, and what kind of beat it is.
+import ./ear { Ear }
+import ./guess { Guess }
+import ./lineup { Lineup, Neighbor, next_lineup }
+import ./meter { Meter }
+import ./score { Score }
+
+// Each neighbor gets this long to be heard before the next one comes or goes.
+const settling_ms = 2400.0
+
+// A stumble lasts for at least this many beats, and then to the end of its bar.
+const shortest_stumble = 3
+
+// The lengths of a stumble's beats, compared with the last steady one.
+const lurches = [1.25, 0.75, 1.5, 0.85, 1.35]
+
+// A guess has to match this many stomps before the band will move its bar line for it.
+const trusted_age = 4
+
+const longest_wait_in_beats = 7.5
+
+pub data Beat {
+  time: F64,
+  period: F64,
+  meter: Meter,
+  // The bar of the tune and the place in that bar, both counted from 0.
+  bar: Int = 0,
+  place: Int = 0,
+  players: Lineup = 1,
+  // How many beats the band has been stumbling for.
+  stumble: Int = 0,
+}
+
+// The closing chord comes after the last bar line, and belongs to no bar.
+pub type Cue = beat(Beat) | closing_chord(Beat)
+
+pub type Band { pub readonly score: Score, pub readonly latest: Beat, settled_at: F64 }
+
+// The bassist comes in on the dancer's next downbeat, if that's due by `until`.
+pub fn strike_up(ear: Ear, until: F64) -> Band? {
+  claim if result is not none { ear.confidence() >= Neighbor.bassist.joins_at }
+
+  guess = try ear.leader()
+  if ear.confidence() < Neighbor.bassist.joins_at { return none }
+
+  time = guess.downbeat_from((try ear.last_stomp).time + guess.period / 2.0)
+  if time > until or ear.has_stopped_by(time) { return none }
+
+  latest = Beat { time, period: guess.period, meter: guess.meter() }
+  Band { score: Score(guess.meter(), time), latest, settled_at: time + settling_ms }
+}
+
+pub fn Band.note_leader(edit self, leader: Meter) { @score.note_leader(leader) }
+
+// Plays the next beat if it's due by `until`. Up to then, each stomp can still move it.
+pub fn Band.play_next(edit self, ear: Ear, until: F64) -> Cue? {
+  guess = try ear.leader()
+  is_stumbling = @latest.stumble > 0 and ear.has_stopped_by(@latest.time)
+  (time, wanted) = if is_stumbling {
+    (@lurch(), @score.meter())
+  } else {
+    @follow(guess, (try ear.last_stomp).time)
+  }
+
+  if time > until { return none }
+
+  if is_stumbling and @latest.stumble >= shortest_stumble and @score.is_at_bar_line() {
+    return :closing_chord(Beat { ..@latest, time })
+  }
+
+  @play_beat(ear, time, guess.period, wanted)
+  :beat(@latest)
+}
+
+fn Band.lurch(self) -> F64 {
+  @latest.time + min(@latest.period, 500.0) * lurches[(@latest.stumble - 1) % lurches.size]
+}
+
+// Returns the time of the dancer's next beat, and the meter to ask for. The band never adds or
+// drops a beat to get in step. It finishes its bar, and waits at the bar line for the downbeat.
+fn Band.follow(self, guess: Guess, last_stomp: F64) -> (F64, Meter) {
+  earliest = max(@latest.time + 0.5 * guess.period, last_stomp - 0.3 * guess.period)
+  time = guess.beat_from(earliest)
+  downbeat = guess.downbeat_from(earliest)
+  if @score.is_at_bar_line() and @would_wait(guess, time, downbeat) {
+    (downbeat, guess.meter())
+  } else {
+    (time, @score.meter())
+  }
+}
+
+fn Band.would_wait(self, guess: Guess, next_beat: F64, downbeat: F64) -> Bool {
+  if downbeat - @latest.time > longest_wait_in_beats * guess.period { return false }
+  if guess.meter() == @score.meter() { return guess.age >= trusted_age and guess.weight > 0.5 }
+
+  // If one more bar of the old meter fits before the downbeat, that's better than a long silence.
+  has_room = (downbeat - next_beat) / guess.period > F64(@score.meter().beats) - 0.5
+  @score.bars_led_by(guess.meter()) == 2 and not has_room
+}
+
+fn Band.play_beat(edit self, ear: Ear, time: F64, period: F64, wanted: Meter) {
+  has_stopped = ear.has_stopped_by(time)
+  @score.play_beat(time, if has_stopped { @score.meter() } else { wanted })
+  (meter, place) = (@score.meter(), @score.beats_played() - 1)
+
+  may_move = place == 0 and time >= @settled_at and not has_stopped
+  players = if may_move { next_lineup(@latest.players, ear.confidence()) } else { @latest.players }
+  if players != @latest.players { @settled_at = time + settling_ms }
+
+  // The tune starts from the top for a new meter, and for the fiddler's entrance.
+  is_fiddler_new = players > @latest.players and Neighbor.fiddler.is_among(players)
+  bar = if meter != @latest.meter or is_fiddler_new {
+    0
+  } else if place == 0 {
+    @latest.bar + 1
+  } else {
+    @latest.bar
+  }
+
+  stumble = if has_stopped { @latest.stumble + 1 } else { 0 }
+  @latest = Beat { time, period, meter, bar, place, players, stumble }
+}

@@ -1,0 +1,191 @@
+import ./band { Beat }
+import ./feet { delayed, flailing, stomps }
+import ./meter { Meter }
+import ./step { Foot }
+
+data Performance {
+  beats: List<Beat> = [],
+  closing_chords: Int = 0,
+  // For each stomp, how many beats had been played before it, and the meter that led after it.
+  leads: List<(Int, Meter?)> = [],
+}
+
+fn Performance.record(edit self, cues: [Cue]) {
+  for cue in cues {
+    match cue {
+      :beat(beat) => @beats.push(beat)
+      :closing_chord(_) => @closing_chords += 1
+    }
+  }
+}
+
+// Runs a dance to its end, with the band a little ahead of the clock, as it is on the page.
+fn perform(heard: [Stomp]) -> Performance {
+  var dance = Dance(), performance = Performance {}
+  for stomp in heard {
+    performance.record(dance.advance(stomp.time + 80.0))
+    dance.stomp(stomp)
+    performance.leads.push((performance.beats.size, dance.ear.leader()?.step.meter))
+  }
+
+  performance.record(dance.advance((heard.last()?.time else 0.0) + 60_000.0))
+  expect dance.is_over or heard.is_empty()
+  performance
+}
+
+fn Performance.between(self, from: F64, to: F64) -> List<Beat> {
+  @beats.filter(beat => from - 1.0 <= beat.time < to - 1.0)
+}
+
+fn Performance.meters(self) -> List<Int> {
+  var meters = List<Int>()
+  for beat in @beats {
+    if meters.last() != beat.meter.beats { meters.push(beat.meter.beats) }
+  }
+
+  meters
+}
+
+test "the bassist comes in on a heavy foot, and the others follow one by one" {
+  beats = perform(stomps("Hll".repeat(12))).beats
+  entrances = [1, 2, 3].filter_map(count => beats.first_where(beat => beat.players == count))
+  expect entrances.map(beat => (beat.time.round(), beat.place))
+    == [(3600.0, 0), (6000.0, 0), (8400.0, 0)]
+}
+
+test "a few stomps bring nobody" {
+  performance = perform(stomps("HlHl"))
+  expect performance.beats.is_empty() and performance.closing_chords == 0
+}
+
+test "the band follows a gradual rush, or a drag" {
+  heard =
+    stomps(each("Hl", "Hll", "HllHlHl").repeat(42)[..84], period: 500.0, rush: each(0.99, 1.01))
+  performance = perform(heard)
+  expect performance.meters().size == 1
+  for stomp in heard[28..] {
+    expect performance.beats.any(
+      beat => (beat.time - stomp.time).abs() < 0.05 * beat.period and beat.players == 3
+    )
+  }
+}
+
+test "the whole band plays straight through a slip, wherever it falls in the bar" {
+  marks = each("Hl", "Hll", "HllHlHl").repeat(42)[..84]
+  (at, slip) = (each(42..49), each(".", "..", "H", "l"))
+  steady = perform(stomps(marks)).between(16_000.0, 32_000.0)
+  slipped =
+    perform(stomps(marks[..at] + slip + marks[at + slip.size..])).between(16_000.0, 32_000.0)
+  expect slipped.size == 40
+  for i, beat in slipped {
+    expect beat.time.is_near(steady[i].time, 1.0)
+    expect (beat.meter, beat.place, beat.players, beat.stumble)
+      == (steady[i].meter, steady[i].place, 3, 0)
+  }
+}
+
+test "the band follows from any meter to any other, and lands on the dancer's downbeat" {
+  (first, second) = (each("Hl", "Hll", "HllHlHl"), each("Hl", "Hll", "HllHlHl"))
+  if first == second { return }
+  for seed in 0..5 {
+    performance = perform(
+      stomps(
+        first.repeat(42 / first.size) + second.repeat(84 / second.size),
+        wobble: 15.0,
+        seed: seed,
+      )
+    )
+    expect performance.meters() == [first.size, second.size]
+    for beat in performance.between(0.0, 50_000.0) {
+      count = (beat.time / 400.0).round().to_int_clamped()
+      expect beat.place == count % beat.meter.beats
+    }
+  }
+}
+
+test "one odd bar doesn't change the meter, and the band waits to get back in step" {
+  performance = perform(stomps("Hl".repeat(10) + "Hll" + "Hl".repeat(20)))
+  expect performance.meters() == [2]
+  expect performance.between(14_000.0, 15_600.0).map(beat => beat.place) == [0, 1, 0, 1]
+}
+
+test "when the stomping stops, the band carries on, lurches, finishes its bar and ends" {
+  performance = perform(stomps("Hll".repeat(10)))
+  ending = performance.between(12_000.0, 99_000.0)
+  expect ending.map(beat => beat.stumble) == [0, 0, 0, 1, 2, 3]
+  expect ending.map(beat => beat.time.round() - 12_000.0)
+    == [0.0, 400.0, 800.0, 1200.0, 1700.0, 2000.0]
+  expect performance.closing_chords == 1
+}
+
+test "a stumbling band picks itself up if the stomping comes back" {
+  performance = perform(stomps("Hll".repeat(10)) + delayed(stomps("Hll".repeat(10)), 13_500.0))
+  expect performance.between(13_000.0, 13_500.0).map(beat => beat.stumble) == [1]
+  resumed = performance.between(23_100.0, 24_300.0)
+  expect resumed.map(beat => (beat.place, beat.stumble, beat.players))
+    == [(0, 0, 3), (1, 0, 3), (2, 0, 3)]
+}
+
+test "flailing drives out all but the bassist" {
+  performance = perform(stomps("Hl".repeat(15)) + delayed(flailing(60, 1), 12_000.0))
+  expect performance.between(11_000.0, 12_000.0).all(beat => beat.players == 3)
+  expect performance.beats.last()?.players == 1
+}
+
+type Gap = Int where 0 <= it <= 1500
+type Repeats = Int where 1 <= it <= 8
+data Phrase { steps: List<(Gap, Foot)>, repeats: Repeats }
+
+fn improvise(phrases: [Phrase]) -> List<Stomp> {
+  var heard = stomps("Hl".repeat(5)), time = 3600.0
+  for phrase in phrases {
+    for _ in 0..phrase.repeats {
+      for (gap, foot) in phrase.steps {
+        time += F64(gap)
+        heard.push(Stomp { time, foot })
+      }
+    }
+  }
+
+  heard
+}
+
+// This checks the brief's rules on what can be heard, without looking at the band's own score.
+fn expect_lawful(heard: [Stomp]) {
+  performance = perform(heard)
+  beats = performance.beats
+  expect performance.closing_chords == 1
+  for i in 1..beats.size { expect beats[i].time - beats[i - 1].time >= 60.0 }
+
+  var bar_lines = List<Int>(), at = 0
+  while at < beats.size {
+    meter = beats[at].meter
+    for place in 0..meter.beats {
+      expect (beats[at + place].place, beats[at + place].meter) == (place, meter)
+    }
+
+    if at > 0 and beats[at - 1].meter != meter {
+      from = performance.leads.partition_point(lead => lead.0 <= bar_lines[bar_lines.size - 2]) - 1
+      to = performance.leads.partition_point(lead => lead.0 <= at)
+      expect performance.leads[from..to].all(lead => lead.1 == meter)
+    }
+
+    bar_lines.push(at)
+    at += meter.beats
+  }
+}
+
+test "whatever is stomped, the bars are whole and the dance ends" (phrases: List<Phrase>) {
+  expect_lawful(improvise(phrases))
+}
+
+type Motif = Int where 0 <= it < 6
+
+test "in a medley, each new meter has led for two whole bars" (
+  medley: List<(Motif, Repeats)>,
+  seed: u8,
+) {
+  motifs = ["Hl", "Hll", "HllHlHl", "H.l", "H..l.l.", "H"]
+  marks = medley.map(((motif, repeats)) => motifs[motif].repeat(repeats)).join("")
+  expect_lawful(stomps("Hl".repeat(10) + marks, wobble: 15.0, seed: seed))
+}
