@@ -1,0 +1,49 @@
+import ../rules/meter { Meter }
+
+fn full_band(meter: Meter, bar: Int, place: Int) -> Beat {
+  Beat { time: 1000.0, period: 400.0, meter, bar, place, players: 3 }
+}
+
+// The time, length and pitch of one voice's notes.
+fn heard(beat: Beat, voice: Voice) -> List<(F64, F64, Int)> {
+  notes(:beat(beat))
+    .filter(note => note.voice == voice)
+    .map(note => (note.time, note.length, note.pitch))
+}
+
+test "only those who have climbed in are heard" {
+  beat = Beat { ..full_band(:two, 0, 0), players: each(1, 2, 3) }
+  voices = notes(each(Cue.beat(beat), Cue.closing_chord(beat))).map(note => note.voice)
+  expect voices.has(:bass)
+  expect voices.has(:jingles) == (beat.players >= 2)
+  expect voices.has(:fiddle) == (beat.players == 3)
+}
+
+test "the tambourine marks seven as three, two and two" {
+  struck = [0, 1, 2, 3, 4, 5, 6].filter(place => heard(full_band(:seven, 0, place), :skin).size > 0)
+  expect struck == [0, 3, 5]
+}
+
+test "the bass plays oom, pah, pah in a waltz" {
+  pitches = [0, 1, 2].map(place => heard(full_band(:three, 0, place), :bass).map(note => note.2))
+  expect pitches == [[50], [57, 65], [57, 65]]
+}
+
+test "the fiddle divides a beat, unless the dance is too quick for that" {
+  beat = full_band(:two, 0, 0)
+  expect heard(beat, :fiddle) == [(1000.0, 200.0, 69), (1200.0, 200.0, 74)]
+  expect heard(Beat { ..beat, period: 200.0 }, :fiddle) == [(1000.0, 200.0, 69)]
+}
+
+test "a held note lasts through the beats after it" {
+  expect heard(full_band(:three, 3, 0), :fiddle) == [(1000.0, 1200.0, 81)]
+  expect heard(full_band(:three, 3, 1), :fiddle).is_empty()
+}
+
+test "a steady band is together and in tune, and a stumbling one is neither" {
+  beat = full_band(:three, 0, 0)
+  expect notes(:beat(beat)).all(note => note.time == 1000.0 and note.sag == 0.0)
+  stumbled = notes(:beat(Beat { ..beat, stumble: 2 }))
+  expect stumbled.map(note => note.time) == [1000.0, 1032.0, 1032.0, 1064.0]
+  expect stumbled.all(note => note.sag == 1.0)
+}
