@@ -70,6 +70,12 @@ test "the band follows a gradual rush, or a drag" {
   }
 }
 
+test "for a very slow dancer, the band fills in a beat between the stomps" {
+  beats = perform(stomps("Hl".repeat(10), period: 2000.0)).between(32_000.0, 36_000.0)
+  expect beats.map(beat => (beat.time.round() - 32_000.0, beat.place))
+    == [(0.0, 0), (1000.0, 1), (2000.0, 0), (3000.0, 1)]
+}
+
 test "the whole band plays straight through a slip, wherever it falls in the bar" {
   marks = each("Hl", "Hll", "HllHlHl").repeat(42)[..84]
   (at, slip) = (each(42..49), each(".", "..", "H", "l"))

@@ -33,7 +33,9 @@ pub fn Ear.new() -> Ear { Ear {} }
 pub fn Ear.confidence(self) -> Percent { (100.0 * @sureness).round().to_int_clamped(0, 100) }
 
 // How much of the weight is on a meter, from 0 to 1.
-pub fn Ear.share(self, meter: Meter) -> F64 { @weight_where(guess => guess.meter() == meter) }
+pub fn Ear.share(self, meter: Meter) -> F64 {
+  @guesses.sum(guess => if guess.meter() == meter { guess.weight } else { 0.0 })
+}
 
 // The likeliest guess of the meter that has the most weight.
 pub fn Ear.leader(self) -> Guess? { @best_in(try Meter.all.max_by(meter => @share(meter))) }
@@ -51,7 +53,7 @@ pub fn Ear.has_stopped_by(self, time: F64) -> Bool {
 pub fn Ear.hear(edit self, stomp: Stomp) {
   if @last_stomp is some(previous) {
     if stomp.time - previous.time < jump_ms { return }
-    foreseen = @weight_where(guess => guess.foresaw(stomp))
+    foreseen = @guesses.sum(guess => guess.weight * guess.foresight(stomp))
     fresh = fresh_guesses(previous, stomp, change_odds, @leader()?.period)
     @guesses = likeliest(@guesses.flat_map(guess => guess.explanations(stomp)) + fresh)
     @sureness += confidence_gain * (foreseen * @clarity() - @sureness)
@@ -64,10 +66,6 @@ pub fn Ear.hear(edit self, stomp: Stomp) {
 fn Ear.clarity(self) -> F64 {
   leader = @leader() else return 0.0
   @share(leader.meter()) * (if leader.step.has_accents() { 1.0 } else { 0.6 })
-}
-
-fn Ear.weight_where(self, counts: fn(Guess) -> Bool) -> F64 {
-  @guesses.sum(guess => if counts(guess) { guess.weight } else { 0.0 })
 }
 
 // Guesses that have come to agree are pooled, so that they can't crowd out the real rivals.

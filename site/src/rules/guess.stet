@@ -60,11 +60,14 @@ pub fn Guess.explanations(self, stomp: Stomp) -> List<Guess> {
   found
 }
 
-// Whether the stomp came on the right foot, and near a time when one was due.
-pub fn Guess.foresaw(self, stomp: Stomp) -> Bool {
-  @coming_stomps().any(ahead => {
+// This is 1 if the stomp came on the right foot and near the right time, and 0 if it didn't. It's
+// in between if the guess has to suppose that steps were missed.
+pub fn Guess.foresight(self, stomp: Stomp) -> F64 {
+  missed = @coming_stomps().find_where(ahead => {
     @step.foot(@beat + ahead) == stomp.foot and @error(stomp, ahead).abs() < 2.0 * @spread(ahead)
   })
+
+  0.35.powi(missed else return 0.0)
 }
 
 // How many beats ahead each of the next few stomps is.

@@ -1,0 +1,8 @@
+.skin { fill: var(--skin) }
+.bare { stroke: var(--skin) }
+.sleeve { stroke: var(--shirt) }
+.breeches { stroke: var(--breeches) }
+
+@media (prefers-reduced-motion: reduce) {
+  .body { transform: none }
+}

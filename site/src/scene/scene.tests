@@ -1,0 +1,36 @@
+import test_tabs { BrowserTab, css, open_tab, wait }
+import ../player { Recorder, tread }
+import ../sound/speaker { Speaker }
+
+with test_tabs, Speaker = Recorder {}
+
+fn in_the_vat(tab: BrowserTab) -> List<Str> {
+  ["bassist", "drummer", "fiddler"].filter(name => tab.count(css(".{name}.playing")) == 1)
+}
+
+test "the neighbors climb in one by one, take fright at a stop, and climb out" {
+  tab = open_tab("/")
+  expect in_the_vat(tab).is_empty()
+  tread(tab, "fj".repeat(5))
+  expect in_the_vat(tab) == ["bassist"]
+  tread(tab, "fj".repeat(4))
+  expect in_the_vat(tab) == ["bassist", "drummer"]
+  tread(tab, "fj".repeat(4))
+  expect in_the_vat(tab) == ["bassist", "drummer", "fiddler"]
+  expect tab.count(css(".mood-glad")) == 4
+  wait(1500ms)
+  expect tab.count(css(".mood-alarmed")) == 3
+  wait(3s)
+  expect in_the_vat(tab).is_empty() and tab.count(css(".mood-calm")) == 4
+}
+
+test "a stomp raises the other foot, and the heavy one makes the bigger splash" {
+  tab = open_tab("/")
+  (key, raised, drops) = each(("f", 2, 16), ("j", 1, 7))
+  tread(tab, key, period: 200ms)
+  expect tab.count(css(".treader .raised")) == 1
+  expect tab.count(css(".treader .raised:nth-child({raised})")) == 1
+  expect tab.count(css(".splashes circle")) == drops
+  wait(1s)
+  expect tab.count(css(".treader .raised")) == 0 and tab.count(css(".splashes circle")) == 0
+}

@@ -1,0 +1,1 @@
+.shirt { fill: var(--shirt) }

@@ -1,0 +1,78 @@
+// The page's state: the dance that's going on, and the clock that drives it.
+import browser
+import ./music/arrangement
+import ./rules/dance { Dance }
+import ./rules/step { Foot, Stomp }
+import ./rules/trail { Trail }
+import ./sound/speaker { Speaker }
+
+// The band commits to each beat this far ahead, so that a late timer doesn't make it late.
+const lookahead_ms = 80.0
+const tick = 20ms
+
+// After the page has been frozen, the notes that it slept through are dropped.
+const stale_ms = 150.0
+
+pub var dance = Dance()
+pub var trail = Trail {}
+
+// The time of the frame that's being drawn.
+pub var now = 0.0
+
+pub live is_dancing = @dance.stomp_count > 0 and not @dance.is_over
+
+// How many neighbors are in the vat.
+pub live players: Int = if @is_dancing and @dance.band is some(band) {
+  band.latest.players
+} else {
+  0
+}
+
+pub live confidence: Int = if @is_dancing { @dance.ear.confidence() } else { 0 }
+
+// The sound comes first, and doesn't depend on what the band makes of the stomp.
+pub fn stomp(foot: Foot, time: F64) {
+  claim Speaker.stomp.calls.size == 1
+  claim before Speaker.stomp(sounded) { sounded == foot and Speaker.play never called }
+
+  Speaker.stomp(foot)
+  play_until(time)
+  if @dance.is_over { @dance = Dance() }
+  @dance.stomp(Stomp { time, foot })
+  @trail.stomps.push(Stomp { time, foot })
+  @now = max(@now, time)
+}
+
+fn play_until(time: F64) {
+  for cue in @dance.advance(time) {
+    earliest = clock() - stale_ms
+    Speaker.play(arrangement.notes(cue).filter(note => note.time >= earliest))
+    if cue is :beat(beat) { @trail.beats.push(beat) }
+  }
+}
+
+task keep_time {
+  run while @is_dancing
+
+  loop {
+    await sleep(tick)
+    play_until(clock() + lookahead_ms)
+  }
+}
+
+// Once the trail has faded there's nothing left to move, and the page rests.
+task animate {
+  run while not @trail.is_empty()
+
+  loop {
+    frame = await Window.next_frame()
+    @now = max(@now, frame)
+    @trail.forget(@now)
+  }
+}
+
+// Building the instruments takes a moment, which the first stomp shouldn't have to wait for.
+task tune_up { Speaker.wake() }
+
+// Events and frames are timed by this clock too.
+pub fn clock() -> F64 { window.performance.now() }

@@ -1,0 +1,53 @@
+// The two feet, as keys and as pads to press.
+import ../rules/step { Foot }
+import ../sound/speaker { Speaker }
+import ../vat
+
+pub fn press_key(event: KeyEvent) {
+  if event.ctrl or event.meta or event.alt { return }
+  foot = foot_for(event.key.lower_ascii(), event.code) else return
+  event.prevent_default()
+  if not event.repeat { vat.stomp(foot, event.time_stamp) }
+}
+
+// The key's position is for keyboards that have no F or J.
+table foot_for(key: Str, position: Str) -> Foot? {
+  "f" or "arrowleft"  | _      => :heavy
+  "j" or "arrowright" | _      => :light
+  _                   | "KeyF" => :heavy
+  _                   | "KeyJ" => :light
+  _                   | _      => none
+}
+
+pub view Pads() {
+  <div class="pads">
+    <Pad foot={:heavy} label="Heavy foot" letter="F"/>
+    <Pad foot={:light} label="Light foot" letter="J"/>
+  </div>
+}
+
+// A pad sounds as it goes down. A click comes too late, and only counts if no pointer made it, as
+// when it's from a screen reader.
+view Pad(foot: Foot, label: Str, letter: Str) {
+  live is_down = vat.trail.stomps.any(stomp => stomp.foot == foot and vat.now - stomp.time < 100.0)
+
+  <button
+    class="plain pad foot-{foot.name}"
+    class.down={@is_down}
+    aria-label={label}
+    aria-keyshortcuts={letter}
+    on.pointerdown={if event.button == 0 { vat.stomp(foot, event.time_stamp) }}
+    // A phone allows no sound until the first finger has lifted.
+    on.pointerup={Speaker.wake()}
+    on.click={if event.click_count == 0 { vat.stomp(foot, event.time_stamp) }}
+    on.keydown={
+      if event.key != " " and event.key != "Enter" { return }
+      event.prevent_default()
+      if not event.repeat { vat.stomp(foot, event.time_stamp) }
+    }
+    on.keyup={if event.key == " " { event.prevent_default() }}
+  >
+    <kbd>{letter}</kbd>
+    {label}
+  </button>
+}
