@@ -2,6 +2,7 @@
 import browser
 import ./music/arrangement
 import ./rules/dance { Dance }
+import ./rules/ear { Percent }
 import ./rules/step { Foot, Stomp }
 import ./rules/trail { Trail }
 import ./sound/speaker { Speaker }
@@ -28,7 +29,7 @@ pub live players: Int = if @is_dancing and @dance.band is some(band) {
   0
 }
 
-pub live confidence: Int = if @is_dancing { @dance.ear.confidence() } else { 0 }
+pub live confidence: Percent = if @is_dancing { @dance.ear.confidence() } else { 0 }
 
 // The sound comes first, and doesn't depend on what the band makes of the stomp.
 pub fn stomp(foot: Foot, time: F64) {

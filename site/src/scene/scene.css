@@ -17,5 +17,5 @@
 
 @media (prefers-reduced-motion: reduce) {
   .neighbor, .neighbor > g { transition: none }
-  .splashes { display: none }
+  .splashes, .notes { display: none }
 }

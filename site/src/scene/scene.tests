@@ -34,3 +34,14 @@ test "a stomp raises the other foot, and the heavy one makes the bigger splash" 
   wait(1s)
   expect tab.count(css(".treader .raised")) == 0 and tab.count(css(".splashes circle")) == 0
 }
+
+test "the lanterns light as confidence grows, and go out after the dance" {
+  tab = open_tab("/")
+  expect tab.count(css(".lantern.lit")) == 0
+  tread(tab, "fjjfjjf")
+  expect tab.count(css(".lantern.lit")) == 4
+  tread(tab, "jjf".repeat(8))
+  expect tab.count(css(".lantern.lit")) == 10
+  wait(8s)
+  expect tab.count(css(".lantern.lit")) == 0
+}
