@@ -19,13 +19,28 @@ body { background: var(--cellar) }
 .foot-heavy { --foot: var(--red-grape) }
 .foot-light { --foot: var(--white-grape) }
 
-main { display: grid; grid-template: "stage" minmax(15rem, 1fr) "controls" auto / minmax(0, 1fr); height: 100dvh; background: var(--cellar); color: var(--cream) }
+.meter-two { --meter: #ffab70 }
+.meter-three { --meter: #b9a2ff }
+.meter-seven { --meter: #6fd8c8 }
+
+main {
+  display: grid;
+  grid-template: "stage side" minmax(10rem, 1fr) "controls side" auto / minmax(0, 1fr) 22rem;
+  height: 100dvh;
+  background: var(--cellar);
+  color: var(--cream);
+}
+
+h1, h2, h3, p { margin: 0 }
+h2 { font: italic bold 1.3rem / 1.1 var(--font-heading) }
+.hint { color: var(--faint); font-size: .8rem; line-height: 1.3 }
+
+aside { grid-area: side; display: grid; gap: 1rem; align-content: start; padding: 1rem; border-left: 1px solid var(--edge); overflow-y: auto }
 
 .stage { grid-area: stage; position: relative; overflow: hidden }
 
 h1 {
   position: absolute;
-  margin: 0;
   inset: .9rem 1rem auto;
   font: italic bold clamp(1.4rem, 3vw, 2.5rem) / 1.1 var(--font-heading);
   text-align: center;
@@ -34,3 +49,11 @@ h1 {
 
 .controls { grid-area: controls; display: grid; gap: .6rem; padding: .75rem 1rem 1.25rem }
 .caption { display: grid; place-items: center; font: 1.25rem / 1.25 var(--font-heading); text-align: center }
+
+@media (max-width: 56rem) {
+  main { grid-template: "stage" min(76vw, 52dvh) "controls" "side" / minmax(0, 1fr); height: auto; min-height: 100dvh }
+  aside { border: 0 }
+
+  /* There's always room for two lines, so that the pads stay put under the player's thumbs. */
+  .caption { height: 2.5em; font-size: 1.05rem }
+}

@@ -3,6 +3,7 @@ import ./sound/speaker { Speaker, WebSpeaker }
 import ./vat
 import ./views/caption { caption }
 import ./views/feet
+import ./views/guesses { Guesses }
 
 with Speaker = WebSpeaker {}
 
@@ -16,5 +17,6 @@ view Page() {
       <p class="caption" role="status">{caption(vat.dance)}</p>
       <feet.Pads/>
     </div>
+    <aside><Guesses/></aside>
   </main>
 }

@@ -40,7 +40,12 @@ pub fn Ear.share(self, meter: Meter) -> F64 {
 // The likeliest guess of the meter that has the most weight.
 pub fn Ear.leader(self) -> Guess? { @best_in(try Meter.all.max_by(meter => @share(meter))) }
 
-pub fn Ear.best_in(self, meter: Meter) -> Guess? {
+// One guess for each tempo at which the dance might be in this meter, with the likeliest first.
+pub fn Ear.tempos(self, meter: Meter) -> List<Guess> {
+  pooled(@guesses.filter(guess => guess.meter() == meter), (a, b) => share_a_tempo(a, b))
+}
+
+fn Ear.best_in(self, meter: Meter) -> Guess? {
   @guesses.first_where(guess => guess.meter() == meter)
 }
 
@@ -70,23 +75,28 @@ fn Ear.clarity(self) -> F64 {
 
 // Guesses that have come to agree are pooled, so that they can't crowd out the real rivals.
 fn likeliest(candidates: [Guess]) -> List<Guess> {
+  kept = pooled(candidates, (a, b) => agree(a, b))
+  total = kept.sum(guess => guess.weight)
+  kept.map(guess => Guess { ..guess, weight: guess.weight / total })
+}
+
+// The likeliest of each group stands for it, and gets the weight of them all.
+fn pooled(guesses: [Guess], are_alike: fn(Guess, Guess) -> Bool) -> List<Guess> {
   var kept = List<Guess>()
-  for candidate in candidates.sorted_by(guess => -guess.weight) {
-    if kept.find_where(guess => agree(guess, candidate)) is some(at) {
-      kept[at].weight += candidate.weight
+  for guess in guesses.sorted_by(it => -it.weight) {
+    if kept.find_where(other => are_alike(other, guess)) is some(at) {
+      kept[at].weight += guess.weight
     } else if kept.size < most_guesses {
-      kept.push(candidate)
+      kept.push(guess)
     }
   }
 
-  total = kept.sum(guess => guess.weight)
-  for edit guess in kept { guess.weight /= total }
   kept.sorted_by(guess => -guess.weight)
 }
 
 fn agree(a: Guess, b: Guess) -> Bool {
-  a.step == b.step
-    and a.beat == b.beat
-    and (a.period - b.period).abs() < 0.12 * a.period
-    and (a.time - b.time).abs() < 0.15 * a.period
+  is_same_beat = a.beat == b.beat and (a.time - b.time).abs() < 0.15 * a.period
+  a.step == b.step and is_same_beat and share_a_tempo(a, b)
 }
+
+fn share_a_tempo(a: Guess, b: Guess) -> Bool { (a.period - b.period).abs() < 0.12 * a.period }

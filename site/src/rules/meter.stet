@@ -1,8 +1,8 @@
 // The meters that the band knows. Seven is counted 3 + 2 + 2.
-pub table Meter | beats: Int | title: Str | dance: Str {
-  two           | 2          | "Two"      | "polka"
-  three         | 3          | "Three"    | "waltz"
-  seven         | 7          | "Seven"    | "kalamatianos"
+pub table Meter | beats: Int | dance: Str {
+  two           | 2          | "polka"
+  three         | 3          | "waltz"
+  seven         | 7          | "kalamatianos"
 }
 
 claim Meter.two.beats == 2 and Meter.three.beats == 3 and Meter.seven.beats == 7

@@ -2,8 +2,8 @@
 
 .treader { --skin: #f3c29b; --shirt: #fff3dc; --breeches: #fff3dc }
 .bassist { --skin: #efb48f; --shirt: #6f9bd1; --breeches: #4b4458; --x: 135px; --y: 528px }
-.drummer { --skin: #a9693f; --shirt: #ffc94d; --breeches: #fff3dc; --x: 806px; --y: 494px }
-.fiddler { --skin: #d9a070; --shirt: #f7e6cf; --breeches: #5b3a2a; --x: 872px; --y: 544px }
+.drummer { --skin: #a9693f; --shirt: #ffc94d; --breeches: #fff3dc; --x: 812px; --y: 494px }
+.fiddler { --skin: #d9a070; --shirt: #f7e6cf; --breeches: #5b3a2a; --x: 902px; --y: 544px }
 
 .bassist.playing { --x: 322px; --y: 394px }
 .drummer.playing { --x: 596px; --y: 380px }

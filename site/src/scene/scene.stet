@@ -12,7 +12,7 @@ pub view Scene() {
 
   <svg
     class="scene"
-    viewBox="50 0 920 560"
+    viewBox="55 0 940 560"
     preserveAspectRatio="xMidYMax meet"
     role="img"
     aria-label="A treader in a vat of grapes, with {vat.players} of her 3 neighbors"

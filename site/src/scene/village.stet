@@ -23,13 +23,13 @@ pub view Village(players: Int) {
       stroke-dasharray="1 11"
     />
   }
-  for x in [-260, -220, 10, 44, 790, 905, 936, 1180, 1220] {
+  for x in [-260, -220, 10, 44, 760, 935, 966, 1180, 1220] {
     <path
       d="M{x} 326c-20-10-14-50 0-{84 + x.abs() % 30}c14 {34 + x.abs() % 30} 20 {74 + x.abs() % 30} 0 {84 + x.abs() % 30}"
       fill="#334a35"
     />
   }
-  <path d="M-1500 450Q500 400 2500 450V600H-1500z" fill="#cf9c66"/>
+  <path d="M-1500 450Q500 400 2500 450V600H-1500z" fill="#a8734f"/>
   <rect
     class="fading"
     x="-1500"
@@ -89,7 +89,7 @@ const lantern_count = 10
 // A lantern lights for each tenth of the band's confidence.
 pub view Lanterns(confidence: Percent) {
   <path
-    d="M-1900 50q480 130 950 0q480 130 950 0q510 150 1020 0q480 130 950 0"
+    d="M-1900 50q480 130 950 0q480 130 950 0q510 110 1020 0q480 130 950 0"
     fill="none"
     stroke="#2a1228"
     stroke-width="2"
@@ -103,7 +103,7 @@ pub view Lanterns(confidence: Percent) {
     <g
       class="lantern"
       class.lit={confidence >= 10 * i + 5}
-      transform="translate({1020.0 * along} {70.0 + 300.0 * along * (1.0 - along)})"
+      transform="translate({1020.0 * along} {70.0 + 220.0 * along * (1.0 - along)})"
     >
       <circle class="fading glow" r="44" fill="url(#glow)"/>
       <ellipse rx="13" ry="15" fill="#7c3a62"/>
