@@ -4,6 +4,7 @@ import ./vat
 import ./views/caption { caption }
 import ./views/feet
 import ./views/guesses { Guesses }
+import ./views/ribbon { Ribbon }
 
 with Speaker = WebSpeaker {}
 
@@ -15,6 +16,7 @@ view Page() {
     </div>
     <div class="controls">
       <p class="caption" role="status">{caption(vat.dance)}</p>
+      <Ribbon/>
       <feet.Pads/>
     </div>
     <aside><Guesses/></aside>

@@ -1,0 +1,12 @@
+.ribbon { display: flex; gap: .5rem; align-items: center; padding-inline: .9rem .5rem; border-radius: .9rem; background: var(--shelf) }
+.lanes { display: grid; color: var(--faint); font-size: .8rem; line-height: 30px }
+
+svg { flex: 1; min-width: 0; height: 60px; mask-image: linear-gradient(to right, transparent, black 12%) }
+line { stroke: var(--meter); stroke-width: 1.5 }
+.rule { stroke: var(--edge) }
+circle { fill: var(--foot) }
+text { fill: var(--meter); font: 14px var(--font-heading); text-anchor: middle }
+.downbeat text { font-size: 18px; font-weight: bold }
+
+.tempo { display: grid; min-width: 4rem; text-align: center }
+strong { font: bold 1.5rem / 1 var(--font-heading) }
