@@ -47,6 +47,8 @@ h1 {
   text-shadow: 0 2px 10px #22101f90;
 }
 
+.notice { position: absolute; inset: auto 0 .6rem; width: fit-content; margin-inline: auto; padding: .2rem .9rem; border-radius: 1rem; background: var(--cream); color: var(--cellar); font-size: .9rem }
+
 .controls { grid-area: controls; display: grid; gap: .6rem; padding: .75rem 1rem 1.25rem }
 .caption { display: grid; place-items: center; font: 1.25rem / 1.25 var(--font-heading); text-align: center }
 

@@ -1,3 +1,4 @@
+import ./lesson
 import ./scene/scene { Scene }
 import ./sound/speaker { Speaker, WebSpeaker }
 import ./vat
@@ -13,6 +14,9 @@ view Page() {
     <div class="stage">
       <Scene/>
       <h1>"The Grape Stomping Band"</h1>
+      if lesson.meter is not none {
+        <p class="notice">"She's showing you. Stomp to take over."</p>
+      }
     </div>
     <div class="controls">
       <p class="caption" role="status">{caption(vat.dance)}</p>

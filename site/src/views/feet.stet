@@ -1,13 +1,19 @@
 // The two feet, as keys and as pads to press.
+import ../lesson
 import ../rules/step { Foot }
 import ../sound/speaker { Speaker }
 import ../vat
+
+fn stomp(foot: Foot, time: F64) {
+  vat.stomp(foot, time)
+  lesson.stop()
+}
 
 pub fn press_key(event: KeyEvent) {
   if event.ctrl or event.meta or event.alt { return }
   foot = foot_for(event.key.lower_ascii(), event.code) else return
   event.prevent_default()
-  if not event.repeat { vat.stomp(foot, event.time_stamp) }
+  if not event.repeat { stomp(foot, event.time_stamp) }
 }
 
 // The key's position is for keyboards that have no F or J.
@@ -36,14 +42,14 @@ view Pad(foot: Foot, label: Str, letter: Str) {
     class.down={@is_down}
     aria-label={label}
     aria-keyshortcuts={letter}
-    on.pointerdown={if event.button == 0 { vat.stomp(foot, event.time_stamp) }}
+    on.pointerdown={if event.button == 0 { stomp(foot, event.time_stamp) }}
     // A phone allows no sound until the first finger has lifted.
     on.pointerup={Speaker.wake()}
-    on.click={if event.click_count == 0 { vat.stomp(foot, event.time_stamp) }}
+    on.click={if event.click_count == 0 { stomp(foot, event.time_stamp) }}
     on.keydown={
       if event.key != " " and event.key != "Enter" { return }
       event.prevent_default()
-      if not event.repeat { vat.stomp(foot, event.time_stamp) }
+      if not event.repeat { stomp(foot, event.time_stamp) }
     }
     on.keyup={if event.key == " " { event.prevent_default() }}
   >

@@ -20,6 +20,9 @@ kbd { display: grid; place-items: center; width: 1.25rem; min-width: 0; height: 
 kbd.foot-heavy { width: 1.6rem; height: 1.6rem; font-size: 1rem }
 kbd + kbd.foot-heavy { margin-left: .3rem }
 
+.show-me { flex: none; width: 5.2rem; padding: .25rem 0; border: 1px solid var(--meter); border-radius: 1rem; color: var(--meter); font-size: .85rem; text-align: center }
+.show-me:hover, .show-me.showing { background: var(--meter); color: var(--cellar) }
+
 .confidence { padding: .25rem 0 1.3rem }
 .gauge { position: relative; height: .7rem; margin-top: .4rem; border-radius: 1rem; background: var(--edge) }
 .level { height: 100%; border-radius: inherit; background: var(--gold); transition: width .25s }

@@ -1,4 +1,5 @@
 // What the band is thinking: its guesses at each meter, and how sure it is.
+import ../lesson
 import ../rules/guess { Guess }
 import ../rules/lineup { Neighbor }
 import ../rules/meter { Meter }
@@ -38,7 +39,7 @@ view MeterCard(meter: Meter) {
       }
     </header>
     <Vine tempos={@tempos}/>
-    <footer><Keys meter={meter}/></footer>
+    <footer><Keys meter={meter}/><ShowMe meter={meter}/></footer>
   </article>
 }
 
@@ -85,6 +86,19 @@ view Keys(meter: Meter) {
       </kbd>
     }
   </span>
+}
+
+view ShowMe(meter: Meter) {
+  live is_showing = lesson.meter == meter
+
+  <button
+    class="plain show-me"
+    class.showing={@is_showing}
+    aria-label={if @is_showing { "Stop showing {meter.name}" } else { "Show me {meter.name}" }}
+    on.click={if @is_showing { lesson.stop() } else { lesson.show(meter) }}
+  >
+    if @is_showing { "Stop" } else { "Show me" }
+  </button>
 }
 
 view Confidence() {
