@@ -2,6 +2,7 @@ import ./lesson
 import ./scene/scene { Scene }
 import ./sound/speaker { Speaker, WebSpeaker }
 import ./vat
+import ./views/bottles { Label, Shelf }
 import ./views/caption { caption }
 import ./views/feet
 import ./views/guesses { Guesses }
@@ -14,6 +15,7 @@ view Page() {
     <div class="stage">
       <Scene/>
       <h1>"The Grape Stomping Band"</h1>
+      <Label/>
       if lesson.meter is not none {
         <p class="notice">"She's showing you. Stomp to take over."</p>
       }
@@ -23,6 +25,6 @@ view Page() {
       <Ribbon/>
       <feet.Pads/>
     </div>
-    <aside><Guesses/></aside>
+    <aside><Guesses/><Shelf/></aside>
   </main>
 }

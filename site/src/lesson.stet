@@ -31,7 +31,7 @@ task tread {
   while due < @ends_at and @meter is some(meter) {
     for beat in 0..meter.beats {
       if vat.clock() - due > tolerable_delay_ms { return stop() }
-      if usual_step(meter).foot(beat) is some(foot) { vat.stomp(foot, vat.clock()) }
+      if usual_step(meter).foot(beat) is some(foot) { vat.stomp(foot, vat.clock(), :lesson) }
       period += rush * (usual_period(meter) - period)
       due += period
       await sleep(Duration.from_ms((due - vat.clock()).to_int_clamped(0, 1000)))

@@ -1,10 +1,12 @@
 // The page's state: the dance that's going on, and the clock that drives it.
 import browser
+import ./cellar
 import ./music/arrangement
 import ./rules/dance { Dance }
 import ./rules/ear { Percent }
 import ./rules/step { Foot, Stomp }
 import ./rules/trail { Trail }
+import ./rules/wine
 import ./sound/speaker { Speaker }
 
 // The band commits to each beat this far ahead, so that a late timer doesn't make it late.
@@ -14,8 +16,11 @@ const tick = 20ms
 // After the page has been frozen, the notes that it slept through are dropped.
 const stale_ms = 150.0
 
+pub type Stomper = player | lesson
+
 pub var dance = Dance()
 pub var trail = Trail {}
+var last_stomper = Stomper.player
 
 // The time of the frame that's being drawn.
 pub var now = 0.0
@@ -32,7 +37,7 @@ pub live players: Int = if @is_dancing and @dance.band is some(band) {
 pub live confidence: Percent = if @is_dancing { @dance.ear.confidence() } else { 0 }
 
 // The sound comes first, and doesn't depend on what the band makes of the stomp.
-pub fn stomp(foot: Foot, time: F64) {
+pub fn stomp(foot: Foot, time: F64, stomper: Stomper) {
   claim Speaker.stomp.calls.size == 1
   claim before Speaker.stomp(sounded) { sounded == foot and Speaker.play never called }
 
@@ -42,14 +47,23 @@ pub fn stomp(foot: Foot, time: F64) {
   @dance.stomp(Stomp { time, foot })
   @trail.stomps.push(Stomp { time, foot })
   @now = max(@now, time)
+  @last_stomper = stomper
+  cellar.put_back()
 }
 
 fn play_until(time: F64) {
   for cue in @dance.advance(time) {
     earliest = clock() - stale_ms
     Speaker.play(arrangement.notes(cue).filter(note => note.time >= earliest))
-    if cue is :beat(beat) { @trail.beats.push(beat) }
+    match cue {
+      :beat(beat) => @trail.beats.push(beat)
+      :closing_chord(_) => bottle()
+    }
   }
+}
+
+fn bottle() {
+  if @last_stomper == :player and @dance.band is some(band) { cellar.store(wine.bottle(band)) }
 }
 
 task keep_time {

@@ -34,7 +34,12 @@ pub data Beat {
 // The closing chord comes after the last bar line, and belongs to no bar.
 pub type Cue = beat(Beat) | closing_chord(Beat)
 
-pub type Band { pub readonly score: Score, pub readonly latest: Beat, settled_at: F64 }
+pub type Band {
+  pub readonly score: Score,
+  pub readonly first: Beat,
+  pub readonly latest: Beat,
+  settled_at: F64,
+}
 
 // The bassist comes in on the dancer's next downbeat, if that's due by `until`.
 pub fn strike_up(ear: Ear, until: F64) -> Band? {
@@ -46,8 +51,8 @@ pub fn strike_up(ear: Ear, until: F64) -> Band? {
   time = guess.downbeat_from((try ear.last_stomp).time + guess.period / 2.0)
   if time > until or ear.has_stopped_by(time) { return none }
 
-  latest = Beat { time, period: guess.period, meter: guess.meter() }
-  Band { score: Score(guess.meter(), time), latest, settled_at: time + settling_ms }
+  first = Beat { time, period: guess.period, meter: guess.meter() }
+  Band { score: Score(guess.meter(), time), first, latest: first, settled_at: time + settling_ms }
 }
 
 pub fn Band.note_leader(edit self, leader: Meter) { @score.note_leader(leader) }

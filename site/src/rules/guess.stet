@@ -33,7 +33,10 @@ pub data Guess {
 
 pub fn Guess.meter(self) -> Meter { @step.meter }
 
-pub fn Guess.tempo(self) -> Int { (60_000.0 / @period).round().to_int_clamped() }
+pub fn Guess.tempo(self) -> Int { tempo_of(@period) }
+
+// A tempo is in beats a minute.
+pub fn tempo_of(period: F64) -> Int { (60_000.0 / period).round().to_int_clamped() }
 
 // When the first beat falls that's no earlier than a time.
 pub fn Guess.beat_from(self, earliest: F64) -> F64 { @time + F64(@beats_until(earliest)) * @period }

@@ -1,9 +1,13 @@
+import json { Json }
+
 // The meters that the band knows. Seven is counted 3 + 2 + 2.
 pub table Meter | beats: Int | dance: Str {
   two           | 2          | "polka"
   three         | 3          | "waltz"
   seven         | 7          | "kalamatianos"
 }
+
+pub Meter is Json
 
 claim Meter.two.beats == 2 and Meter.three.beats == 3 and Meter.seven.beats == 7
 

@@ -5,7 +5,7 @@ import ../sound/speaker { Speaker }
 import ../vat
 
 fn stomp(foot: Foot, time: F64) {
-  vat.stomp(foot, time)
+  vat.stomp(foot, time, :player)
   lesson.stop()
 }
 

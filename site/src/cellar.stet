@@ -1,0 +1,25 @@
+// The player's last few bottles, which the browser keeps between visits.
+import storage
+import ./rules/wine { Wine }
+
+const shelf_size = 10
+
+live saved = storage.slot("cellar", List<Wine>())
+
+// The newest comes first.
+pub live wines = @saved.value
+
+// The bottle whose label is being read.
+pub var in_hand: Wine? = none
+
+pub fn store(wine: Wine) {
+  pick_up(wine)
+  @saved.change(shelf => {
+    shelf.insert(0, wine)
+    shelf.truncate(shelf_size)
+  })
+}
+
+pub fn pick_up(wine: Wine) { @in_hand = wine }
+
+pub fn put_back() { @in_hand = none }

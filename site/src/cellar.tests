@@ -1,0 +1,70 @@
+import test_tabs { BrowserTab, css, open_blank_tab, open_tab, wait }
+import ./player { Recorder, tread }
+import ./sound/speaker { Speaker }
+
+with test_tabs, Speaker = Recorder {}
+
+// The bass comes in after three of these six bars, and plays two more once they stop.
+fn finish_a_waltz(tab: BrowserTab, period: Duration = 400ms) {
+  tab.set_frame_rate(2)
+  tread(tab, "fjj".repeat(6), period: period)
+  wait(5s)
+}
+
+test "a finished dance is bottled, and is still in the cellar after a reload" {
+  tab = open_tab("/")
+  finish_a_waltz(tab)
+  label: List<Text> = ["Lively Waltz Noir", "5 bars in three", "150 beats a minute"]
+  expect tab.texts(css(".label h2, .label p")) == label
+  tab.reload()
+  expect tab.count(css(".label")) == 0
+  tab.click("Lively Waltz Noir")
+  expect tab.texts(css(".label h2, .label p")) == label
+  tab.click("Put the bottle back")
+  expect tab.count(css(".label")) == 0
+}
+
+test "a stomp sounds while a label is up, and puts it away" {
+  tab = open_tab("/")
+  finish_a_waltz(tab)
+  tab.press_in("Put the bottle back", "f")
+  tab.press("j")
+  expect Speaker.stomps.size == 20 and tab.count(css(".label")) == 0
+}
+
+test "the shelf keeps the ten newest, and draws each layer as deep as its beats" {
+  tab = open_blank_tab()
+  blend = `{"layers":[{"meter":"two","bars":5},{"meter":"three","bars":10}],"first_tempo":99,"last_tempo":99}`
+  tab.store(:local, "cellar", "[{List.filled(10, blend).join(",")}]")
+  tab.visit("/")
+  finish_a_waltz(tab, period: 250ms)
+  expect tab.count(css(".shelf button")) == 10
+  expect tab.name_of(css(".shelf button:first-child")) == "Sparkling Waltz Noir"
+  for (meter, top, depth) in [("two", "96", "15"), ("three", "51", "45")] {
+    layer = css(".shelf button:last-child .meter-{meter}")
+    expect tab.attribute(layer, "y") == top and tab.attribute(layer, "height") == depth
+  }
+}
+
+test "a cellar that's damaged or full doesn't spoil the dance" {
+  tab = open_blank_tab()
+  if each(true, false) {
+    tab.store(:local, "cellar", "vinegar")
+  } else {
+    tab.set_storage_full(true)
+  }
+
+  tab.visit("/")
+  finish_a_waltz(tab)
+  expect tab.texts(css(".label h2")) == ["Lively Waltz Noir"]
+}
+
+test "a lesson isn't bottled, and nor is a dance that nobody joined" {
+  tab = open_tab("/")
+  tab.set_frame_rate(2)
+  tab.click("Show me two")
+  wait(35s)
+  tread(tab, "fjf")
+  wait(6s)
+  expect tab.is_visible("Each dance that you finish is bottled here.")
+}

@@ -1,0 +1,61 @@
+// The bottles that finished dances have filled.
+import icons { Icon }
+import ../cellar
+import ../rules/wine { Wine }
+
+pub view Shelf() {
+  <section class="shelf">
+    <h2>"Your cellar"</h2>
+    <div>
+      if cellar.wines.is_empty() {
+        <p class="hint">"Each dance that you finish is bottled here."</p>
+      }
+      for i, wine in cellar.wines key i {
+        <button class="plain" aria-label={wine.name()} on.click={cellar.pick_up(wine)}>
+          <Bottle wine={wine}/>
+        </button>
+      }
+    </div>
+  </section>
+}
+
+// This isn't a dialog, which would take the keys. A stomp has to sound even while it's up.
+pub view Label() {
+  if cellar.in_hand is some(wine) {
+    <section class="label">
+      <Bottle wine={wine}/>
+      <div>
+        <h2>{wine.name()}</h2>
+        <p>{wine.recipe()}</p>
+        <p>{wine.pace()}</p>
+      </div>
+      <button class="plain" aria-label="Put the bottle back" on.click={cellar.put_back()}>
+        <Icon name={icons.x}/>
+      </button>
+    </section>
+  }
+}
+
+// The meters settle in layers, with the first at the bottom.
+view Bottle(wine: Wine) {
+  depth_per_beat = 60.0 / F64(wine.layers.sum(layer => layer.beats()))
+
+  <svg viewBox="0 0 36 116" aria-hidden="true">
+    <path
+      d="M13 6h10v22q0 6 6 11q6 5 6 13v59q0 4-4 4h-26q-4 0-4-4v-59q0-8 6-13q6-5 6-11z"
+      fill="#35603f"
+    />
+    <rect x="12" width="12" height="20" rx="2" fill="#d63f45"/>
+    for i, layer in wine.layers key i {
+      filled = wine.layers[..i + 1].sum(lower => lower.beats())
+      <rect
+        class="layer meter-{layer.meter.name}"
+        x="4"
+        y={111.0 - depth_per_beat * F64(filled)}
+        width="28"
+        height={depth_per_beat * F64(layer.beats())}
+      />
+    }
+    <path d="M9 48v56" stroke="#ffffff70" stroke-width="3" stroke-linecap="round"/>
+  </svg>
+}
