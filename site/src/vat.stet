@@ -2,6 +2,7 @@
 import browser
 import ./cellar
 import ./music/arrangement
+import ./rules/band { Beat }
 import ./rules/dance { Dance }
 import ./rules/ear { Percent }
 import ./rules/step { Foot, Stomp }
@@ -27,9 +28,11 @@ pub var now = 0.0
 
 pub live is_dancing = @dance.stomp_count > 0 and not @dance.is_over
 
-// How many neighbors are in the vat.
+// How many neighbors are in the vat. They stay for as long as the closing chord rings.
 pub live players: Int = if @is_dancing and @dance.band is some(band) {
   band.latest.players
+} else if @trail.closing_chord is some(chord) {
+  chord.players
 } else {
   0
 }
@@ -57,12 +60,13 @@ fn play_until(time: F64) {
     Speaker.play(arrangement.notes(cue).filter(note => note.time >= earliest))
     match cue {
       :beat(beat) => @trail.beats.push(beat)
-      :closing_chord(_) => bottle()
+      :closing_chord(chord) => finish(chord)
     }
   }
 }
 
-fn bottle() {
+fn finish(chord: Beat) {
+  @trail.closing_chord = chord
   if @last_stomper == :player and @dance.band is some(band) { cellar.store(wine.bottle(band)) }
 }
 

@@ -3,14 +3,18 @@ import ./band { Beat }
 import ./step { Stomp }
 
 pub const memory_ms = 6000.0
+const closing_chord_ms = 1800.0
 
-pub data Trail { stomps: List<Stomp> = [], beats: List<Beat> = [] }
+pub data Trail { stomps: List<Stomp> = [], beats: List<Beat> = [], closing_chord: Beat? = none }
 
-pub fn Trail.is_empty(self) -> Bool { @stomps.is_empty() and @beats.is_empty() }
+pub fn Trail.is_empty(self) -> Bool {
+  @stomps.is_empty() and @beats.is_empty() and @closing_chord is none
+}
 
 pub fn Trail.forget(edit self, now: F64) {
   @stomps.retain(stomp => now - stomp.time < memory_ms)
   @beats.retain(beat => now - beat.time < memory_ms)
+  if @closing_chord is some(chord) and now - chord.time > closing_chord_ms { @closing_chord = none }
 }
 
 // The band plans ahead, so this isn't always its newest beat.

@@ -9,7 +9,7 @@ pub view Figure(pose: Pose, has_boot: Bool = false, children: view()) {
 }
 
 view Leg(side: F64, lift: F64, dip: F64, has_boot: Bool) {
-  (knee_x, knee_y) = (17.0 + 26.0 * lift + dip, -44.0 - 30.0 * lift + dip / 2.0)
+  (knee_x, knee_y) = (17.0 + 26.0 * lift + 0.7 * dip, -44.0 - 30.0 * lift + dip / 2.0)
   ankle_y = -6.0 - 34.0 * lift
 
   <g class="leg" class.raised={lift > 0.5} transform="scale({side} 1)" fill="none">

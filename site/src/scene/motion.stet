@@ -33,6 +33,7 @@ pub fn treader_pose(trail: Trail, now: F64) -> Pose {
 
 // Players bounce on each beat, and sway from side to side with each bar.
 pub fn player_pose(trail: Trail, now: F64, seat: Int) -> Pose {
+  if trail.closing_chord is some(chord) { return tumble(now - chord.time, seat) }
   beat = trail.sounding(now) else return Pose {}
   age = now - beat.time
   beats = F64(beat.bar * beat.meter.beats + beat.place) + min(age / beat.period, 1.0)
@@ -45,6 +46,18 @@ pub fn player_pose(trail: Trail, now: F64, seat: Int) -> Pose {
     left_lift: max(totter / 5.0, 0.0),
     right_lift: max(-totter / 5.0, 0.0),
     stroke: (pi * beats).cos(),
+  }
+}
+
+// On the closing chord their legs give way, one after another, and they sit down in the grapes.
+fn tumble(age: F64, seat: Int) -> Pose {
+  fallen = 1.0 - fade(max(age - 140.0 * F64(seat), 0.0), 90.0)
+  Pose {
+    mood: if age < 900.0 { :alarmed } else { :glad },
+    dip: 46.0 * fallen,
+    lean: [-24.0, -9.0, 22.0][seat] * fallen,
+    left_lift: 0.3 * fallen,
+    right_lift: 0.1 * fallen,
   }
 }
 

@@ -8,7 +8,7 @@ fn in_the_vat(tab: BrowserTab) -> List<Str> {
   ["bassist", "drummer", "fiddler"].filter(name => tab.count(css(".{name}.playing")) == 1)
 }
 
-test "the neighbors climb in one by one, take fright at a stop, and climb out" {
+test "the neighbors climb in one by one, take fright at a stop, fall over and climb out" {
   tab = open_tab("/")
   expect in_the_vat(tab).is_empty()
   tread(tab, "fj".repeat(5))
@@ -20,7 +20,10 @@ test "the neighbors climb in one by one, take fright at a stop, and climb out" {
   expect tab.count(css(".mood-glad")) == 4
   wait(1500ms)
   expect tab.count(css(".mood-alarmed")) == 3
-  wait(3s)
+  wait(2s)
+  expect in_the_vat(tab).size == 3 and tab.count(css(".label")) == 1
+  expect (tab.attribute(css(".bassist .body"), "transform") else "").starts_with("translate(0 45.")
+  wait(1500ms)
   expect in_the_vat(tab).is_empty() and tab.count(css(".mood-calm")) == 4
 }
 
