@@ -35,21 +35,21 @@ h1, h2, h3, p { margin: 0 }
 h2 { font: italic bold 1.3rem / 1.1 var(--font-heading) }
 .hint { color: var(--faint); font-size: .8rem; line-height: 1.3 }
 
-aside { grid-area: side; display: grid; gap: 1rem; align-content: start; padding: 1rem; border-left: 1px solid var(--edge); overflow-y: auto }
+aside { grid-area: side; display: grid; gap: .75rem; align-content: space-between; padding: 1rem; border-left: 1px solid var(--edge); overflow-y: auto }
 
 .stage { grid-area: stage; position: relative; overflow: hidden }
 
 h1 {
   position: absolute;
   inset: .9rem 1rem auto;
-  font: italic bold clamp(1.4rem, 3vw, 2.5rem) / 1.1 var(--font-heading);
+  font: italic bold clamp(1.4rem, min(3.4vw, 5.5vh), 3.25rem) / 1.1 var(--font-heading);
   text-align: center;
   text-shadow: 0 2px 10px #22101f90;
 }
 
 .notice { position: absolute; inset: auto 0 .6rem; width: fit-content; margin-inline: auto; padding: .2rem .9rem; border-radius: 1rem; background: var(--cream); color: var(--cellar); font-size: .9rem }
 
-.controls { grid-area: controls; display: grid; gap: .6rem; padding: .75rem 1rem 1.25rem }
+.controls { grid-area: controls; display: grid; grid-template-columns: minmax(0, 1fr); gap: .6rem; padding: .75rem 1rem 1.25rem }
 .caption { display: grid; place-items: center; font: 1.25rem / 1.25 var(--font-heading); text-align: center }
 
 @media (max-width: 56rem) {
@@ -58,4 +58,12 @@ h1 {
 
   /* There's always room for two lines, so that the pads stay put under the player's thumbs. */
   .caption { height: 2.5em; font-size: 1.05rem }
+}
+
+/* On a phone that's held sideways, the ribbon gives way, so that the pads fit under the vat. */
+@media (max-height: 30rem) {
+  main { grid-template: "stage" calc(100dvh - 8.5rem) "controls" "side" / minmax(0, 1fr); height: auto }
+  h1 { top: .4rem; font-size: 1.1rem }
+  .caption { height: auto }
+  .controls .ribbon { order: 1 }
 }

@@ -75,3 +75,15 @@ test "someone who gives up, flails or hops on one foot is told what to try" {
   tread(tab, "f".repeat(20))
   expect says(tab) == "They have your tempo. Use both feet to show them the meter."
 }
+
+test "the page fits a phone either way up, and the pads don't move as the caption changes" {
+  tab = open_tab("/")
+  (width, height) = each((340, 640), (844, 390))
+  tab.resize(width, height)
+  tab.set_frame_rate(2)
+  pad = tab.bounding_box("Light foot")
+  expect pad.y + pad.height <= F64(height)
+  tread(tab, "fj".repeat(13))
+  expect tab.bounding_box("Light foot") == pad
+  expect not tab.overflows_horizontally(css("html"))
+}

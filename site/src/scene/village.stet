@@ -23,7 +23,7 @@ pub view Village(players: Int) {
       stroke-dasharray="1 11"
     />
   }
-  for x in [-260, -220, 10, 44, 760, 935, 966, 1180, 1220] {
+  for x in [-260, -220, -10, 24, 760, 935, 966, 1180, 1220] {
     <path
       d="M{x} 326c-20-10-14-50 0-{84 + x.abs() % 30}c14 {34 + x.abs() % 30} 20 {74 + x.abs() % 30} 0 {84 + x.abs() % 30}"
       fill="#334a35"
@@ -80,7 +80,7 @@ view Houses() {
   for (x, top, width) in [(196, 186, 26), (84, 258, 44), (136, 244, 52), (228, 252, 50)] key x {
     <rect x={x} y={top} width={width} height="130" fill="#f6d9b4"/>
     <path d="M{x - 5} {top}h{width + 10}l-{width / 2 + 5}-{44 - width / 2}z" fill="#a8443a"/>
-    <path d="M{x + width / 2} {top + 14}v6" stroke="#6b3345" stroke-width="9"/>
+    <path d="M{x + width / 2} {top + 14}v6" stroke="#c9722f" stroke-width="9"/>
   }
 }
 

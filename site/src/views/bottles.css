@@ -1,9 +1,9 @@
 .layer { fill: var(--meter) }
 
-.shelf > div { display: flex; align-items: center; height: 4.5rem; border-bottom: 6px solid #84491f }
+.shelf > div { display: flex; align-items: center; height: 5.25rem; border-bottom: 6px solid #84491f }
 .shelf button { align-self: end; width: 10%; padding: 0; transition: translate .15s }
 .shelf button:hover { translate: 0 -3px }
-.shelf svg { display: block; height: 4rem; margin-inline: auto }
+.shelf svg { display: block; height: 4.5rem; margin-inline: auto }
 
 .label {
   position: absolute;
@@ -21,7 +21,7 @@
   background: var(--cream);
   box-shadow: 0 .5rem 1.5rem #22101f90;
   color: var(--cellar);
-  font: clamp(.85rem, 1.6vw, 1.05rem) / 1.35 var(--font-heading);
+  font: clamp(.75rem, 1.6vw, 1.05rem) / 1.35 var(--font-heading);
   animation: rise .5s both;
 }
 

@@ -2,7 +2,7 @@
 
 .pad {
   display: flex;
-  gap: .75rem;
+  gap: .6em;
   align-items: center;
   justify-content: center;
   height: 3.75rem;
@@ -10,7 +10,7 @@
   background: var(--foot);
   box-shadow: 0 5px color-mix(in srgb, var(--foot), black 45%);
   color: var(--cellar);
-  font: bold 1.2rem var(--font-heading);
+  font: bold clamp(.95rem, 4.2vw, 1.2rem) var(--font-heading);
   touch-action: none;
   -webkit-user-select: none;
   user-select: none;
@@ -24,5 +24,4 @@ kbd { padding: .3rem .7rem; border: 0; border-radius: .5rem; background: var(--c
 
 @media (pointer: coarse) {
   .pad { height: clamp(3.75rem, 15dvh, 7rem) }
-  kbd { display: none }
 }

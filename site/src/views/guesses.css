@@ -1,4 +1,4 @@
-.guesses { display: grid; gap: .5rem }
+.guesses { display: grid; gap: clamp(.4rem, 4vh - 1.1rem, 1.25rem) }
 
 .meter { padding: .5rem .75rem .6rem; border: 2px solid transparent; border-radius: .9rem; background: var(--shelf) }
 .meter.chosen { border-color: var(--meter) }

@@ -62,6 +62,7 @@ view Vine(tempos: [Guess]) {
       stroke-width="2"
     />
     for tempo in [60, 90, 120, 180, 240, 360] {
+      <path d="M{along_vine(tempo)} 5q-9 7 0 17q9-10 0-17" fill="#566a3c"/>
       <text x={along_vine(tempo)} y="40">"{tempo}"</text>
     }
     for i, guess in tempos key i {
