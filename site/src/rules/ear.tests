@@ -37,6 +37,9 @@ test "the accents give the meter" {
 test "so does the timing, where the accents alone would mislead" {
   expect verdict(stomps("H.l".repeat(6), period: 200.0)) == (3, 300)
   expect verdict(stomps("H.ll".repeat(6), period: 250.0)) == (2, 240)
+  expect verdict(stomps("Hll.".repeat(6), period: 250.0)) == (2, 240)
+  expect verdict(stomps("Hl.".repeat(6), period: 250.0)) == (3, 240)
+  expect verdict(stomps("H. l. l..".repeat(6), period: 200.0)) == (7, 300)
   expect verdict(stomps("H.. l. l.".repeat(6), period: 200.0)) == (7, 300)
 }
 

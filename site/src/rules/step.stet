@@ -14,15 +14,18 @@ pub table Step | meter: Meter | pattern: Str | odds: F64 {
   stamp        | :two         | "HHll"       | 0.01
   anthem       | :two         | "HHl."       | 0.01
   gallop       | :two         | "H.ll"       | 0.01
+  chasse       | :two         | "Hll."       | 0.02
   march        | :two         | "HH"         | 0.03
   tiptoe       | :two         | "ll"         | 0.01
   waltz        | :three       | "Hll"        | 0.28
   glide        | :three       | "Hlllll"     | 0.01
   mazurka      | :three       | "HHl"        | 0.02
   skip         | :three       | "H.l"        | 0.03
+  snap         | :three       | "Hl."        | 0.01
   circle       | :seven       | "HllHlHl"    | 0.18
   count        | :seven       | "Hllllll"    | 0.04
   limp         | :seven       | "H..l.l."    | 0.03
+  rachenitsa   | :seven       | "l..H.l."    | 0.02
 }
 
 // Every step fills a whole number of bars.
