@@ -6,7 +6,7 @@ import ./meter { Meter }
 import ./score { Score }
 
 // Each neighbor gets this long to be heard before the next one comes or goes.
-const settling_ms = 2400.0
+const settling_ms = 1800.0
 
 // A stumble lasts for at least this many beats, and then to the end of its bar.
 const shortest_stumble = 3

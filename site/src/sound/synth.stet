@@ -82,7 +82,7 @@ fn Synth.skin(self, note: Note, at: F64, length: F64) {
 // The jingles are noise that rings at a few pitches which have nothing in common.
 fn Synth.jingles(self, note: Note, at: F64, length: F64) {
   rattle = @hiss(at, length)
-  out = @struck(0.9 * note.loudness, at, length, 0.25)
+  out = @struck(0.75 * note.loudness, at, length, 0.25)
   for pitch in [5300, 7400, 9900] {
     rattle.connect(BiquadFilterNode(@context, type: :bandpass, frequency: pitch, q: 9)).connect(out)
   }
@@ -98,7 +98,7 @@ fn Synth.fiddle(self, note: Note, at: F64, length: F64) {
   @glide(:sine, 5.5, 6.3, at, ring).connect(vibrato).connect(string.detune)
 
   bow = GainNode(@context, gain: 0)
-  bow.gain.set_target_at_time(0.15 * note.loudness, at, 0.015)
+  bow.gain.set_target_at_time(0.19 * note.loudness, at, 0.015)
   bow.gain.set_target_at_time(0, at + 0.88 * length, 0.03)
   string
     .connect(BiquadFilterNode(@context, type: :peaking, frequency: 480, q: 2, gain: 5))

@@ -1,0 +1,15 @@
+import test_tabs { open_tab, wait }
+import ../player { says }
+
+// The other page tests use a recorder. Here, a call that Web Audio refuses would be a panic.
+test "the real instruments get through a whole dance" with test_tabs {
+  set_time_limit(120s)
+  tab = open_tab("/")
+  tab.set_frame_rate(1)
+  tab.click("Show me two")
+  wait(10s)
+  expect says(tab).starts_with("The whole band is playing")
+  tab.click("Stop showing two")
+  wait(6s)
+  expect says(tab) == "And that's the dance. Stomp to start another."
+}
