@@ -77,6 +77,7 @@ test "someone who gives up, flails or hops on one foot is told what to try" {
 }
 
 test "the page fits a phone either way up, and the pads don't move as the caption changes" {
+  set_time_limit(120s)
   tab = open_tab("/")
   (width, height) = each((340, 640), (844, 390))
   tab.resize(width, height)

@@ -1,7 +1,9 @@
 .ribbon { display: flex; gap: .5rem; align-items: center; padding-inline: .9rem .5rem; border-radius: .9rem; background: var(--shelf) }
 .lanes { display: grid; color: var(--faint); font-size: .8rem; line-height: 30px }
 
-svg { flex: 1; min-width: 0; height: 60px; mask-image: linear-gradient(to right, transparent, black 12%) }
+/* A narrow screen shows fewer seconds, so that the beats have room. */
+.window { display: flex; flex: 1; justify-content: end; overflow: hidden; mask-image: linear-gradient(to right, transparent, black 12%) }
+svg { flex: none; width: max(100%, 26rem); max-width: none; height: 60px }
 line { stroke: var(--meter); stroke-width: 1.5 }
 .rule { stroke: var(--edge) }
 circle { fill: var(--foot) }

@@ -7,23 +7,25 @@ pub view Ribbon() {
 
   <div class="ribbon">
     <div class="lanes" aria-hidden="true"><span>"You"</span><span>"Band"</span></div>
-    <svg role="img" aria-label="Your stomps, above the band's beats">
-      <line class="rule" x2="100%" y1="16" y2="16"/>
-      for i, beat in vat.trail.beats key i {
-        <g class="meter-{beat.meter.name}" class.downbeat={beat.place == 0}>
-          if beat.place == 0 {
-            <line x1="{across(beat.time)}%" x2="{across(beat.time)}%" y2="35"/>
-          }
-          <text x="{across(beat.time)}%" y="51" rotate="{9 * beat.stumble}">
-            "{beat.place + 1}"
-          </text>
-        </g>
-      }
-      for i, stomp in vat.trail.stomps key i {
-        radius = if stomp.foot == :heavy { 8 } else { 5 }
-        <circle class="foot-{stomp.foot.name}" cx="{across(stomp.time)}%" cy="16" r={radius}/>
-      }
-    </svg>
+    <div class="window">
+      <svg role="img" aria-label="Your stomps, above the band's beats">
+        <line class="rule" x2="100%" y1="16" y2="16"/>
+        for i, beat in vat.trail.beats key i {
+          <g class="meter-{beat.meter.name}" class.downbeat={beat.place == 0}>
+            if beat.place == 0 {
+              <line x1="{across(beat.time)}%" x2="{across(beat.time)}%" y2="35"/>
+            }
+            <text x="{across(beat.time)}%" y="51" rotate="{9 * beat.stumble}">
+              "{beat.place + 1}"
+            </text>
+          </g>
+        }
+        for i, stomp in vat.trail.stomps key i {
+          radius = if stomp.foot == :heavy { 8 } else { 5 }
+          <circle class="foot-{stomp.foot.name}" cx="{across(stomp.time)}%" cy="16" r={radius}/>
+        }
+      </svg>
+    </div>
     <p class="tempo">
       <strong>
         if @tempo is some(tempo) { "{tempo}" } else { "–" }
