@@ -88,3 +88,25 @@ test "the page fits a phone either way up, and the pads don't move as the captio
   expect tab.bounding_box("Light foot") == pad
   expect not tab.overflows_horizontally(css("html"))
 }
+
+test "two thumbs at once both sound, and a touch that's interrupted does no harm" {
+  tab = open_tab("/")
+  tab.finger_down("Heavy foot", 30.0, 30.0)
+  tab.finger_down("Light foot", 30.0, 30.0, finger: 2)
+  expect Speaker.stomps == [:heavy, :light]
+  tab.cancel_touch()
+  tab.tap("Light foot")
+  expect Speaker.stomps == [:heavy, :light, :light]
+}
+
+test "a band that's left in a hidden tab finishes by itself" {
+  tab = open_tab("/")
+  tread(tab, "fj".repeat(8))
+  tab.hide()
+  wait(1m)
+  played = Speaker.notes.size
+  tab.show()
+  wait(1s)
+  expect Speaker.notes.size == played and tab.count(css(".neighbor.playing")) == 0
+  expect says(tab) == "And that's the dance. Stomp to start another."
+}

@@ -12,8 +12,18 @@ pub live wines = @saved.value
 // The bottle whose label is being read.
 pub var in_hand: Wine? = none
 
+var unshelved: Wine? = none
+
 pub fn store(wine: Wine) {
   pick_up(wine)
+  @unshelved = wine
+}
+
+// Saving can be slow and can run other code, so it's kept out of the way of a stomp.
+task shelve {
+  run while @unshelved is not none
+
+  wine = @unshelved.take() else return
   @saved.change(shelf => {
     shelf.insert(0, wine)
     shelf.truncate(shelf_size)

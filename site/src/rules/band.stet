@@ -40,6 +40,8 @@ pub type Band {
   pub readonly latest: Beat,
   settled_at: F64,
 }
+  // The beat that's sounded is the one that the score has just recorded.
+  claim @latest.meter == @score.meter() and @latest.place == @score.beats_played() - 1
 
 // The bassist comes in on the dancer's next downbeat, if that's due by `until`.
 pub fn strike_up(ear: Ear, until: F64) -> Band? {
@@ -59,6 +61,21 @@ pub fn Band.note_leader(edit self, leader: Meter) { @score.note_leader(leader) }
 
 // Plays the next beat if it's due by `until`. Up to then, each stomp can still move it.
 pub fn Band.play_next(edit self, ear: Ear, until: F64) -> Cue? {
+  // A listener never hears a bar cut short or run over, not even the last one.
+  spec was_bar_full = old @latest.place == old @latest.meter.beats - 1
+  claim match result {
+    some(:beat(beat)) if was_bar_full => beat.place == 0
+    some(:beat(beat)) => beat.place == old @latest.place + 1 and beat.meter == old @latest.meter
+    some(:closing_chord(_)) => was_bar_full
+    none => true
+  }
+
+  claim if result is some(:beat(beat)) {
+    identical(beat, @latest)
+  } else {
+    identical(self, old self)
+  }
+
   guess = try ear.leader()
   is_stumbling = @latest.stumble > 0 and ear.has_stopped_by(@latest.time)
   (time, wanted) = if is_stumbling {

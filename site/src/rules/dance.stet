@@ -16,6 +16,11 @@ pub type Dance {
 pub fn Dance.new() -> Dance { Dance {} }
 
 pub fn Dance.stomp(edit self, stomp: Stomp) {
+  // The score is told of every change of leader.
+  claim if @band is some(band) and @ear.leader() is some(leader) {
+    band.score.bars[band.score.bars.size - 1].leaders.last() == leader.meter()
+  }
+
   @stomp_count += 1
   @ear.hear(stomp)
   leader = @ear.leader() else return
