@@ -7,6 +7,7 @@ import ./sound/speaker { Speaker }
 pub data Recorder { stomps: List<Foot> = [], notes: List<Note> = [] }
 
 pub Recorder is Speaker {
+  fn tune_up(self) {}
   fn wake(self) {}
   fn stomp(edit self, foot: Foot) { @stomps.push(foot) }
   fn play(edit self, notes: [Note]) { @notes.extend(notes) }

@@ -91,7 +91,7 @@ task animate {
 }
 
 // Building the instruments takes a moment, which the first stomp shouldn't have to wait for.
-task tune_up { Speaker.wake() }
+task tune_up { Speaker.tune_up() }
 
 // Events and frames are timed by this clock too.
 pub fn clock() -> F64 { window.performance.now() }

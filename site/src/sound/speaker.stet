@@ -5,7 +5,9 @@ import ../rules/step { Foot }
 import ./synth { Synth }
 
 pub port Speaker {
-  // Gets ready to sound. A browser only agrees once the player has done something.
+  tune_up()
+
+  // Asks to be heard. A browser only agrees once the player has done something.
   wake()
 
   // A stomp has no time, since it can only sound now.
@@ -18,6 +20,8 @@ var audio: (AudioContext, Synth)? = none
 pub data WebSpeaker {}
 
 pub WebSpeaker is Speaker {
+  fn tune_up(self) { build_audio() }
+
   fn wake(self) { wake_audio() }
 
   fn stomp(self, foot: Foot) {
@@ -40,12 +44,14 @@ pub WebSpeaker is Speaker {
 
 fn current_audio() -> (AudioContext, Synth)? { @audio }
 
-fn wake_audio() {
+fn build_audio() {
   if @audio is none and window.supports("AudioContext") {
     context = AudioContext(latency_hint: :interactive)
     @audio = (context, Synth(context))
   }
+}
 
+fn wake_audio() {
   if @audio is some((context, _)) and context.state != :running { resume(context) }
 }
 
