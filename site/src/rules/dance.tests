@@ -195,3 +195,9 @@ test "in a medley, each new meter has led for two whole bars" (
   marks = medley.map(((motif, repeats)) => motifs[motif].repeat(repeats)).join("")
   expect_lawful(stomps("Hl".repeat(10) + marks, wobble: 15.0, seed: seed))
 }
+
+test "the band plays on in two until the first bar of seven comes round" {
+  performance = perform(stomps("Hl".repeat(10) + "HllHlHl".repeat(4)))
+  expect performance.between(8000.0, 14_000.0).map(beat => "{beat.meter.beats}").join("")
+    == "2".repeat(14) + "7"
+}
