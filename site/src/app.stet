@@ -12,7 +12,7 @@ with Speaker = WebSpeaker {}
 
 view Page() {
   <main class="dark" on.keydown={feet.press_key(event)}>
-    <div class="stage">
+    <div class="stage" id="stage">
       <Scene/>
       <h1>"The Grape Stomping Band"</h1>
       <Label/>

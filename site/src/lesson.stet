@@ -20,6 +20,7 @@ var ends_at = 0.0
 pub fn show(chosen: Meter) {
   @meter = chosen
   @ends_at = vat.clock() + lesson_ms
+  Window.scroll_into_view("stage")
 }
 
 pub fn stop() { @meter = none }

@@ -1,4 +1,4 @@
-import test_tabs { css, open_tab, wait }
+import test_tabs { becomes_true, css, open_tab, wait }
 import ./player { Recorder, says }
 import ./sound/speaker { Speaker }
 
@@ -40,4 +40,11 @@ test "a lesson stops when it's told to, or when the player takes over" {
   wait(3s)
   expect Speaker.stomps.size == count
   expect not tab.is_visible("She's showing you. Stomp to take over.")
+}
+
+test "on a phone, a lesson scrolls back up to the vat" {
+  tab = open_tab("/")
+  tab.resize(390, 640)
+  tab.click("Show me seven")
+  expect becomes_true(1s, () => tab.bounding_box(css(".stage")).y == 0.0)
 }
