@@ -106,6 +106,8 @@ fn Band.follow(self, guess: Guess, last_stomp: F64) -> (F64, Meter) {
   downbeat = guess.downbeat_from(earliest)
   if @score.is_at_bar_line() and @would_wait(guess, time, downbeat) {
     (downbeat, guess.meter())
+  } else if @is_overdue(guess.meter()) {
+    (time, guess.meter())
   } else {
     (time, @score.meter())
   }
@@ -117,7 +119,14 @@ fn Band.would_wait(self, guess: Guess, next_beat: F64, downbeat: F64) -> Bool {
 
   // If one more bar of the old meter fits before the downbeat, that's better than a long silence.
   has_room = (downbeat - next_beat) / guess.period > F64(@score.meter().beats) - 0.5
-  @score.bars_led_by(guess.meter()) == 2 and not has_room
+  @score.bars_led_by(guess.meter()) == 2 and (not has_room or @is_overdue(guess.meter()))
+}
+
+// The ear may keep moving a rival's downbeat, so that there's always room for one more bar. But a
+// downbeat that stays put is less than one of its own bars away, so the band fills no more than
+// that.
+fn Band.is_overdue(self, rival: Meter) -> Bool {
+  @score.has_just_led(rival, 2 + (rival.beats - 1) / @score.meter().beats)
 }
 
 fn Band.play_beat(edit self, ear: Ear, time: F64, period: F64, wanted: Meter) {

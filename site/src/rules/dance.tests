@@ -201,3 +201,12 @@ test "the band plays on in two until the first bar of seven comes round" {
   expect performance.between(8000.0, 14_000.0).map(beat => "{beat.meter.beats}").join("")
     == "2".repeat(14) + "7"
 }
+
+// The ear knows none of these steps. It's sure that they're in seven, but keeps changing its mind
+// about where the bar begins, so the downbeat always seems to be a bar or more away.
+test "the band changes to seven even if it can't settle on the downbeat" {
+  (first, second) = (each("Hl", "Hll"), each("HlllHll", "HllHlll", "HHllHll", "HllHllH"))
+  heard = stomps(first.repeat(21 / first.size) + second.repeat(8))
+  expect perform(heard).meters() == [first.size, 7]
+  expect_lawful(heard)
+}

@@ -61,6 +61,12 @@ pub fn Score.bars_led_by(self, meter: Meter) -> Int {
   if whole < 2 or not @bars[whole - 2].was_led_by(meter) { 1 } else { 2 }
 }
 
+// Whether this is a bar line, and a guess led all through this many bars before it.
+pub fn Score.has_just_led(self, meter: Meter, count: Size) -> Bool {
+  if not @is_at_bar_line() or @bars.size < count { return false }
+  @bars[@bars.size - count..].all(bar => bar.was_led_by(meter))
+}
+
 // Records which guess leads now. Nothing that was played is changed.
 pub fn Score.note_leader(edit self, leader: Meter) {
   claim @bar().leaders.last() == leader
