@@ -59,6 +59,17 @@ pub fn strike_up(ear: Ear, until: F64) -> Band? {
 
 pub fn Band.note_leader(edit self, leader: Meter) { @score.note_leader(leader) }
 
+// The most whole bars that a rival ever has to lead for: its two, and those that fill the wait for
+// its downbeat.
+pub spec fn longest_lead(playing: Meter, rival: Meter) -> Int {
+  match (playing, rival) {
+    (:two, :three) => 3
+    (:three, :seven) => 4
+    (:two, :seven) => 5
+    else => 2
+  }
+}
+
 // Plays the next beat if it's due by `until`. Up to then, each stomp can still move it.
 pub fn Band.play_next(edit self, ear: Ear, until: F64) -> Cue? {
   // A listener never hears a bar cut short or run over, not even the last one.
@@ -74,6 +85,14 @@ pub fn Band.play_next(edit self, ear: Ear, until: F64) -> Cue? {
     identical(beat, @latest)
   } else {
     identical(self, old self)
+  }
+
+  // A dancer who keeps to a new step is never left with a band that plays the old one.
+  claim if result is some(:beat(beat)) and ear.leader() is some(leader) {
+    bars = longest_lead(old @latest.meter, leader.meter())
+    has_waited = was_bar_full and (old @score).ends_with_lead(leader.meter(), bars)
+    has_stopped = ear.has_stopped_by(old @latest.time) or ear.has_stopped_by(beat.time)
+    if has_waited and not has_stopped { beat.meter == leader.meter() }
   }
 
   guess = try ear.leader()

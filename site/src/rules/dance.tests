@@ -210,3 +210,21 @@ test "the band changes to seven even if it can't settle on the downbeat" {
   expect perform(heard).meters() == [first.size, 7]
   expect_lawful(heard)
 }
+
+test "the band changes on the dancer's first downbeat after the rival's two bars" {
+  (first, second) = (each("Hl", "Hll", "HllHlHl"), each("Hl", "Hll", "HllHlHl"))
+  if first == second { return }
+
+  // The dancer may break off the old step anywhere in its bar.
+  turn = 42 + each(0..first.size)
+  performance = perform(stomps(first.repeat(30)[..turn] + second.repeat(42 / second.size)))
+  beats = performance.beats
+  last_behind = performance.leads.find_last_where(lead => lead.1?.beats != second.size) else 0
+  played = performance.leads[last_behind + 1].0
+  bar_line = beats[played..].first_where(beat => beat.place == 0) else panic("the band plays on")
+
+  earned = (bar_line.time / 400.0).round().to_int_clamped() + 2 * first.size
+  due = earned + (turn - earned).floor_mod(second.size)
+  change = beats.first_where(beat => beat.meter.beats == second.size)
+  expect change.map(beat => (beat.time / 400.0).round()) == F64(due)
+}

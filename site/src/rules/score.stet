@@ -53,6 +53,11 @@ pub fn Score.rival(self) -> Meter? {
   if leader == @meter() { none } else { leader }
 }
 
+// Whether one guess, and no other, has led in each of the last few bars.
+pub spec fn Score.ends_with_lead(self, meter: Meter, count: Int) -> Bool {
+  count <= @bars.size and every i in @bars.size - count..@bars.size { @bars[i].was_led_by(meter) }
+}
+
 // How many whole bars running a guess has led for, counting no further than two.
 pub fn Score.bars_led_by(self, meter: Meter) -> Int {
   if not @bar().was_led_by(meter) { return 0 }
@@ -81,7 +86,7 @@ pub fn Score.note_leader(edit self, leader: Meter) {
 // Plays one more beat. The band asks for the meter that it wants, and gets it only at a bar line,
 // once that meter has led for two bars.
 pub fn Score.play_beat(edit self, time: F64, wanted: Meter) {
-  spec is_earned = old @is_at_bar_line() and old @bars_led_by(wanted) == 2
+  spec is_earned = old @is_at_bar_line() and old @ends_with_lead(wanted, 2)
   claim @meter() == if is_earned { wanted } else { old @meter() }
   claim if old @is_at_bar_line() {
     @bars.size == old @bars.size + 1 and @beats_played() == 1
