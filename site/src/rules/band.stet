@@ -3,7 +3,7 @@ import ./ear { Ear }
 import ./guess { Guess }
 import ./lineup { Lineup, Neighbor, next_lineup }
 import ./meter { Meter }
-import ./score { Score }
+import ./score { Entry, Score }
 
 // Each neighbor gets this long to be heard before the next one comes or goes.
 const settling_ms = 1800.0
@@ -31,8 +31,14 @@ pub data Beat {
   stumble: Int = 0,
 }
 
+pub spec fn Beat.entry(self) -> Entry { Entry { meter: @meter, place: @place, time: @time } }
+
 // The closing chord comes after the last bar line, and belongs to no bar.
 pub type Cue = beat(Beat) | closing_chord(Beat)
+
+pub spec fn Cue.entries(self) -> List<Entry> {
+  if self is :beat(beat) { [beat.entry()] } else { [] }
+}
 
 pub type Band {
   pub readonly score: Score,
@@ -46,6 +52,11 @@ pub type Band {
 // The bassist comes in on the dancer's next downbeat, if that's due by `until`.
 pub fn strike_up(ear: Ear, until: F64) -> Band? {
   claim if result is not none { ear.confidence() >= Neighbor.bassist.joins_at }
+  claim if result is some(band) {
+    identical(band.score.entries(), [band.latest.entry()])
+      and band.latest.place == 0
+      and band.score.leader() == ear.leader()?.meter()
+  }
 
   guess = try ear.leader()
   if ear.confidence() < Neighbor.bassist.joins_at { return none }
@@ -57,7 +68,12 @@ pub fn strike_up(ear: Ear, until: F64) -> Band? {
   Band { score: Score(guess.meter(), time), first, latest: first, settled_at: time + settling_ms }
 }
 
-pub fn Band.note_leader(edit self, leader: Meter) { @score.note_leader(leader) }
+pub fn Band.note_leader(edit self, leader: Meter) {
+  claim identical(self, Band { ..old self, score: @score })
+  claim @score.has_noted(leader, old @score)
+
+  @score.note_leader(leader)
+}
 
 // The most whole bars that a rival ever has to lead for: its two, and those that fill the wait for
 // its downbeat.
@@ -82,10 +98,13 @@ pub fn Band.play_next(edit self, ear: Ear, until: F64) -> Cue? {
   }
 
   claim if result is some(:beat(beat)) {
-    identical(beat, @latest)
+    identical(beat, @latest) and identical(@score.entries(), old @score.entries() + [beat.entry()])
   } else {
     identical(self, old self)
   }
+
+  // Only a stomp changes who leads.
+  claim @score.leader() == old @score.leader() and @score.keeps_leaders_of(old @score)
 
   // A dancer who keeps to a new step is never left with a band that plays the old one.
   claim if result is some(:beat(beat)) and ear.leader() is some(leader) {

@@ -1,6 +1,7 @@
 // One dance, from the first stomp to the closing chord.
 import ./band { Band, Cue, strike_up }
 import ./ear { Ear }
+import ./score { Entry }
 import ./step { Stomp }
 
 // A dance that no neighbor has joined is forgotten after this much silence.
@@ -12,13 +13,29 @@ pub type Dance {
   pub readonly stomp_count: Int = 0,
   pub readonly is_over: Bool = false,
 }
+  // The score always knows which guess leads.
+  claim if @band is some(band) and @ear.leader() is some(leader) {
+    band.score.leader() == leader.meter()
+  }
 
-pub fn Dance.new() -> Dance { Dance {} }
+// Every beat that the band has played, in order.
+spec fn Dance.played(self) -> List<Entry> {
+  if @band is some(band) { band.score.entries() } else { [] }
+}
+
+pub fn Dance.new() -> Dance {
+  claim result.played().is_empty()
+
+  Dance {}
+}
 
 pub fn Dance.stomp(edit self, stomp: Stomp) {
+  // The page would never hear of a beat that was played here.
+  claim identical(@played(), old @played()) and @is_over == old @is_over
+
   // The score is told of every change of leader.
   claim if @band is some(band) and @ear.leader() is some(leader) {
-    band.score.bars[band.score.bars.size - 1].leaders.last() == leader.meter()
+    old @band is some(earlier) and band.score.has_noted(leader.meter(), earlier.score)
   }
 
   @stomp_count += 1
@@ -29,6 +46,25 @@ pub fn Dance.stomp(edit self, stomp: Stomp) {
 
 // Returns all that the band plays up to a time, beyond what it has played already.
 pub fn Dance.advance(edit self, until: F64) -> List<Cue> {
+  // Each beat that the band plays is handed over, once and in order.
+  claim identical(@played(), old @played() + result.flat_map(cue => cue.entries()))
+
+  // A band ends with one closing chord, at a bar line, and plays nothing after it.
+  claim if old @is_over { @is_over and result.is_empty() }
+  claim every i in 0..result.size - 1 { result[i] is :beat(_) }
+  claim if @band is some(band) and not old @is_over {
+    @is_over == (result.last() is some(:closing_chord(_)))
+      and if @is_over { band.score.is_at_bar_line() }
+  }
+
+  // Only a stomp adds to the record of who led a bar.
+  claim if old @band is some(earlier) {
+    @band is some(band) and band.score.keeps_leaders_of(earlier.score)
+  }
+
+  // No beat is held back for a later call.
+  claim @is_over or last Dance.next_cue returned none
+
   var cues = List<Cue>()
   while not @is_over {
     cue = @next_cue(until) else break
@@ -44,6 +80,18 @@ pub fn Dance.advance(edit self, until: F64) -> List<Cue> {
 }
 
 fn Dance.next_cue(edit self, until: F64) -> Cue? {
+  claim match result {
+    some(cue) => @band is not none and identical(@played(), old @played() + cue.entries())
+    none => identical(self, old self)
+  }
+
+  claim if result is some(:closing_chord(_)) { @band is some(band) and band.score.is_at_bar_line() }
+  claim if old @band is some(earlier) {
+    @band is some(band) and band.score.keeps_leaders_of(earlier.score)
+  }
+
+  claim identical(self, Dance { ..old self, band: @band })
+
   if edit @band is some(band) { return band.play_next(@ear, until) }
   @band = strike_up(@ear, until)
   :beat(try @band?.latest)

@@ -16,12 +16,20 @@ fn Bar.was_led_by(self, meter: Meter) -> Bool {
   not @leaders.is_empty() and @leaders.all(leader => leader == meter)
 }
 
+// A beat as the score has it, where `place` counts from 0 at the start of its bar.
+pub spec data Entry { meter: Meter, place: Int, time: F64 }
+
+spec fn Bar.entries(self) -> List<Entry> {
+  range_list(0, @beats.size).map(place => Entry { meter: @meter, place, time: @beats[place] })
+}
+
 // The last bar is the one that's being played, and all the others are completed.
 pub type Score { pub readonly bars: List<Bar> }
   claim @bars.size > 0
   // Every completed bar holds exactly its meter's number of beats, and no bar ever holds more.
   claim every i in 0..@bars.size - 1 { @bars[i].beats.size == @bars[i].meter.beats }
   claim every bar in @bars { 1 <= bar.beats.size <= bar.meter.beats }
+  claim every bar in @bars { bar.leaders.size > 0 }
   // A bar is in a new meter only if that meter led all through the two bars before it.
   claim every i in 1..@bars.size {
     if @bars[i].meter != @bars[i - 1].meter {
@@ -32,8 +40,22 @@ pub type Score { pub readonly bars: List<Bar> }
 // Plays the first beat, in the meter that leads.
 pub fn Score.new(leader: Meter, time: F64) -> Score {
   claim result.bars.size == 1 and result.meter() == leader and result.beats_played() == 1
+  claim identical(result.entries(), [Entry { meter: leader, place: 0, time }])
+  claim result.bars[0].leaders == [leader]
 
   Score { bars: [Bar { meter: leader, beats: [time], leaders: [leader] }] }
+}
+
+// Every beat that has been played, in order.
+pub spec fn Score.entries(self) -> List<Entry> { @bars.flat_map(bar => bar.entries()) }
+
+// The guess that the score last heard was leading.
+pub spec fn Score.leader(self) -> Meter? { @bar().leaders.last() }
+
+// Whether the bars of an earlier score still have the leaders that they had then.
+pub spec fn Score.keeps_leaders_of(self, earlier: Score) -> Bool {
+  earlier.bars.size <= @bars.size
+    and every i, bar in earlier.bars { @bars[i].leaders == bar.leaders }
 }
 
 fn Score.bar(self) -> read Bar { @bars[@bars.size - 1] }
@@ -72,9 +94,18 @@ pub fn Score.has_just_led(self, meter: Meter, count: Size) -> Bool {
   @bars[@bars.size - count..].all(bar => bar.was_led_by(meter))
 }
 
+// Whether this is an earlier score that has been told who leads. It has the same beats, and has
+// forgotten no leader. If the lead hasn't changed hands, then a rival's count goes on.
+pub spec fn Score.has_noted(self, leader: Meter, earlier: Score) -> Bool {
+  if earlier.leader() == leader { return identical(self, earlier) }
+  identical(@entries(), earlier.entries())
+    and identical(@bars[..@bars.size - 1], earlier.bars[..earlier.bars.size - 1])
+    and @bar().leaders == earlier.bar().leaders + [leader]
+}
+
 // Records which guess leads now. Nothing that was played is changed.
 pub fn Score.note_leader(edit self, leader: Meter) {
-  claim @bar().leaders.last() == leader
+  claim @leader() == leader and @has_noted(leader, old self)
   claim every earlier in old @bar().leaders { @bar().leaders.has(earlier) }
   claim @bars.size == old @bars.size and @meter() == old @meter()
   claim identical(@bar().beats, old @bar().beats)
@@ -94,7 +125,12 @@ pub fn Score.play_beat(edit self, time: F64, wanted: Meter) {
     @bars.size == old @bars.size and @beats_played() == old @beats_played() + 1
   }
 
-  claim @bar().leaders.last() == old @bar().leaders.last()
+  claim identical(
+    @entries(),
+    old @entries() + [Entry { meter: @meter(), place: @beats_played() - 1, time }],
+  )
+  claim @leader() == old @leader() and @keeps_leaders_of(old self)
+  claim if old @is_at_bar_line() { @bar().leaders.size == 1 }
   claim every i in 0..@bars.size - 1 { identical(@bars[i], (old @bars)[i]) }
 
   if not @is_at_bar_line() {
