@@ -1,4 +1,5 @@
 import ./lesson
+import ./rules/dance { Dance }
 import ./scene/scene { Scene }
 import ./sound/speaker { Speaker, WebSpeaker }
 import ./vat
@@ -9,6 +10,15 @@ import ./views/guesses { Guesses }
 import ./views/ribbon { Ribbon }
 
 with Speaker = WebSpeaker {}
+
+// No other code can take beats from the band, or sound them again.
+claim never uses Dance.advance except [vat.play_until]
+claim never uses vat.sound except [vat.play_until]
+claim never uses Speaker.play except [vat.sound]
+
+// The band hears no stomp that hasn't sounded, and none sounds without the band's hearing it.
+claim never uses Dance.stomp except [vat.stomp]
+claim never uses Speaker.stomp except [vat.stomp]
 
 view Page() {
   <main class="dark" on.keydown={feet.press_key(event)}>

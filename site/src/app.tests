@@ -63,6 +63,29 @@ test "the bass that's heard keeps the player's time" {
   }
 }
 
+test "a listener hears every beat of every bar, once and on the player's stomp" {
+  (keys, bar) = each(("fj", "Op"), ("fjj", "Opp"), ("fjjfjfj", "OppOpOp"))
+  tab = open_tab("/")
+  tab.set_frame_rate(2)
+  tread(tab, keys.repeat(42 / keys.size))
+  wait(10s)
+
+  // An "oom" is one loud note, and a "pah" is two soft ones.
+  var loudness_at = Map<Int, List<F64>>()
+  for note in Speaker.notes.filter(it => it.voice == :bass) {
+    loudness_at.get_or_insert(note.time.round().to_int_clamped(), []).push(note.loudness)
+  }
+
+  heard = loudness_at.map((_, levels) => {
+    if levels == [1.0] { "O" } else if levels == [0.35, 0.35] { "p" } else { "?" }
+  })
+
+  // The last "oom" is the closing chord's.
+  expect heard.join("") == bar.repeat(heard.size / bar.size) + "O"
+  expect loudness_at.keys().filter(time => 5600 <= time < 16_800)
+    == List.filled_by(28, i => 5600 + 400 * i)
+}
+
 test "someone who gives up, flails or hops on one foot is told what to try" {
   tab = open_tab("/")
   for i in 0..14 {

@@ -2,7 +2,7 @@
 import browser
 import ./cellar
 import ./music/arrangement
-import ./rules/band { Beat }
+import ./rules/band { Beat, Cue }
 import ./rules/dance { Dance }
 import ./rules/ear { Percent }
 import ./rules/step { Foot, Stomp }
@@ -43,6 +43,10 @@ pub live confidence: Percent = if @is_dancing { @dance.ear.confidence() } else {
 pub fn stomp(foot: Foot, time: F64, stomper: Stomper) {
   claim Speaker.stomp.calls.size == 1
   claim before Speaker.stomp(sounded) { sounded == foot and Speaker.play never called }
+  claim Dance.stomp.calls.size == 1
+  claim before Dance.stomp(_, heard) {
+    identical(heard, Stomp { time, foot }) and Speaker.stomp called
+  }
 
   Speaker.stomp(foot)
   play_until(time)
@@ -55,13 +59,34 @@ pub fn stomp(foot: Foot, time: F64, stomper: Stomper) {
 }
 
 fn play_until(time: F64) {
-  for cue in @dance.advance(time) {
-    earliest = clock() - stale_ms
-    Speaker.play(arrangement.notes(cue).filter(note => note.time >= earliest))
+  // All that the band plays is sounded once, and the clock says what's too late.
+  claim Dance.advance.calls.size == 1 and sound.calls.size == 1
+  claim before sound(sounded, present) {
+    last Dance.advance returned played
+      and identical(sounded, played)
+      and last clock returned reading
+      and identical(present, reading)
+  }
+
+  cues = @dance.advance(time)
+  sound(cues, clock())
+  for cue in cues {
     match cue {
       :beat(beat) => @trail.beats.push(beat)
       :closing_chord(chord) => finish(chord)
     }
+  }
+}
+
+fn sound(cues: [Cue], present: F64) {
+  // The speaker gets every note, once and in order, apart from those that are over 150 ms late.
+  claim identical(
+    Speaker.play.calls.map(call => call.args.notes),
+    cues.map(cue => arrangement.notes(cue).filter(note => note.time >= present - 150.0)),
+  )
+
+  for cue in cues {
+    Speaker.play(arrangement.notes(cue).filter(note => note.time >= present - stale_ms))
   }
 }
 

@@ -21,6 +21,9 @@ pub data Note {
 const quickest_divided_beat = 260.0
 
 pub fn notes(cue: Cue) -> List<Note> {
+  // No beat is silent, so a bar that's whole in the score is whole to a listener.
+  claim result.first() is some(note) and note.voice == :bass and note.loudness >= 0.3
+
   match cue {
     :beat(beat) => players(beat)
       .flat_map(player => part(player, beat).map(note => fumbled(note, player, beat.stumble)))
@@ -29,6 +32,8 @@ pub fn notes(cue: Cue) -> List<Note> {
 }
 
 fn players(beat: Beat) -> List<Neighbor> {
+  claim result.first() == :bassist
+
   Neighbor.all.filter(neighbor => neighbor.is_among(beat.players))
 }
 
@@ -42,6 +47,11 @@ fn part(player: Neighbor, beat: Beat) -> List<Note> {
 
 // The bass goes "oom" under the accents, and plucks two high strings for each "pah".
 fn bass_part(beat: Beat) -> List<Note> {
+  claim result.size > 0
+  claim every note in result {
+    note.voice == :bass and note.loudness >= 0.3 and identical(note.time, beat.time)
+  }
+
   chord = measure(beat.meter, beat.bar).chord
   if is_accented(beat.meter, beat.place) {
     is_same_chord = beat.bar % 2 == 1 and measure(beat.meter, beat.bar - 1).chord == chord

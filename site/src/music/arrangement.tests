@@ -19,6 +19,20 @@ test "only those who have climbed in are heard" {
   expect voices.has(:fiddle) == (beat.players == 3)
 }
 
+test "the bass marks every beat of every tune, and no note strays into another beat" {
+  (meter, players) = (each(Meter.two, Meter.three, Meter.seven), each(1, 2, 3))
+  period = each(120.0, 400.0, 1500.0)
+  for bar in 0..32 {
+    for place in 0..meter.beats {
+      played = notes(:beat(Beat { time: 1000.0, period, meter, bar, place, players }))
+      expect played.any(
+        note => note.voice == :bass and note.time == 1000.0 and note.length >= 120.0
+      )
+      expect played.all(note => 1000.0 <= note.time < 1000.0 + period)
+    }
+  }
+}
+
 test "the tambourine marks seven as three, two and two" {
   struck = [0, 1, 2, 3, 4, 5, 6].filter(place => heard(full_band(:seven, 0, place), :skin).size > 0)
   expect struck == [0, 3, 5]
