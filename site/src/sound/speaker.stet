@@ -25,22 +25,55 @@ pub WebSpeaker is Speaker {
   fn wake(self) { wake_audio() }
 
   fn stomp(self, foot: Foot) {
+    // Wherever there's Web Audio, the foot's sound starts at the audio clock's present time.
+    claim Synth.stomp.calls.size == if current_audio returned none { 0 } else { 1 }
+    claim before Synth.stomp(_, sounded, at) {
+      sounded == foot and last audio_time returned present and identical(at, present)
+    }
+
     wake_audio()
     (context, synth) = current_audio() else return
-    synth.stomp(foot, context.current_time)
+    synth.stomp(foot, audio_time(context))
   }
 
   fn play(self, notes: [Note]) {
+    // While the audio clock runs, each note is started once, for the time at which it's due.
+    claim current_audio returned none
+      or is_running returned false
+      or Synth.play.calls.size == notes.size
+    claim before Synth.play(_, note, at) {
+      identical(notes.get(Synth.play.calls.size), some(note))
+        and last audio_time returned audio_now
+        and last page_time returned now
+        and identical(at, start_time(note.time, now, audio_now))
+    }
+
     (context, synth) = current_audio() else return
 
     // While the audio clock is stopped, notes would pile up, and then all sound together.
-    if context.state != :running { return }
-    (audio_now, now) = (context.current_time, window.performance.now())
-    for note in notes {
-      synth.play(note, audio_now + max(note.time - now, 0.0) / 1000.0)
-    }
+    if not is_running(context) { return }
+    (audio_now, now) = (audio_time(context), page_time())
+    for note in notes { synth.play(note, start_time(note.time, now, audio_now)) }
   }
 }
+
+// Turns a time on the page's clock, in milliseconds, into one on the audio clock, in seconds.
+fn start_time(due: F64, now: F64, audio_now: F64) -> F64 {
+  // A note waits until it's due, to within a microsecond, and one that's late doesn't wait at all.
+  // These limits are over a hundred days.
+  claim if 0.0 <= due <= 1e10 and 0.0 <= now <= 1e10 and 0.0 <= audio_now <= 1e7 {
+    heard_at = now + 1000.0 * (result - audio_now)
+    (heard_at - max(due, now)).abs() <= 0.001
+  }
+
+  audio_now + max(due - now, 0.0) / 1000.0
+}
+
+fn audio_time(context: AudioContext) -> F64 { context.current_time }
+
+fn is_running(context: AudioContext) -> Bool { context.state == :running }
+
+fn page_time() -> F64 { window.performance.now() }
 
 fn current_audio() -> (AudioContext, Synth)? { @audio }
 
@@ -52,7 +85,7 @@ fn build_audio() {
 }
 
 fn wake_audio() {
-  if @audio is some((context, _)) and context.state != :running { resume(context) }
+  if @audio is some((context, _)) and not is_running(context) { resume(context) }
 }
 
 // A request that the browser isn't ready to grant stays open, so it mustn't block the next one.

@@ -1,6 +1,10 @@
 import test_tabs { open_tab, wait }
 import ../player { says }
 
+expect start_time(5125.0, 5000.0, 2.0) == 2.125
+expect start_time(5000.0, 5000.0, 2.0) == 2.0
+expect start_time(4900.0, 5000.0, 2.0) == 2.0
+
 // The other page tests use a recorder. Here, a call that Web Audio refuses would be a panic.
 test "the real instruments get through a whole dance" with test_tabs {
   set_time_limit(120s)
