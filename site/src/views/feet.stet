@@ -9,7 +9,21 @@ fn stomp(foot: Foot, time: F64) {
   lesson.stop()
 }
 
+// What a key says comes before where it is.
+spec fn stomps(event: KeyEvent, foot: Foot) -> Bool {
+  if event.ctrl or event.meta or event.alt or event.repeat { return false }
+  key = event.key.lower_ascii()
+  if key == "f" or key == "arrowleft" { return foot == :heavy }
+  if key == "j" or key == "arrowright" { return foot == :light }
+  event.code == if foot == :heavy { "KeyF" } else { "KeyJ" }
+}
+
 pub fn press_key(event: KeyEvent) {
+  // A foot's key sounds that foot once, and no other key sounds at all.
+  claim Speaker.stomp.calls.size
+    == if stomps(event, :heavy) or stomps(event, :light) { 1 } else { 0 }
+  claim before Speaker.stomp(foot) { stomps(event, foot) }
+
   if event.ctrl or event.meta or event.alt { return }
   foot = foot_for(event.key.lower_ascii(), event.code) else return
   event.prevent_default()
