@@ -1,0 +1,79 @@
+#!/usr/bin/env node
+// Listens to the built page in Chromium, with its real speaker and instruments. A page test can't
+// hear those, freeze the page or change its keyboard. Each function that's passed to `site.run`
+// runs in the page, where support/studio.js provides `studio`.
+import assert from "node:assert/strict"
+import { readFile } from "node:fs/promises"
+import { after, test } from "node:test"
+import { openSite } from "./support/chromium.mjs"
+
+const prelude = await readFile(new URL("support/studio.js", import.meta.url), "utf8")
+const site = await openSite(process.env.SITE, prelude)
+after(() => site.close())
+
+const firstStomp = 10_000
+const audible = 0.02
+
+// At this tempo the band plays nothing between its beats.
+const period = 250
+
+const beatsFrom = (first, end) =>
+  Array.from({ length: end - first }, (_, i) => firstStomp + (first + i) * period)
+const timesOf = sounds => [...new Set(sounds.map(sound => sound.time))].sort((a, b) => a - b)
+
+// The limiter looks 6 ms ahead, and a stomp takes 3 ms to swell.
+test("each stomp can be heard within 15 ms, even a visit's first", async () => {
+  const peaks = await site.run(async () => {
+    const spans = []
+    for (const key of "jfj") {
+      spans.push([studio.now(), studio.now() + 15])
+      await studio.press(key)
+      await studio.wait(3500)
+    }
+    return studio.peaks(spans)
+  })
+  assert.ok(Math.min(...peaks) > audible, `the peaks are ${peaks}`)
+})
+
+test("a stomp starts at once, wherever it falls among the band's notes", async () => {
+  const delays = await site.run(async period => {
+    await studio.tread("fj".repeat(12), period)
+    const found = []
+    for (const gap of [0, 0, 3, 60, 137, 400, 1100, 1900]) {
+      await studio.wait(gap)
+      const sounds = await studio.press("j")
+      found.push(Math.min(...sounds.map(sound => sound.time)) - studio.now())
+    }
+    return found
+  }, period)
+  assert.deepEqual(delays, Array(8).fill(0))
+})
+
+for (const keys of ["fj", "fjj", "fjjfjfj"]) {
+  test(`in ${keys.length}, the band sounds on each beat and nowhere else`, async () => {
+    const sounds = await site.run(
+      (keys, period) => studio.tread(keys, period),
+      keys.repeat(42 / keys.length),
+      period,
+    )
+    const entrance = (timesOf(sounds)[0] - firstStomp) / period
+    assert.ok(entrance <= 14 && entrance % keys.length === 0, `it came in on beat ${entrance}`)
+    assert.deepEqual(timesOf(sounds), beatsFrom(entrance, 43))
+  })
+}
+
+test("each beat of a bar in seven can be heard in the recording", async () => {
+  const spans = beatsFrom(14, 21).flatMap(beat => [[beat - 30, beat], [beat, beat + 30]])
+  const peaks = await site.run(
+    async (period, spans) => {
+      await studio.tread("fjjfjfj".repeat(3), period)
+      return studio.peaks(spans)
+    },
+    period,
+    spans,
+  )
+  for (let place = 0; place < 7; place++) {
+    const [before, on] = peaks.slice(2 * place)
+    assert.ok(on > before + audible, `beat ${place + 1} goes from ${before} to ${on}`)
+  }
+})

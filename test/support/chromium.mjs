@@ -1,0 +1,88 @@
+// Serves the built site on the loopback address, and drives Chromium through its DevTools pipe.
+import { spawn } from "node:child_process"
+import { once } from "node:events"
+import { mkdtemp, readFile, rm } from "node:fs/promises"
+import { createServer } from "node:http"
+import { tmpdir } from "node:os"
+import { extname, join } from "node:path"
+
+const types = { ".html": "text/html", ".js": "text/javascript", ".css": "text/css" }
+const timeLimitMs = 300_000
+
+async function serve(folder) {
+  const server = createServer(async (request, response) => {
+    const { pathname } = new URL(request.url, "http://127.0.0.1")
+    const file = join(folder, pathname === "/" ? "index.html" : pathname)
+    const body = await readFile(file).catch(() => null)
+    response.writeHead(body ? 200 : 404, { "content-type": types[extname(file)] ?? "text/plain" })
+    response.end(body)
+  })
+  await once(server.listen(0, "127.0.0.1"), "listening")
+  return server
+}
+
+// `prelude` is a script that runs before the page's own, at each load.
+export async function openSite(folder, prelude) {
+  const server = await serve(folder)
+  const profile = await mkdtemp(join(tmpdir(), "grapes-"))
+  const flags = ["--headless", "--remote-debugging-pipe", `--user-data-dir=${profile}`]
+  flags.push("--disable-background-networking", "--disable-dev-shm-usage")
+  if (process.env.STET_NO_BROWSER_SANDBOX === "1") flags.push("--no-sandbox")
+  const chromium = spawn(process.env.CHROME_PATH ?? process.env.CHROME ?? "chromium", flags, {
+    stdio: ["ignore", "ignore", "ignore", "pipe", "pipe"],
+    timeout: timeLimitMs,
+  })
+  const endedEarly = () => {
+    throw new Error("Chromium ended before the tests did")
+  }
+  chromium.on("exit", endedEarly)
+
+  // A reply is awaited by its id, and an event by its name.
+  const awaited = new Map()
+  const arrival = key => new Promise(resolve => awaited.set(key, resolve))
+  let unread = ""
+  chromium.stdio[4].setEncoding("utf8").on("data", chunk => {
+    const texts = (unread + chunk).split("\0")
+    unread = texts.pop()
+    for (const message of texts.map(text => JSON.parse(text))) {
+      awaited.get(message.id ?? message.method)?.(message)
+    }
+  })
+
+  let lastId = 0
+  async function call(method, params = {}, sessionId) {
+    const id = ++lastId
+    chromium.stdio[3].write(JSON.stringify({ id, method, params, sessionId }) + "\0")
+    const { result, error } = await arrival(id)
+    if (error) throw new Error(`${method}: ${error.message}`)
+    return result
+  }
+
+  const { targetId } = await call("Target.createTarget", { url: "about:blank" })
+  const { sessionId } = await call("Target.attachToTarget", { targetId, flatten: true })
+  await call("Page.enable", {}, sessionId)
+  await call("Page.addScriptToEvaluateOnNewDocument", { source: prelude }, sessionId)
+
+  return {
+    // Loads the page afresh, and runs a function in it. That can use its arguments, but nothing
+    // else from this side.
+    async run(steps, ...args) {
+      const loaded = arrival("Page.loadEventFired")
+      await call("Page.navigate", { url: `http://127.0.0.1:${server.address().port}/` }, sessionId)
+      await loaded
+      const expression = `studio.ready().then(() => (${steps})(...${JSON.stringify(args)}))`
+      const options = { expression, awaitPromise: true, returnByValue: true }
+      const { result, exceptionDetails } = await call("Runtime.evaluate", options, sessionId)
+      if (exceptionDetails) throw new Error(exceptionDetails.exception.description)
+      return result.value
+    },
+
+    async close() {
+      const ended = once(chromium.off("exit", endedEarly), "exit")
+      call("Browser.close")
+      await ended
+      server.close()
+      await rm(profile, { recursive: true, force: true, maxRetries: 10 })
+    },
+  }
+}

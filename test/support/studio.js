@@ -1,0 +1,131 @@
+// Runs in the page, before its own script. It gives the page a clock that moves only when a test
+// says so, and an audio context that records, so no result depends on how busy the machine is.
+// Every time that a test sees is in milliseconds on the page's clock.
+{
+  const sampleRate = 24_000
+  const recordedSeconds = 8
+  const frameMs = 500
+
+  const realTimeout = window.setTimeout.bind(window)
+  const settle = () => scheduler.yield()
+
+  // This starts well after 0, so that the page's clock can't be mistaken for the audio clock.
+  let now = 10_000
+  let lastTimer = 0
+  const timers = new Map()
+  performance.now = () => now
+  Object.defineProperty(Event.prototype, "timeStamp", { get: () => now })
+  window.setTimeout = (run, delay = 0, ...args) => {
+    timers.set(++lastTimer, { due: now + delay, run: () => run(...args) })
+    return lastTimer
+  }
+  window.requestAnimationFrame = draw => setTimeout(() => draw(now), frameMs)
+  window.clearTimeout = window.cancelAnimationFrame = id => timers.delete(id)
+
+  // As in a browser, the audio clock stands still until the page asks for sound.
+  let audio
+  window.AudioContext = class extends OfflineAudioContext {
+    wokenAt = null
+    interruptedAt = null
+
+    constructor() {
+      super(1, recordedSeconds * sampleRate, sampleRate)
+      audio = this
+    }
+
+    get state() {
+      return this.wokenAt === null || this.interruptedAt !== null ? "suspended" : "running"
+    }
+
+    get currentTime() {
+      return ((this.interruptedAt ?? now) - (this.wokenAt ?? now)) / 1000
+    }
+
+    async resume() {
+      this.wokenAt ??= now
+    }
+  }
+
+  let started = []
+  let isMuted = false
+  for (const { prototype } of [AudioScheduledSourceNode, AudioBufferSourceNode]) {
+    const start = prototype.start
+    prototype.start = function (at = 0, ...rest) {
+      const time = Math.round(now + 1000 * Math.max(at - audio.currentTime, 0))
+      started.push({ time, pitch: this.frequency?.value })
+      if (!isMuted) start.call(this, at, ...rest)
+      else this.stop = () => {}
+    }
+  }
+
+  // Each of the steps below returns the oscillators and noises that the page started during it.
+  async function soundsOf(step) {
+    started = []
+    await step()
+    await settle()
+    return started
+  }
+
+  window.studio = {
+    now: () => now,
+
+    async ready() {
+      while (!audio || !document.querySelector(".pad")) {
+        await new Promise(resolve => realTimeout(resolve, 10))
+        await studio.wait(0)
+      }
+    },
+
+    wait: ms =>
+      soundsOf(async () => {
+        const end = now + ms
+        for (;;) {
+          const [id, timer] = [...timers].sort(([, a], [, b]) => a.due - b.due)[0] ?? []
+          if (!timer || timer.due > end) break
+          timers.delete(id)
+          now = Math.max(now, timer.due)
+          timer.run()
+          await settle()
+        }
+        now = end
+      }),
+
+    press: (key, code = `Key${key.toUpperCase()}`) =>
+      soundsOf(() => {
+        const options = { key, code, bubbles: true, cancelable: true }
+        document.querySelector("main").dispatchEvent(new KeyboardEvent("keydown", options))
+      }),
+
+    clickWithoutPointer: selector => soundsOf(() => document.querySelector(selector).click()),
+
+    // Presses each key in turn, a beat apart. Only the band is recorded and returned.
+    async tread(keys, period) {
+      const sounds = []
+      for (const key of keys) {
+        isMuted = true
+        await studio.press(key)
+        isMuted = false
+        sounds.push(...(await studio.wait(period)))
+      }
+      return sounds
+    },
+
+    // Time passes, and no timer runs.
+    freeze(ms) {
+      now += ms
+    },
+
+    // The audio clock stops, as it does for a phone call.
+    interruptAudio() {
+      audio.interruptedAt = now
+    },
+
+    // Renders the recording, and returns the loudest sample in each span of time.
+    async peaks(spans) {
+      const samples = (await audio.startRendering()).getChannelData(0)
+      const index = time => ((time - audio.wokenAt) * sampleRate) / 1000
+      const louder = (peak, sample) => Math.max(peak, Math.abs(sample))
+      return spans.map(([from, to]) => samples.slice(index(from), index(to)).reduce(louder, 0))
+    },
+  }
+}
