@@ -77,3 +77,59 @@ test("each beat of a bar in seven can be heard in the recording", async () => {
     assert.ok(on > before + audible, `beat ${place + 1} goes from ${before} to ${on}`)
   }
 })
+
+// The last stomp is on beat 23, and the freeze begins on beat 24.
+async function soundsAfterFreeze(ms) {
+  const steps = async (period, ms) => {
+    await studio.tread("fj".repeat(12), period)
+    studio.freeze(ms)
+    return studio.wait(20)
+  }
+  return timesOf(await site.run(steps, period, ms))
+}
+
+test("after a short freeze, the band skips the two beats that it missed", async () => {
+  // It's stumbling by then, so the three neighbors come in one after another.
+  const beat = firstStomp + 27 * period
+  assert.deepEqual(await soundsAfterFreeze(700), [beat, beat + 16, beat + 32])
+})
+
+test("after a long freeze, the dance ends in silence", async () => {
+  assert.deepEqual(await soundsAfterFreeze(60_000), [])
+})
+
+test("a lesson gives up after a freeze, and doesn't make up its stomps", async () => {
+  const [before, afterward] = await site.run(async () => {
+    await studio.clickWithoutPointer(".meter-two button")
+    const sounds = await studio.wait(1000)
+    studio.freeze(3000)
+    return [sounds, await studio.wait(3000)]
+  })
+  assert.notDeepEqual(before, [])
+  assert.deepEqual(afterward, [])
+})
+
+test("the band's notes don't pile up while the audio clock is stopped", async () => {
+  const [before, afterward] = await site.run(async period => {
+    const sounds = await studio.tread("fj".repeat(12), period)
+    studio.interruptAudio()
+    return [sounds, await studio.wait(5000)]
+  }, period)
+  assert.notDeepEqual(before, [])
+  assert.deepEqual(afterward, [])
+})
+
+test("a Russian keyboard and a screen reader each stomp once, on the right foot", async () => {
+  const stomps = await site.run(async () => [
+    await studio.press("f"),
+    await studio.press("j"),
+    await studio.press("а", "KeyF"),
+    await studio.press("о", "KeyJ"),
+    await studio.clickWithoutPointer("[aria-label='Heavy foot']"),
+    await studio.clickWithoutPointer("[aria-label='Light foot']"),
+  ])
+  const heard = stomps.map(sounds => ({ thud: sounds[0].pitch, parts: sounds.length }))
+  const [heavy, light] = heard
+  assert.ok(heavy.thud < light.thud)
+  assert.deepEqual(heard, [heavy, light, heavy, light, heavy, light])
+})
