@@ -68,3 +68,15 @@ test "a lesson isn't bottled, and nor is a dance that nobody joined" {
   wait(6s)
   expect tab.is_visible("Each dance that you finish is bottled here.")
 }
+
+test "whoever stomps last decides whether a dance is bottled" {
+  tab = open_tab("/")
+  tab.set_frame_rate(2)
+  tread(tab, "fjj".repeat(6))
+  tab.click("Show me three")
+  wait(3s)
+  takes_over = each(true, false)
+  if takes_over { tread(tab, "fjj") } else { tab.click("Stop showing three") }
+  wait(8s)
+  expect tab.count(css(".shelf button")) == if takes_over { 1 } else { 0 }
+}

@@ -106,6 +106,16 @@ pub fn Band.play_next(edit self, ear: Ear, until: F64) -> Cue? {
   // Only a stomp changes who leads.
   claim @score.leader() == old @score.leader() and @score.keeps_leaders_of(old @score)
 
+  // Neighbors come and go only at a bar line, and only as the confidence says.
+  claim if result is some(:beat(beat)) and beat.players != old @latest.players {
+    beat.place == 0 and beat.players == next_lineup(old @latest.players, ear.confidence())
+  }
+
+  // The band never ends on someone who's still dancing, or without a stumble to warn them.
+  claim if result is some(:closing_chord(_)) {
+    old @latest.stumble >= 3 and ear.has_stopped_by(old @latest.time)
+  }
+
   // A dancer who keeps to a new step is never left with a band that plays the old one.
   claim if result is some(:beat(beat)) and ear.leader() is some(leader) {
     bars = longest_lead(old @latest.meter, leader.meter())

@@ -68,6 +68,31 @@ test "a jump with both feet counts once" {
   expect after(heard + [Stomp { time: 1620.0, foot: :light }]) == after(heard)
 }
 
+test "stomps that are 70 ms apart count as two, and any closer as one" {
+  (gap, last_heard) = each((69.0, 1600.0), (70.0, 1670.0))
+  ear = after(stomps("HlHlH") + [Stomp { time: 1600.0 + gap, foot: :light }])
+  expect ear.last_stomp?.time == last_heard
+}
+
+test "the third missed step is a stop, but not within 0.9 seconds" {
+  (period, patience) = each((150.0, 900.0), (400.0, 1400.0), (1000.0, 3500.0))
+  ear = after(stomps("Hl".repeat(10), period: period))
+  expect not ear.has_stopped_by(19.0 * period + patience - 1.0)
+  expect ear.has_stopped_by(19.0 * period + patience + 1.0)
+}
+
+test "the tempo reaches 40 and 500 beats a minute, and no rush or drag takes a guess beyond" {
+  expect verdict(stomps("Hll".repeat(8), period: 1500.0)) == (3, 40)
+  expect verdict(stomps("Hll".repeat(8), period: 120.0)) == (3, 500)
+
+  (period, rush) = each((160.0, 0.99), (1200.0, 1.01))
+  var ear = Ear()
+  for stomp in stomps("Hll".repeat(20), period: period, rush: rush) {
+    ear.hear(stomp)
+    expect ear.guesses.size <= 48 and ear.guesses.all(guess => 40 <= guess.tempo() <= 500)
+  }
+}
+
 test "a sudden new tempo is found" {
   (period, tempo) = each((200.0, 300), (300.0, 200), (600.0, 100), (800.0, 75))
   heard = stomps("Hl".repeat(6)) + delayed(stomps("Hl".repeat(8), period: period), 4800.0)

@@ -7,6 +7,10 @@ pub table Neighbor | title: Str | instrument: Str | joins_at: Int {
   fiddler          | "Fotis"    | "fiddle"        | 80
 }
 
+claim Neighbor.bassist.joins_at == 40
+  and Neighbor.drummer.joins_at == 65
+  and Neighbor.fiddler.joins_at == 80
+
 // How far the confidence has to fall below a neighbor's mark before they climb out again. It's more
 // than one slip can cost.
 const loyalty = 40
@@ -19,6 +23,8 @@ pub fn Neighbor.is_among(self, players: Int) -> Bool { Int(self) < players }
 pub fn next_lineup(players: Lineup, confidence: Percent) -> Lineup {
   claim players - 1 <= result <= players + 1
   claim (result > players) == (players < 3 and confidence >= Neighbor.all[players].joins_at)
+  claim (result < players)
+    == ((players == 3 and confidence < 40) or (players == 2 and confidence < 25))
 
   // Nobody leaves a dance that they'd be willing to join.
   claim every neighbor: Neighbor {
