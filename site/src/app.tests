@@ -54,6 +54,15 @@ test "a dance runs from the first stomp to the closing chord, and then another c
   expect says(tab) == "The whole band is playing a polka. Rush it, or change your step!"
 }
 
+test "stomping during a stumble rescues the dance, with the whole band" {
+  tab = open_tab("/")
+  tab.set_frame_rate(2)
+  tread(tab, "fjj".repeat(9) + "...")
+  expect says(tab) == "You stopped! The band is stumbling…"
+  tread(tab, "fjj".repeat(2))
+  expect says(tab) == "The whole band is playing a waltz. Rush it, or change your step!"
+}
+
 test "the bass that's heard keeps the player's time" {
   tread(open_tab("/"), "fjj".repeat(8), period: 300ms)
   downbeats = Speaker.notes.filter(note => note.voice == :bass and note.loudness == 1.0)

@@ -48,9 +48,12 @@ pub fn stomp(foot: Foot, time: F64, stomper: Stomper) {
     identical(heard, Stomp { time, foot }) and Speaker.stomp called
   }
 
+  // Only the dance itself decides when to start again.
+  claim Dance.new never called
+
   Speaker.stomp(foot)
   play_until(time)
-  if @dance.is_over { @dance = Dance() }
+  @dance.restart_if_over()
   @dance.stomp(Stomp { time, foot })
   @trail.stomps.push(Stomp { time, foot })
   @now = max(@now, time)

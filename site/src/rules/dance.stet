@@ -29,6 +29,13 @@ pub fn Dance.new() -> Dance {
   Dance {}
 }
 
+pub fn Dance.restart_if_over(edit self) {
+  // A dance that's going on is never dropped, since that could cut a bar short.
+  claim if old @is_over { not @is_over and @band is none } else { identical(self, old self) }
+
+  if @is_over { self = Dance {} }
+}
+
 pub fn Dance.stomp(edit self, stomp: Stomp) {
   // The page would never hear of a beat that was played here.
   claim identical(@played(), old @played()) and @is_over == old @is_over
