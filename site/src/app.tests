@@ -32,6 +32,30 @@ test "a key that's held down is one stomp" {
   expect Speaker.stomps.size == 1
 }
 
+test "a pad that has the focus stomps once for a held key, and leaves other keys alone" {
+  tab = open_tab("/")
+  tab.focus("Heavy foot")
+  key = each("space", "enter")
+  tab.key_down(key)
+  tab.key_repeat(key)
+  tab.key_up(key)
+  for other in ["j", "x"] { tab.press(other) }
+  expect Speaker.stomps == [:heavy, :light]
+}
+
+test "a right click on a pad isn't a stomp" {
+  open_tab("/").right_click("Heavy foot")
+  expect Speaker.stomps.is_empty()
+}
+
+test "a finger that lifts asks for sound again, as a phone needs" {
+  tab = open_tab("/")
+  tab.finger_down("Heavy foot", 30.0, 30.0)
+  wakes = Speaker.wakes
+  tab.finger_up()
+  expect Speaker.wakes > wakes and Speaker.stomps == [:heavy]
+}
+
 test "a dance runs from the first stomp to the closing chord, and then another can begin" {
   tab = open_tab("/")
   expect says(tab) == "Stomp a steady beat: heavy, light, heavy, light…"

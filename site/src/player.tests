@@ -4,11 +4,11 @@ import ./music/arrangement { Note }
 import ./rules/step { Foot }
 import ./sound/speaker { Speaker }
 
-pub data Recorder { stomps: List<Foot> = [], notes: List<Note> = [] }
+pub data Recorder { stomps: List<Foot> = [], notes: List<Note> = [], wakes: Int = 0 }
 
 pub Recorder is Speaker {
   fn tune_up(self) {}
-  fn wake(self) {}
+  fn wake(edit self) { @wakes += 1 }
   fn stomp(edit self, foot: Foot) { @stomps.push(foot) }
   fn play(edit self, notes: [Note]) { @notes.extend(notes) }
 }
