@@ -1,4 +1,5 @@
 import test_tabs { css, open_tab, wait }
+import ./music/arrangement { Note }
 import ./player { Recorder, says, tread }
 
 with test_tabs, Speaker = Recorder {}
@@ -96,6 +97,22 @@ test "the bass that's heard keeps the player's time" {
   }
 }
 
+// What the bass plays at each time: O for an "oom", which is one loud note, and p for a "pah",
+// which is two soft ones. A dance's last "oom" is its closing chord's.
+fn bass_line(notes: [Note]) -> Map<Int, Text> {
+  var loudness_at = Map<Int, List<F64>>()
+  for note in notes.filter(it => it.voice == :bass) {
+    loudness_at.get_or_insert(note.time.round().to_int_clamped(), []).push(note.loudness)
+  }
+
+  var line = Map<Int, Text>()
+  for time, levels in loudness_at {
+    line[time] = if levels == [1.0] { "O" } else if levels == [0.35, 0.35] { "p" } else { "?" }
+  }
+
+  line
+}
+
 test "a listener hears every beat of every bar, once and on the player's stomp" {
   (keys, bar) = each(("fj", "Op"), ("fjj", "Opp"), ("fjjfjfj", "OppOpOp"))
   tab = open_tab("/")
@@ -103,20 +120,22 @@ test "a listener hears every beat of every bar, once and on the player's stomp" 
   tread(tab, keys.repeat(42 / keys.size))
   wait(10s)
 
-  // An "oom" is one loud note, and a "pah" is two soft ones.
-  var loudness_at = Map<Int, List<F64>>()
-  for note in Speaker.notes.filter(it => it.voice == :bass) {
-    loudness_at.get_or_insert(note.time.round().to_int_clamped(), []).push(note.loudness)
+  heard = bass_line(Speaker.notes)
+  expect heard.values().join("") == bar.repeat(heard.size / bar.size) + "O"
+  expect heard.keys().filter(time => 5600 <= time < 16_800)
+    == List.filled_by(28, i => 5600 + 400 * i)
+}
+
+test "a listener hears whole bars even when the player loses the beat" {
+  tab = open_tab("/")
+  tab.set_frame_rate(2)
+  tread(tab, "fj".repeat(5) + "f", period: 800ms)
+  for i, gap in [300ms, 1s, 1100ms, 500ms, 1100ms, 200ms, 15s] {
+    tread(tab, "jfjjfjf"[i..i + 1], period: gap)
   }
 
-  heard = loudness_at.map((_, levels) => {
-    if levels == [1.0] { "O" } else if levels == [0.35, 0.35] { "p" } else { "?" }
-  })
-
-  // The last "oom" is the closing chord's.
-  expect heard.join("") == bar.repeat(heard.size / bar.size) + "O"
-  expect loudness_at.keys().filter(time => 5600 <= time < 16_800)
-    == List.filled_by(28, i => 5600 + 400 * i)
+  heard = bass_line(Speaker.notes)
+  expect heard.values().join("") == "Op".repeat(heard.size / 2) + "O"
 }
 
 test "someone who gives up, flails or hops on one foot is told what to try" {
