@@ -1,3 +1,4 @@
+import ../music/arrangement
 import ./band { Beat }
 import ./feet { delayed, flailing, stomps }
 import ./meter { Meter }
@@ -8,27 +9,35 @@ data Performance {
   closing_chords: Int = 0,
   // For each stomp, how many beats had been played before it, and the meter that led after it.
   leads: List<(Int, Meter?)> = [],
+  now: F64 = 0.0,
 }
 
-fn Performance.record(edit self, cues: [Cue]) {
-  for cue in cues {
-    match cue {
-      :beat(beat) => @beats.push(beat)
-      :closing_chord(_) => @closing_chords += 1
+// As on the page, the band is asked every 20 ms for what it plays in the next 80.
+fn Performance.keep_time(edit self, edit dance: Dance, until: F64) {
+  while @now < until and not dance.is_over {
+    @now = min(@now + 20.0, until)
+    for cue in dance.advance(@now + 80.0) {
+      // The page would drop a note that came any later than this.
+      for note in arrangement.notes(cue) { expect @now - note.time <= 150.0 }
+
+      match cue {
+        :beat(beat) => @beats.push(beat)
+        :closing_chord(_) => @closing_chords += 1
+      }
     }
   }
 }
 
-// Runs a dance to its end, with the band a little ahead of the clock, as it is on the page.
+// Runs a dance to its end.
 fn perform(heard: [Stomp]) -> Performance {
   var dance = Dance(), performance = Performance {}
   for stomp in heard {
-    performance.record(dance.advance(stomp.time + 80.0))
+    performance.keep_time(edit dance, stomp.time)
     dance.stomp(stomp)
     performance.leads.push((performance.beats.size, dance.ear.leader()?.step.meter))
   }
 
-  performance.record(dance.advance((heard.last()?.time else 0.0) + 60_000.0))
+  performance.keep_time(edit dance, performance.now + 60_000.0)
   expect dance.is_over or heard.is_empty()
   performance
 }
@@ -183,6 +192,17 @@ fn expect_lawful(heard: [Stomp]) {
 
 test "whatever is stomped, the bars are whole and the dance ends" (phrases: List<Phrase>) {
   expect_lawful(improvise(phrases))
+}
+
+type Period = Int where 120 <= it <= 1500
+
+test "at any tempo, a dancer who loses the beat still hears whole bars" (
+  period: Period,
+  seed: u16,
+) {
+  beat = F64(period)
+  lost = flailing(60, seed).map(stomp => Stomp { ..stomp, time: stomp.time * beat / 500.0 })
+  expect_lawful(stomps("Hll".repeat(6), period: beat) + delayed(lost, 18.0 * beat))
 }
 
 type Motif = Int where 0 <= it < 6
