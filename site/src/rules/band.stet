@@ -19,6 +19,10 @@ const trusted_age = 4
 
 const longest_wait_in_beats = 7.5
 
+// A stomp may show that a beat has just gone by. The band still plays it if it's this recent, which
+// leaves the page time to sound it.
+const catch_up_ms = 100.0
+
 pub data Beat {
   time: F64,
   period: F64,
@@ -149,7 +153,8 @@ fn Band.lurch(self) -> F64 {
 // Returns the time of the dancer's next beat, and the meter to ask for. The band never adds or
 // drops a beat to get in step. It finishes its bar, and waits at the bar line for the downbeat.
 fn Band.follow(self, guess: Guess, last_stomp: F64) -> (F64, Meter) {
-  earliest = max(@latest.time + 0.5 * guess.period, last_stomp - 0.3 * guess.period)
+  catch_up = min(0.3 * guess.period, catch_up_ms)
+  earliest = max(@latest.time + 0.5 * guess.period, last_stomp - catch_up)
   time = guess.beat_from(earliest)
   downbeat = guess.downbeat_from(earliest)
   if @score.is_at_bar_line() and @would_wait(guess, time, downbeat) {
