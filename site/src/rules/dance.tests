@@ -62,6 +62,12 @@ test "the bassist comes in on a heavy foot, and the others follow one by one" {
     == [(3600.0, 0), (6000.0, 0), (8400.0, 0)]
 }
 
+// The confidence passes 40% at the seventh stomp, and the ninth is the next downbeat.
+test "the bassist comes in for a dancer who starts slowly and rushes" {
+  heard = stomps("Hl".repeat(20), period: 1400.0, rush: 0.98)
+  expect perform(heard).beats[0].time.is_near(heard[8].time, 100.0)
+}
+
 test "a few stomps bring nobody" {
   performance = perform(stomps("HlHl"))
   expect performance.beats.is_empty() and performance.closing_chords == 0
