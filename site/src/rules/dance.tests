@@ -62,10 +62,41 @@ test "the bassist comes in on a heavy foot, and the others follow one by one" {
     == [(3600.0, 0), (6000.0, 0), (8400.0, 0)]
 }
 
-// The confidence passes 40% at the seventh stomp, and the ninth is the next downbeat.
+// The confidence passes 40% at the seventh stomp, which comes just before a downbeat.
 test "the bassist comes in for a dancer who starts slowly and rushes" {
   heard = stomps("Hl".repeat(20), period: 1400.0, rush: 0.98)
-  expect perform(heard).beats[0].time.is_near(heard[8].time, 100.0)
+  expect perform(heard).beats[0].time.is_near(heard[6].time, 100.0)
+}
+
+type Period = Int where 120 <= it <= 1500
+
+test "the bassist lets no downbeat go by at 40%, whether it's stomped early or late" (
+  from: Period,
+  to: Period,
+  seed: u8,
+) {
+  marks = each("Hl", "Hll", "HllHlHl")
+  (period, rush) = (F64(from), (F64(to) / F64(from)).pow(0.01))
+  heard = stomps(
+    marks.repeat(28 / marks.size),
+    period: period,
+    rush: rush,
+    wobble: 0.03 * period,
+    seed: seed,
+  )
+
+  var ear = Ear(), is_sure = List<Bool>()
+  for stomp in heard {
+    ear.hear(stomp)
+    is_sure.push(ear.confidence() >= 40)
+  }
+
+  performance = perform(heard)
+  for downbeat in marks.size..heard.size by marks.size {
+    if is_sure[downbeat - 1] and is_sure[downbeat] {
+      expect not performance.between(0.0, heard[downbeat + 1].time).is_empty()
+    }
+  }
 }
 
 test "a few stomps bring nobody" {
@@ -199,8 +230,6 @@ fn expect_lawful(heard: [Stomp]) {
 test "whatever is stomped, the bars are whole and the dance ends" (phrases: List<Phrase>) {
   expect_lawful(improvise(phrases))
 }
-
-type Period = Int where 120 <= it <= 1500
 
 test "at any tempo, a dancer who loses the beat still hears whole bars" (
   period: Period,
