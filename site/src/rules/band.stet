@@ -23,6 +23,10 @@ const longest_wait_in_beats = 7.5
 // leaves the page time to sound it.
 const catch_up_ms = 100.0
 
+// The bassist needs this much warning of a downbeat. It's short, because the ear puts a beat just
+// after a stomp that comes early, and he can still come in on that one.
+const least_notice_ms = 20.0
+
 pub data Beat {
   time: F64,
   period: F64,
@@ -65,7 +69,7 @@ pub fn strike_up(ear: Ear, until: F64) -> Band? {
   guess = try ear.leader()
   if ear.confidence() < Neighbor.bassist.joins_at { return none }
 
-  time = guess.downbeat_from((try ear.last_stomp).time + guess.period / 2.0)
+  time = guess.downbeat_from((try ear.last_stomp).time + least_notice_ms)
   if time > until or ear.has_stopped_by(time) { return none }
 
   first = Beat { time, period: guess.period, meter: guess.meter() }
