@@ -2,7 +2,7 @@ import ../music/arrangement
 import ./band { Beat }
 import ./feet { delayed, flailing, stomps }
 import ./meter { Meter }
-import ./step { Foot }
+import ./step { Foot, Step }
 
 data Performance {
   beats: List<Beat> = [],
@@ -97,6 +97,12 @@ test "the bassist lets no downbeat go by at 40%, whether it's stomped early or l
       expect not performance.between(0.0, heard[downbeat + 1].time).is_empty()
     }
   }
+}
+
+test "every step that the band knows is joined, from 40 to 500 beats a minute" {
+  (step, period) = (each(Step.all), each(1500.0, 400.0, 120.0))
+  performance = perform(stomps(step.pattern.repeat(42 / step.pattern.size), period: period))
+  expect performance.meters() == [step.meter.beats]
 }
 
 test "a few stomps bring nobody" {
