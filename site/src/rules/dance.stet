@@ -64,6 +64,9 @@ pub fn Dance.advance(edit self, until: F64) -> List<Cue> {
       and if @is_over { band.score.is_at_bar_line() }
   }
 
+  // Someone who's still dancing isn't forgotten while they wait for the band.
+  claim if @is_over and not old @is_over and @band is none { @ear.has_stopped_by(until) }
+
   // Only a stomp adds to the record of who led a bar.
   claim if old @band is some(earlier) {
     @band is some(band) and band.score.keeps_leaders_of(earlier.score)
