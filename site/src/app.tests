@@ -145,7 +145,7 @@ test "someone who gives up, flails or hops on one foot is told what to try" {
   }
 
   expect says(tab) == "That's hard to dance to. Try about two stomps a second."
-  wait(3s)
+  wait(4s)
   expect says(tab) == "Nobody caught that one. Give them a dozen steady stomps."
   tread(tab, "f".repeat(20))
   expect says(tab) == "They have your tempo. Use both feet to show them the meter."

@@ -4,8 +4,9 @@ import ./ear { Ear }
 import ./score { Entry }
 import ./step { Stomp }
 
-// A dance that no neighbor has joined is forgotten after this much silence.
-const forgotten_after_ms = 4000.0
+// A dance that no neighbor has joined is forgotten once it has stopped, and no sooner than this.
+// One stomp gives the ear no tempo, so this has to outlast the longest rest of the slowest step.
+const forgotten_after_ms = 5000.0
 
 pub type Dance {
   pub readonly ear: Ear = Ear(),
@@ -83,7 +84,7 @@ pub fn Dance.advance(edit self, until: F64) -> List<Cue> {
   }
 
   if @band is none and @ear.last_stomp is some(last) and until > last.time + forgotten_after_ms {
-    @is_over = true
+    if @ear.has_stopped_by(until) { @is_over = true }
   }
 
   cues
