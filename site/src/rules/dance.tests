@@ -263,6 +263,10 @@ test "the band plays on in two until the first bar of seven comes round" {
     == "2".repeat(14) + "7"
 }
 
+test "a steady four and three wins over the fiddler" {
+  expect perform(stomps("HlllHll".repeat(10))).beats.last()?.players == 3
+}
+
 // The ear knows none of these steps. It's sure that they're in seven, but keeps changing its mind
 // about where the bar begins, so the downbeat always seems to be a bar or more away.
 test "the band changes to seven even if it can't settle on the downbeat" {
