@@ -1,7 +1,7 @@
 import ../music/arrangement
 import ./band { Beat }
 import ./feet { delayed, flailing, stomps }
-import ./meter { Meter }
+import ./meter { Meter, is_accented }
 import ./step { Foot, Step }
 
 data Performance {
@@ -265,6 +265,19 @@ test "the band plays on in two until the first bar of seven comes round" {
 
 test "a steady four and three wins over the fiddler" {
   expect perform(stomps("HlllHll".repeat(10))).beats.last()?.players == 3
+}
+
+// These are all the ways to split seven beats into groups of two or more.
+test "however seven is grouped, the whole band joins and leans on each heavy foot" {
+  groups = each("7", "25", "52", "34", "43", "223", "232", "322")
+  bar = groups.bytes.map(size => "H" + "l".repeat(size - '1')).join("")
+  heard = stomps(each("", "Hl", "Hll", "HllHlHl").repeat(8) + bar.repeat(12))
+  performance = perform(heard)
+  for stomp in heard[heard.size - 28..] {
+    beats = performance.between(stomp.time, stomp.time + 2.0)
+    expect beats.map(beat => (beat.meter.beats, beat.players)) == [(7, 3)]
+    if stomp.foot == :heavy { expect is_accented(:seven, beats[0].place) }
+  }
 }
 
 // The ear knows none of these steps. It's sure that they're in seven, but keeps changing its mind
