@@ -280,8 +280,9 @@ test "however seven is grouped, the whole band joins and leans on each heavy foo
   }
 }
 
-// The ear knows none of these steps. It's sure that they're in seven, but keeps changing its mind
-// about where the bar begins, so the downbeat always seems to be a bar or more away.
+// The ear doesn't know the last two of these steps. It's sure that they're in seven, but keeps
+// changing its mind about where the bar begins, so the downbeat always seems to be a bar or more
+// away.
 test "the band changes to seven even if it can't settle on the downbeat" {
   (first, second) = (each("Hl", "Hll"), each("HlllHll", "HllHlll", "HHllHll", "HllHllH"))
   heard = stomps(first.repeat(21 / first.size) + second.repeat(8))

@@ -24,6 +24,8 @@ pub table Step | meter: Meter | pattern: Str | odds: F64 {
   snap         | :three       | "Hl."        | 0.01
   circle       | :seven       | "HllHlHl"    | 0.18
   count        | :seven       | "Hllllll"    | 0.04
+  promenade    | :seven       | "HllHlll"    | 0.02
+  curtsy       | :seven       | "HllllHl"    | 0.01
   limp         | :seven       | "H..l.l."    | 0.03
   rachenitsa   | :seven       | "l..H.l."    | 0.02
 }

@@ -10,8 +10,8 @@ test "the cards show each meter's share and tempo, and are cleared after the dan
   tab = open_tab("/")
   expect tab.count(css(".grape")) == 0
   tread(tab, "fjjfjjf", period: 375ms)
-  expect tab.texts(css(".confidence strong")) == ["37%"]
-  expect (tab.attribute(css(".level"), "style") else "").contains("37%")
+  expect tab.texts(css(".confidence strong")) == ["35%"]
+  expect (tab.attribute(css(".level"), "style") else "").contains("35%")
   tread(tab, "jjfjj", period: 375ms)
   expect tab.texts(css(".share")) == ["0%", "100%", "0%"]
   expect tab.texts(css(".joined")) == ["bass"]
