@@ -1,5 +1,5 @@
 import test_tabs { BrowserTab, css, open_blank_tab, open_tab, wait }
-import ./player { Recorder, tread }
+import ./player { Recorder, says, tread }
 import ./sound/speaker { Speaker }
 
 with test_tabs, Speaker = Recorder {}
@@ -79,4 +79,14 @@ test "whoever stomps last decides whether a dance is bottled" {
   if takes_over { tread(tab, "fjj") } else { tab.click("Stop showing three") }
   wait(8s)
   expect tab.count(css(".shelf button")) == if takes_over { 1 } else { 0 }
+}
+
+test "a dance is bottled even if the player asks for a lesson while the band stumbles" {
+  tab = open_tab("/")
+  tab.set_frame_rate(2)
+  tread(tab, "fjj".repeat(9) + "...")
+  expect says(tab) == "You stopped! The band is stumbling…"
+  tab.click("Show me two")
+  wait(35s)
+  expect tab.count(css(".shelf button")) == 1
 }
