@@ -69,16 +69,35 @@ test "a lesson isn't bottled, and nor is a dance that nobody joined" {
   expect tab.is_visible("Each dance that you finish is bottled here.")
 }
 
-test "whoever stomps last decides whether a dance is bottled" {
+test "a dance that the band played for the player is bottled once, whoever else trod it" {
   tab = open_tab("/")
   tab.set_frame_rate(2)
-  tread(tab, "fjj".repeat(6))
-  tab.click("Show me three")
-  wait(3s)
-  takes_over = each(true, false)
-  if takes_over { tread(tab, "fjj") } else { tab.click("Stop showing three") }
+
+  // These few stomps bring nobody, so they don't make the dance the player's.
+  tread(tab, each("", "fjj"))
+  var has_danced = false
+  for _ in 0..3 {
+    if each(true, false) {
+      tread(tab, "fjj".repeat(4))
+      has_danced = true
+    } else {
+      tab.click("Show me three")
+      wait(4750ms)
+      tab.click("Stop showing three")
+    }
+  }
+
   wait(8s)
-  expect tab.count(css(".shelf button")) == if takes_over { 1 } else { 0 }
+  expect says(tab) == "And that's the dance. Stomp to start another."
+  expect tab.count(css(".shelf button")) == if has_danced { 1 } else { 0 }
+}
+
+test "a lesson that follows a finished dance adds no bottle" {
+  tab = open_tab("/")
+  finish_a_waltz(tab)
+  tab.click("Show me two")
+  wait(35s)
+  expect tab.count(css(".shelf button")) == 1
 }
 
 test "a dance is bottled even if the player asks for a lesson while the band stumbles" {
