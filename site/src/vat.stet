@@ -21,7 +21,9 @@ pub type Stomper = player | lesson
 
 pub var dance = Dance()
 pub var trail = Trail {}
-var last_stomper = Stomper.player
+
+// A lesson can't take a dance from the player once the band has joined it.
+var owner = Stomper.player
 
 // The time of the frame that's being drawn.
 pub var now = 0.0
@@ -57,7 +59,7 @@ pub fn stomp(foot: Foot, time: F64, stomper: Stomper) {
   @dance.stomp(Stomp { time, foot })
   @trail.stomps.push(Stomp { time, foot })
   @now = max(@now, time)
-  @last_stomper = stomper
+  if stomper == :player or @dance.band is none { @owner = stomper }
   cellar.put_back()
 }
 
@@ -95,7 +97,7 @@ fn sound(cues: [Cue], present: F64) {
 
 fn finish(chord: Beat) {
   @trail.closing_chord = chord
-  if @last_stomper == :player and @dance.band is some(band) { cellar.store(wine.bottle(band)) }
+  if @owner == :player and @dance.band is some(band) { cellar.store(wine.bottle(band)) }
 }
 
 task keep_time {
