@@ -1,4 +1,4 @@
-import test_tabs { BrowserTab, css, open_blank_tab, open_tab, wait }
+import test_tabs { BrowserTab, becomes_true, css, open_blank_tab, open_tab, wait }
 import ./player { Recorder, says, tread }
 import ./sound/speaker { Speaker }
 
@@ -9,6 +9,14 @@ fn finish_a_waltz(tab: BrowserTab, period: Duration = 400ms) {
   tab.set_frame_rate(2)
   tread(tab, "fjj".repeat(6), period: period)
   wait(5s)
+}
+
+fn open_cellar() -> BrowserTab {
+  tab = open_blank_tab()
+  polka = `{"layers":[{"meter":"two","bars":5}],"first_tempo":99,"last_tempo":99}`
+  tab.store(:local, "cellar", "[{polka}]")
+  tab.visit("/")
+  tab
 }
 
 test "a finished dance is bottled, and is still in the cellar after a reload" {
@@ -22,6 +30,14 @@ test "a finished dance is bottled, and is still in the cellar after a reload" {
   expect tab.texts(css(".label h2, .label p")) == label
   tab.click("Put the bottle back")
   expect tab.count(css(".label")) == 0
+}
+
+test "on a phone, a bottle's label comes into view" {
+  set_time_limit(120s)
+  tab = open_cellar()
+  tab.resize(390, 700)
+  tab.click("Mellow Polka Rosé")
+  expect becomes_true(1s, () => tab.bounding_box(css(".label")).y >= 0.0)
 }
 
 test "a stomp sounds while a label is up, and puts it away" {
