@@ -1,4 +1,4 @@
-import test_tabs { BrowserTab, becomes_true, css, open_blank_tab, open_tab, wait }
+import test_tabs { BrowserTab, css, open_blank_tab, open_tab, wait }
 import ./player { Recorder, says, tread }
 import ./sound/speaker { Speaker }
 
@@ -32,12 +32,27 @@ test "a finished dance is bottled, and is still in the cellar after a reload" {
   expect tab.count(css(".label")) == 0
 }
 
-test "on a phone, a bottle's label comes into view" {
+test "a bottle that's picked up can be read, on any screen and during a lesson too" {
   set_time_limit(120s)
   tab = open_cellar()
-  tab.resize(390, 700)
+  (width, height) = each((1280, 800), (390, 700), (844, 390))
+  tab.resize(width, height)
+  tab.set_frame_rate(2)
+  if each(false, true) { tab.click("Show me two") }
   tab.click("Mellow Polka Rosé")
-  expect becomes_true(1s, () => tab.bounding_box(css(".label")).y >= 0.0)
+  wait(2s)
+
+  // A lesson's notice would cover the label's last line.
+  expect tab.texts(css(".stage p")) == ["5 bars in two", "99 beats a minute"]
+  words = tab.bounding_box(css(".label div"))
+  expect words.y >= 0.0 and words.y + words.height <= F64(height)
+}
+
+test "asking for a lesson puts a label away" {
+  tab = open_cellar()
+  tab.click("Mellow Polka Rosé")
+  tab.click("Show me two")
+  expect tab.texts(css(".stage p")) == ["She's showing you. Stomp to take over."]
 }
 
 test "a stomp sounds while a label is up, and puts it away" {
