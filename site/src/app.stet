@@ -1,3 +1,4 @@
+import ./cellar
 import ./lesson
 import ./rules/dance { Dance }
 import ./scene/scene { Scene }
@@ -26,7 +27,7 @@ view Page() {
       <Scene/>
       <h1>"The Grape Stomping Band"</h1>
       <Label/>
-      if lesson.meter is not none {
+      if lesson.meter is not none and cellar.in_hand is none {
         <p class="notice">"She's showing you. Stomp to take over."</p>
       }
     </div>

@@ -15,7 +15,7 @@ pub var in_hand: Wine? = none
 var unshelved: Wine? = none
 
 pub fn store(wine: Wine) {
-  pick_up(wine)
+  @in_hand = wine
   @unshelved = wine
 }
 
@@ -30,6 +30,10 @@ task shelve {
   })
 }
 
-pub fn pick_up(wine: Wine) { @in_hand = wine }
+// The label is shown over the vat, which on a small screen is far above the shelf.
+pub fn pick_up(wine: Wine) {
+  @in_hand = wine
+  Window.scroll_into_view("stage")
+}
 
 pub fn put_back() { @in_hand = none }

@@ -1,5 +1,6 @@
 // "Show me": the page treads the grapes itself. The band isn't told the meter, and has to work it
 // out from the stomps, as it does for anyone.
+import ./cellar
 import ./rules/meter { Meter }
 import ./rules/step { usual_step }
 import ./vat
@@ -20,6 +21,7 @@ var ends_at = 0.0
 pub fn show(chosen: Meter) {
   @meter = chosen
   @ends_at = vat.clock() + lesson_ms
+  cellar.put_back()
   Window.scroll_into_view("stage")
 }
 

@@ -60,7 +60,7 @@ pub fn stomp(foot: Foot, time: F64, stomper: Stomper) {
   @trail.stomps.push(Stomp { time, foot })
   @now = max(@now, time)
   if stomper == :player or @dance.band is none { @owner = stomper }
-  cellar.put_back()
+  if stomper == :player { cellar.put_back() }
 }
 
 fn play_until(time: F64) {
