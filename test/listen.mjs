@@ -135,6 +135,35 @@ test("stomps don't pile up into a bang while the audio clock is stopped", async 
   assert.ok(afterward < 1.5 * usual, `a stomp peaks at ${usual}, and these at ${afterward}`)
 })
 
+for (const stomper of ["keys", "pads", "lesson"]) {
+  test(`while the audio clock is stopped, the ${stomper} can leave only a stomp for each foot`, async () => {
+    const [jump, waiting, afterward] = await site.run(async stomper => {
+      const press = async keys => {
+        const sounds = []
+        for (const key of keys) sounds.push(...(await studio.press(key)))
+        return sounds
+      }
+      const jump = await press("fj")
+      await studio.wait(500)
+      studio.interruptAudio()
+
+      const waiting = []
+      if (stomper === "lesson") waiting.push(await studio.clickWithoutPointer(".meter-two button"))
+      for (let i = 0; i < 24; i++) {
+        const pad = `.pad:nth-child(${1 + (i % 2)})`
+        if (stomper === "keys") waiting.push(await studio.press("fj"[i % 2]))
+        if (stomper === "pads") waiting.push(await studio.clickWithoutPointer(pad))
+        waiting.push(await studio.wait(300))
+      }
+
+      studio.restoreAudio()
+      return [jump.length, waiting.flat().length, (await press("fjfj")).length]
+    }, stomper)
+    assert.equal(waiting, jump)
+    assert.equal(afterward, 2 * jump)
+  })
+}
+
 test("a Russian keyboard and a screen reader each stomp once, on the right foot", async () => {
   const stomps = await site.run(async () => [
     await studio.press("f"),

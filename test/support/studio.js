@@ -120,6 +120,12 @@
       audio.interruptedAt = now
     },
 
+    // It goes on from where it stopped.
+    restoreAudio() {
+      audio.wokenAt += now - audio.interruptedAt
+      audio.interruptedAt = null
+    },
+
     // Renders the recording, and returns the loudest sample in each span of time.
     async peaks(spans) {
       const samples = (await audio.startRendering()).getChannelData(0)
