@@ -119,24 +119,8 @@ test("the band's notes don't pile up while the audio clock is stopped", async ()
   assert.deepEqual(afterward, [])
 })
 
-test("stomps don't pile up into a bang while the audio clock is stopped", async () => {
-  const [usual, afterward] = await site.run(async () => {
-    const spans = [[studio.now(), studio.now() + 400]]
-    await studio.press("f")
-    await studio.wait(2000)
-    studio.interruptAudio()
-    spans.push([studio.now(), studio.now() + 400])
-    for (const key of "f".repeat(8)) {
-      await studio.press(key)
-      await studio.wait(300)
-    }
-    return studio.peaks(spans)
-  })
-  assert.ok(afterward < 1.5 * usual, `a stomp peaks at ${usual}, and these at ${afterward}`)
-})
-
 for (const stomper of ["keys", "pads", "lesson"]) {
-  test(`while the audio clock is stopped, the ${stomper} can leave only a stomp for each foot`, async () => {
+  test(`the ${stomper} can leave only one stomp a foot waiting on a stopped clock`, async () => {
     const [jump, waiting, afterward] = await site.run(async stomper => {
       const press = async keys => {
         const sounds = []

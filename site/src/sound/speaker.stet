@@ -17,6 +17,9 @@ pub port Speaker {
 
 var audio: (AudioContext, Synth)? = none
 
+// When each foot's sound was last started, on the audio clock.
+var last_starts = Map<Foot, F64>()
+
 pub data WebSpeaker {}
 
 pub WebSpeaker is Speaker {
@@ -26,14 +29,27 @@ pub WebSpeaker is Speaker {
 
   fn stomp(self, foot: Foot) {
     // Wherever there's Web Audio, the foot's sound starts at the audio clock's present time.
-    claim Synth.stomp.calls.size == if current_audio returned none { 0 } else { 1 }
+    // It's only left out if that clock is stopped, and the same sound is waiting for it already.
+    claim Synth.stomp.calls.size
+      == if current_audio returned none
+          or (last is_running returned false and was_started_at returned true) {
+            0
+          } else {
+            1
+          }
+
     claim before Synth.stomp(_, sounded, at) {
       sounded == foot and last audio_time returned present and identical(at, present)
     }
 
     wake_audio()
     (context, synth) = current_audio() else return
-    synth.stomp(foot, audio_time(context))
+    audio_now = audio_time(context)
+
+    // A visit's first stomp has to wait for the clock, but a pile of them would sound as a bang.
+    if not is_running(context) and was_started_at(foot, audio_now) { return }
+    synth.stomp(foot, audio_now)
+    note_start(foot, audio_now)
   }
 
   fn play(self, notes: [Note]) {
@@ -76,6 +92,10 @@ fn is_running(context: AudioContext) -> Bool { context.state == :running }
 fn page_time() -> F64 { window.performance.now() }
 
 fn current_audio() -> (AudioContext, Synth)? { @audio }
+
+fn was_started_at(foot: Foot, time: F64) -> Bool { @last_starts.get(foot) == time }
+
+fn note_start(foot: Foot, time: F64) { @last_starts[foot] = time }
 
 fn build_audio() {
   if @audio is none and window.supports("AudioContext") {
