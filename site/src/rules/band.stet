@@ -66,6 +66,9 @@ pub fn strike_up(ear: Ear, until: F64) -> Band? {
       and band.score.leader() == ear.leader()?.meter()
   }
 
+  // He comes in alone, and steadily.
+  claim if result is some(band) { band.latest.players == 1 and band.latest.stumble == 0 }
+
   guess = try ear.leader()
   if ear.confidence() < Neighbor.bassist.joins_at { return none }
 
@@ -117,6 +120,11 @@ pub fn Band.play_next(edit self, ear: Ear, until: F64) -> Cue? {
   // Neighbors come and go only at a bar line, and only as the confidence says.
   claim if result is some(:beat(beat)) and beat.players != old @latest.players {
     beat.place == 0 and beat.players == next_lineup(old @latest.players, ear.confidence())
+  }
+
+  // A stumble counts the beats in a row that were played after the dancer had stopped.
+  claim if result is some(:beat(beat)) {
+    beat.stumble == if ear.has_stopped_by(beat.time) { old @latest.stumble + 1 } else { 0 }
   }
 
   // The band never ends on someone who's still dancing, or without a stumble to warn them.

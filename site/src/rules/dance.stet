@@ -38,6 +38,10 @@ pub fn Dance.restart_if_over(edit self) {
 }
 
 pub fn Dance.stomp(edit self, stomp: Stomp) {
+  // The ear is given each stomp, once and as it fell.
+  claim Ear.hear.calls.size == 1
+  claim before Ear.hear(_, heard) { identical(heard, stomp) }
+
   // The page would never hear of a beat that was played here.
   claim identical(@played(), old @played()) and @is_over == old @is_over
 

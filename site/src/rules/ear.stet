@@ -51,6 +51,11 @@ fn Ear.best_in(self, meter: Meter) -> Guess? {
 
 // Whether the dancer has stopped, supposing that there's no other stomp before this time.
 pub fn Ear.has_stopped_by(self, time: F64) -> Bool {
+  // Several of the band's claims rest on this, so it mustn't give up on someone who just stomped.
+  claim if result and @leader() is not none and @last_stomp is some(stomp) {
+    time - stomp.time > 900.0
+  }
+
   (some(last), some(leader)) = (@last_stomp, @leader()) else return true
   time - last.time > max(leader.patience(), least_patience_ms)
 }
