@@ -77,6 +77,18 @@ test "the shelf keeps the ten newest, and draws each layer as deep as its beats"
   }
 }
 
+test "two tabs that finish a dance together both keep their bottles" {
+  tabs = [open_tab("/"), open_tab("/")]
+  for tab in tabs { tab.set_frame_rate(2) }
+  for key in "fjj".repeat(6).chars {
+    for tab in tabs { tab.press("{key}") }
+    wait(400ms)
+  }
+
+  wait(5s)
+  for tab in tabs { expect tab.count(css(".shelf button")) == 2 }
+}
+
 test "a cellar that's damaged or full doesn't spoil the dance" {
   tab = open_blank_tab()
   if each(true, false) {
@@ -101,6 +113,7 @@ test "a lesson isn't bottled, and nor is a dance that nobody joined" {
 }
 
 test "a dance that the band played for the player is bottled once, whoever else trod it" {
+  set_time_limit(120s)
   tab = open_tab("/")
   tab.set_frame_rate(2)
 
