@@ -30,13 +30,12 @@ pub WebSpeaker is Speaker {
   fn stomp(self, foot: Foot) {
     // Wherever there's Web Audio, the foot's sound starts at the audio clock's present time.
     // It's only left out if that clock is stopped, and the same sound is waiting for it already.
-    claim Synth.stomp.calls.size
-      == if current_audio returned none
-          or (last is_running returned false and was_started_at returned true) {
-            0
-          } else {
-            1
-          }
+    claim if current_audio returned none
+        or (is_running returned false and was_started_at returned true) {
+      Synth.stomp never called
+    } else {
+      Synth.stomp.calls.size == 1
+    }
 
     claim before Synth.stomp(_, sounded, at) {
       sounded == foot and last audio_time returned present and identical(at, present)
