@@ -31,7 +31,7 @@ pub WebSpeaker is Speaker {
     // Wherever there's Web Audio, the foot's sound starts at the audio clock's present time.
     // It's only left out if that clock is stopped, and the same sound is waiting for it already.
     claim if current_audio returned none
-        or (is_running returned false and was_started_at returned true) {
+        or (last is_running returned false and was_started_at returned true) {
       Synth.stomp never called
     } else {
       Synth.stomp.calls.size == 1
