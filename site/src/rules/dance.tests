@@ -307,3 +307,35 @@ test "the band changes on the dancer's first downbeat after the rival's two bars
   change = beats.first_where(beat => beat.meter.beats == second.size)
   expect change.map(beat => (beat.time / 400.0).round()) == F64(due)
 }
+
+fn Performance.fiddle_joins_at(self) -> F64 {
+  @beats.first_where(beat => beat.players == 3)?.time else panic("the fiddler never joined")
+}
+
+// The long group begins on beat `long` of each of the dancer's bars.
+fn expect_whole_band(heard: [Stomp], meter: Meter, long: Int, period: F64, from: F64) {
+  beats = perform(heard).between(from, heard[heard.size - 1].time)
+  expect beats.size >= 2 * meter.beats
+  first = (beats[0].time / period).round().to_int_clamped()
+  expect beats[0].time < from + 1.5 * period
+  for i, beat in beats {
+    expect (beat.meter, beat.players) == (meter, 3)
+    expect beat.place == (first + i - long) % meter.beats
+    expect beat.time.is_near(F64(first + i) * period, 0.25 * period)
+  }
+}
+
+test "a long, short, short wins the whole band in seven, and a long, short in three" {
+  (marks, meter, long) = each(
+    ("H..H.H.", Meter.seven, 0),
+    ("l..l.l.", Meter.seven, 0),
+    ("H..l.H.l..H.l.", Meter.seven, 0),
+    ("H.H.H..", Meter.seven, 4),
+    ("H.H", Meter.three, 0),
+    ("l.l", Meter.three, 0),
+  )
+  heard = stomps(marks.repeat(210 / marks.size), period: 200.0)
+  joined = perform(heard).fiddle_joins_at()
+  expect joined <= 20_000.0
+  expect_whole_band(heard, meter, long, 200.0, joined)
+}
