@@ -339,3 +339,65 @@ test "a long, short, short wins the whole band in seven, and a long, short in th
   expect joined <= 20_000.0
   expect_whole_band(heard, meter, long, 200.0, joined)
 }
+
+type Footing = heavy_alone | light_alone | heavy_first | light_first
+
+// Stomps the start of each group of beats, and rests through the remainder of it.
+fn accents_alone(groups: Str, footing: Footing) -> Text {
+  var marks = ""
+  for i, size in groups.bytes {
+    is_heavy = match footing {
+      :heavy_alone => true
+      :light_alone => false
+      :heavy_first => i % 2 == 0
+      :light_first => i % 2 == 1
+    }
+
+    marks.add((if is_heavy { "H" } else { "l" }) + ".".repeat(size - '1'))
+  }
+
+  marks
+}
+
+test "the timing alone shows the meter, at any tempo and from any group of the bar" (
+  period: Period,
+  seed: u8,
+) {
+  (groups, meter, long) = each(
+    ("322", Meter.seven, 0),
+    ("232", Meter.seven, 2),
+    ("223", Meter.seven, 4),
+    ("21", Meter.three, 0),
+    ("12", Meter.three, 1),
+  )
+  footing = each(if meter == :seven { Footing.all[..] } else { Footing.all[..2] })
+
+  // They get twenty seconds, or twelve bars if that's longer.
+  bars = max(20_000 / (period * meter.beats), 12)
+  beat = F64(period)
+  marks = accents_alone(groups.repeat(bars + 4), footing)
+  heard = stomps(marks, period: beat, wobble: 0.03 * beat, seed: seed)
+  expect_whole_band(heard, meter, long, beat, F64(bars * meter.beats) * beat)
+}
+
+test "the band follows from each taught step to one that only the timing shows" {
+  (groups, meter) = each(("322", Meter.seven), ("21", Meter.three))
+  footing = each(if meter == :seven { Footing.all[..] } else { Footing.all[..2] })
+  (taught, period) = (each("Hl", "Hll", "HllHlHl"), each(200.0, 400.0))
+  marks = taught.repeat(42 / taught.size) + accents_alone(groups.repeat(48 / groups.size), footing)
+  heard = stomps(marks, period: period)
+  expect_whole_band(heard, meter, 0, period, heard[42 + 36].time)
+}
+
+test "a minute of even stomps on one foot gets only the bass, in two" (period: Period, seed: u8) {
+  beat = F64(period)
+  marks = each("H", "l").repeat(60_000 / period)
+  performance = perform(stomps(marks, period: beat, wobble: 0.03 * beat, seed: seed))
+  expect performance.meters() == [2] and performance.beats.all(played => played.players == 1)
+}
+
+// Each step that the ear learns makes it a little slower to be sure of the others.
+test "the fiddler joins each taught step in good time" {
+  (marks, due) = each(("Hl", 8800.0), ("Hll", 9600.0), ("HllHlHl", 14_000.0))
+  expect perform(stomps(marks.repeat(42 / marks.size))).fiddle_joins_at().round() <= due
+}
