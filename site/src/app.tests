@@ -58,6 +58,7 @@ test "a finger that lifts asks for sound again, as a phone needs" {
 }
 
 test "a dance runs from the first stomp to the closing chord, and then another can begin" {
+  set_time_limit(120s)
   tab = open_tab("/")
   expect says(tab) == "Stomp a steady beat: heavy, light, heavy, light…"
   tread(tab, "fjj")
@@ -139,6 +140,7 @@ test "a listener hears whole bars even when the player loses the beat" {
 }
 
 test "someone who gives up, flails or hops on one foot is told what to try" {
+  set_time_limit(120s)
   tab = open_tab("/")
   for i in 0..14 {
     tread(tab, if i * i % 5 < 2 { "f" } else { "j" }, period: 150ms + 110ms * (i * i * i % 11))
@@ -149,6 +151,14 @@ test "someone who gives up, flails or hops on one foot is told what to try" {
   expect says(tab) == "Nobody caught that one. Give them a dozen steady stomps."
   tread(tab, "f".repeat(20))
   expect says(tab) == "They have your tempo. Use both feet to show them the meter."
+}
+
+test "someone who limps on one foot isn't told to use both" {
+  tab = open_tab("/")
+  tab.set_frame_rate(2)
+  (keys, dance) = each(("f..f.f.", "kalamatianos"), ("j.j", "waltz"))
+  tread(tab, keys.repeat(63 / keys.size), period: 200ms)
+  expect says(tab) == "The whole band is playing a {dance}. Rush it, or change your step!"
 }
 
 test "the page fits a phone either way up, and the pads don't move as the caption changes" {

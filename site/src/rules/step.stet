@@ -8,26 +8,31 @@ pub data Stomp { time: F64, foot: Foot }
 
 // A pattern has a mark for each beat: H for the heavy foot, l for the light one, and a dot for a
 // rest. `odds` says how often the band expects to meet the step.
-pub table Step | meter: Meter | pattern: Str | odds: F64 {
-  polka        | :two         | "Hl"         | 0.30
-  stroll       | :two         | "Hlll"       | 0.04
-  stamp        | :two         | "HHll"       | 0.01
-  anthem       | :two         | "HHl."       | 0.01
-  gallop       | :two         | "H.ll"       | 0.01
-  chasse       | :two         | "Hll."       | 0.02
-  march        | :two         | "HH"         | 0.03
-  tiptoe       | :two         | "ll"         | 0.01
-  waltz        | :three       | "Hll"        | 0.28
-  glide        | :three       | "Hlllll"     | 0.01
-  mazurka      | :three       | "HHl"        | 0.02
-  skip         | :three       | "H.l"        | 0.03
-  snap         | :three       | "Hl."        | 0.01
-  circle       | :seven       | "HllHlHl"    | 0.18
-  count        | :seven       | "Hllllll"    | 0.04
-  promenade    | :seven       | "HllHlll"    | 0.02
-  curtsy       | :seven       | "HllllHl"    | 0.01
-  limp         | :seven       | "H..l.l."    | 0.03
-  rachenitsa   | :seven       | "l..H.l."    | 0.02
+pub table Step | meter: Meter | pattern: Str     | odds: F64 {
+  polka        | :two         | "Hl"             | 0.30
+  stroll       | :two         | "Hlll"           | 0.04
+  stamp        | :two         | "HHll"           | 0.01
+  anthem       | :two         | "HHl."           | 0.01
+  gallop       | :two         | "H.ll"           | 0.01
+  chasse       | :two         | "Hll."           | 0.02
+  march        | :two         | "HH"             | 0.03
+  tiptoe       | :two         | "ll"             | 0.03
+  waltz        | :three       | "Hll"            | 0.28
+  glide        | :three       | "Hlllll"         | 0.01
+  mazurka      | :three       | "HHl"            | 0.02
+  skip         | :three       | "H.l"            | 0.03
+  snap         | :three       | "Hl."            | 0.01
+  hobble       | :three       | "H.H"            | 0.01
+  hop          | :three       | "l.l"            | 0.01
+  circle       | :seven       | "HllHlHl"        | 0.18
+  count        | :seven       | "Hllllll"        | 0.04
+  promenade    | :seven       | "HllHlll"        | 0.02
+  curtsy       | :seven       | "HllllHl"        | 0.01
+  limp         | :seven       | "H..l.l."        | 0.03
+  rachenitsa   | :seven       | "l..H.l."        | 0.02
+  trudge       | :seven       | "H..H.H."        | 0.01
+  patter       | :seven       | "l..l.l."        | 0.01
+  amble        | :seven       | "H..l.H.l..H.l." | 0.01
 }
 
 // Every step fills a whole number of bars.
@@ -63,5 +68,6 @@ pub fn Step.beats_per_stomp(self) -> F64 {
   F64(@pattern.size) / F64(@pattern.bytes.count(mark => mark != '.'))
 }
 
-// A step on one foot gives a tempo, but says nothing about the meter.
-pub fn Step.has_accents(self) -> Bool { @pattern.has('H') and @pattern.has('l') }
+// Even stomps on one foot give a tempo, but say nothing about the meter. It takes the other foot,
+// or a rest, to show where a bar begins.
+pub fn Step.has_accents(self) -> Bool { @pattern.bytes.any(mark => mark != @pattern[0]) }

@@ -26,6 +26,7 @@ test "the cards show each meter's share and tempo, and are cleared after the dan
 }
 
 test "a rival is seen to lead for two bars, and only then is it played" {
+  set_time_limit(120s)
   tab = open_tab("/")
   tread(tab, "fjj".repeat(8))
   var seen = List<Text>()

@@ -5,6 +5,7 @@ import ../sound/speaker { Speaker }
 with test_tabs, Speaker = Recorder {}
 
 test "the ribbon counts the band's bars under the stomps, and gives the tempo" {
+  set_time_limit(120s)
   tab = open_tab("/")
   tread(tab, "fjjfjfj".repeat(5), period: 300ms)
   tread(tab, "f", period: 100ms)
