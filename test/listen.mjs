@@ -35,6 +35,33 @@ test("each stomp can be heard within 15 ms, even a visit's first", async () => {
   assert.ok(Math.min(...peaks) > audible, `the peaks are ${peaks}`)
 })
 
+const mean = numbers => numbers.reduce((sum, number) => sum + number) / numbers.length
+
+// The others were never quieter than this.
+for (const [key, usualPeak] of [["j", 0.43], ["f", 0.54]]) {
+  test(`a visit's first ${key} is as loud and as prompt as the others`, async () => {
+    const [firsts, others] = [[], []]
+    for (let visit = 1; visit <= 10; visit++) {
+      const steps = async (key, visit) => {
+        studio.seed(visit)
+        const spans = [[studio.now(), studio.now() + 15]]
+        for (let i = 0; i < 4; i++) {
+          spans.push([studio.now(), studio.now() + 400])
+          await studio.press(key)
+          await studio.wait(1700)
+        }
+        return studio.peaks(spans)
+      }
+      const [onset, first, ...later] = await site.run(steps, key, visit)
+      assert.ok(onset > audible, `it reaches ${onset} in 15 ms`)
+      firsts.push(first)
+      others.push(...later)
+    }
+    const [first, other] = [mean(firsts), mean(others)]
+    assert.ok(first >= 0.75 * other && other >= usualPeak, `they peak at ${first} and ${other}`)
+  })
+}
+
 test("a stomp starts at once, wherever it falls among the band's notes", async () => {
   const delays = await site.run(async period => {
     await studio.tread("fj".repeat(12), period)

@@ -46,6 +46,14 @@
     }
   }
 
+  // No two stomps are quite alike, so their chances come from a seed.
+  let seed = 1
+  crypto.getRandomValues = numbers => {
+    const bytes = new Uint8Array(numbers.buffer, numbers.byteOffset, numbers.byteLength)
+    for (let i = 0; i < bytes.length; i++) bytes[i] = seed = (seed * 48271) % 2147483647
+    return numbers
+  }
+
   let started = []
   let isMuted = false
   for (const { prototype } of [AudioScheduledSourceNode, AudioBufferSourceNode]) {
@@ -68,6 +76,10 @@
 
   window.studio = {
     now: () => now,
+
+    seed(number) {
+      seed = number
+    },
 
     async ready() {
       while (!audio || !document.querySelector(".pad")) {
