@@ -62,6 +62,37 @@ for (const [key, usualPeak] of [["j", 0.43], ["f", 0.54]]) {
   })
 }
 
+for (const keys of ["j", "f", "fj"]) {
+  test(`a first ${keys} is neither fainter nor louder, whenever the clock started`, async () => {
+    for (const headStart of [0, 20, 2000]) {
+      const [firsts, others] = [[], []]
+      for (let visit = 1; visit <= 5; visit++) {
+        const steps = async (keys, headStart, visit) => {
+          studio.seed(visit)
+          if (headStart > 0) await studio.startAudio()
+          await studio.wait(headStart)
+          const spans = []
+          for (let i = 0; i < 3; i++) {
+            spans.push([studio.now(), studio.now() + 150])
+            for (const key of keys) await studio.press(key)
+            await studio.wait(1700)
+          }
+          return studio.levels(spans)
+        }
+        const [first, ...later] = await site.run(steps, keys, headStart, visit)
+        assert.ok(first.peak < 1, `it clips, at ${first.peak}`)
+        firsts.push(first)
+        others.push(...later)
+      }
+      for (const measure of ["peak", "rms"]) {
+        const [first, other] = [firsts, others].map(all => mean(all.map(level => level[measure])))
+        const ratio = first / other
+        assert.ok(3 / 4 <= ratio && ratio <= 4 / 3, `${measure} ratio ${ratio} at ${headStart} ms`)
+      }
+    }
+  })
+}
+
 test("a stomp starts at once, wherever it falls among the band's notes", async () => {
   const delays = await site.run(async period => {
     await studio.tread("fj".repeat(12), period)

@@ -127,6 +127,9 @@
       now += ms
     },
 
+    // A browser that trusts the site starts the audio clock without being asked.
+    startAudio: () => audio.resume(),
+
     // The audio clock stops, as it does for a phone call.
     interruptAudio() {
       audio.interruptedAt = now
@@ -138,12 +141,21 @@
       audio.interruptedAt = null
     },
 
-    // Renders the recording, and returns the loudest sample in each span of time.
-    async peaks(spans) {
+    // Renders the recording, and returns the loudest sample and the root mean square in each span
+    // of time.
+    async levels(spans) {
       const samples = (await audio.startRendering()).getChannelData(0)
       const index = time => ((time - audio.wokenAt) * sampleRate) / 1000
-      const louder = (peak, sample) => Math.max(peak, Math.abs(sample))
-      return spans.map(([from, to]) => samples.slice(index(from), index(to)).reduce(louder, 0))
+      return spans.map(([from, to]) => {
+        const span = samples.slice(index(from), index(to))
+        if (span.length === 0) throw new Error(`the recording ends before ${from}`)
+        return {
+          peak: span.reduce((peak, sample) => Math.max(peak, Math.abs(sample)), 0),
+          rms: Math.sqrt(span.reduce((sum, sample) => sum + sample ** 2, 0) / span.length),
+        }
+      })
     },
+
+    peaks: async spans => (await studio.levels(spans)).map(level => level.peak),
   }
 }
