@@ -41,14 +41,19 @@ pub WebSpeaker is Speaker {
       sounded == foot and last audio_time returned present and identical(at, present)
     }
 
-    wake_audio()
+    // A clock that was woken any sooner would run past the start of the sound while it was built.
+    claim before Synth.stomp(_, _, _) { resume never called }
+
     (context, synth) = current_audio() else return
-    audio_now = audio_time(context)
+    (audio_now, is_stopped) = (audio_time(context), not is_running(context))
 
     // A visit's first stomp has to wait for the clock, but a pile of them would sound as a bang.
-    if not is_running(context) and was_started_at(foot, audio_now) { return }
-    synth.stomp(foot, audio_now)
-    note_start(foot, audio_now)
+    if not (is_stopped and was_started_at(foot, audio_now)) {
+      synth.stomp(foot, audio_now)
+      note_start(foot, audio_now)
+    }
+
+    if is_stopped { resume(context) }
   }
 
   fn play(self, notes: [Note]) {

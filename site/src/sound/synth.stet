@@ -12,11 +12,21 @@ pub type Synth { context: BaseAudioContext, mix: GainNode, noise: AudioBuffer }
 // Everything passes through the echo of a courtyard, and then a limiter.
 pub fn Synth.new(context: BaseAudioContext) -> Synth {
   mix = GainNode(context, gain: 0.6)
-  limiter = DynamicsCompressorNode(context, threshold: -9, knee: 6, ratio: 12, attack: 0.002)
+  limiter = new_limiter(context)
   echo = ConvolverNode(context, buffer: noise_buffer(context, 1.3, fade: 5.5))
   mix.connect(limiter).connect(context.destination)
   mix.connect(echo).connect(GainNode(context, gain: 0.3)).connect(limiter)
   Synth { context, mix, noise: noise_buffer(context, 2.0, fade: 0.0) }
+}
+
+// A browser's limiter starts out as if it had just heard a bang, and the audio clock often starts
+// with the first stomp. So until it has come to its senses, it's slow to turn the sound down, and
+// quick to turn it up again.
+fn new_limiter(context: BaseAudioContext) -> DynamicsCompressorNode {
+  limiter = DynamicsCompressorNode(context, threshold: -9, knee: 6, ratio: 12)
+  limiter.attack.set_value_at_time(0.15, 0).set_value_at_time(0.002, 0.01)
+  limiter.release.set_value_at_time(0.03, 0).set_value_at_time(0.25, 0.06)
+  limiter
 }
 
 fn noise_buffer(context: BaseAudioContext, seconds: F64, fade: F64) -> AudioBuffer {
@@ -43,10 +53,15 @@ pub fn Synth.stomp(self, foot: Foot, at: F64) {
     :light => (290.0, 2400.0, 0.14, 0.45, 0.15)
   }
 
-  @glide(:sine, thud, thud / 3.0, at, length).connect(@struck(level, at, length, side))
+  boards = @struck(level, at, length, side)
   pulp = BiquadFilterNode(@context, type: :bandpass, q: 2.5)
   sweep(pulp.frequency, squelch * (0.85 + 0.3 * chance()), squelch / 4.0, at, length)
-  @hiss(at, length).connect(pulp).connect(@struck(2.2 * level, at, length, side))
+  pulp.connect(@struck(2.2 * level, at, length, side))
+
+  // A visit's first sound can set the audio clock going, and whatever is built after that loses its
+  // start. So the thud and the squelch start together, once their ways into the mix are ready.
+  @glide(:sine, thud, thud / 3.0, at, length).connect(boards)
+  @hiss(at, length).connect(pulp)
 
   for _ in 0..3 {
     (pop, pitch) = (at + 0.02 + 0.4 * length * chance(), squelch * (0.3 + 0.3 * chance()))
