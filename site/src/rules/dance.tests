@@ -9,6 +9,8 @@ data Performance {
   closing_chords: Int = 0,
   // For each stomp, how many beats had been played before it, and the meter that led after it.
   leads: List<(Int, Meter?)> = [],
+  // And the length of a beat, as the ear then heard it.
+  periods: List<F64> = [],
   now: F64 = 0.0,
 }
 
@@ -35,6 +37,7 @@ fn perform(heard: [Stomp]) -> Performance {
     performance.keep_time(edit dance, stomp.time)
     dance.stomp(stomp)
     performance.leads.push((performance.beats.size, dance.ear.leader()?.step.meter))
+    performance.periods.push(dance.ear.leader()?.period else 0.0)
   }
 
   performance.keep_time(edit dance, performance.now + 60_000.0)
@@ -213,7 +216,7 @@ fn expect_lawful(heard: [Stomp]) {
   performance = perform(heard)
   beats = performance.beats
   expect performance.closing_chords == 1
-  for i in 1..beats.size { expect beats[i].time - beats[i - 1].time >= 60.0 }
+  for i in 1..beats.size { expect beats[i].time - beats[i - 1].time >= 60.0 - 1e-6 }
 
   var bar_lines = List<Int>(), at = 0
   while at < beats.size {
@@ -226,6 +229,14 @@ fn expect_lawful(heard: [Stomp]) {
       from = performance.leads.partition_point(lead => lead.0 <= bar_lines[bar_lines.size - 2]) - 1
       to = performance.leads.partition_point(lead => lead.0 <= at)
       expect performance.leads[from..to].all(lead => lead.1 == meter)
+    }
+
+    // At most six beats go by between bars, to the nearest beat and at the slowest tempo heard.
+    if at > 0 {
+      from = performance.leads.partition_point(lead => lead.0 < at) - 1
+      to = performance.leads.partition_point(lead => lead.0 <= at)
+      slowest = max(beats[at - 1].period, performance.periods[from..to].max() else 0.0)
+      expect beats[at].time <= beats[at - 1].time + 7.5 * slowest
     }
 
     bar_lines.push(at)
@@ -400,4 +411,12 @@ test "a minute of even stomps on one foot gets only the bass, in two" (period: P
 test "the fiddler joins each taught step in good time" {
   (marks, due) = each(("Hl", 8800.0), ("Hll", 9600.0), ("HllHlHl", 14_000.0))
   expect perform(stomps(marks.repeat(42 / marks.size))).fiddle_joins_at().round() <= due
+}
+
+fn Performance.widest_gap(self) -> F64 {
+  List.filled_by(@beats.size - 1, i => @beats[i + 1].time - @beats[i].time).max() else 0.0
+}
+
+test "a downbeat that keeps moving never has the band let more than six beats go by" {
+  expect perform(stomps("Hll".repeat(14) + "HlHHllH".repeat(6))).widest_gap().round() <= 2800.0
 }
