@@ -140,6 +140,19 @@ pub fn Band.play_next(edit self, ear: Ear, until: F64) -> Cue? {
     if has_waited and not has_stopped { beat.meter == leader.meter() }
   }
 
+  // At most six beats go by between bars, so the next comes within seven and a half, at the slower
+  // of the band's tempo and the dancer's. A stomp that shows that it's later than that ends the
+  // wait.
+  claim if was_bar_full and ear.leader() is some(leader) and ear.last_stomp is some(stomp) {
+    limit = old @latest.time + 7.5 * max(old @latest.period, leader.period)
+    waited_until = match result {
+      some(:beat(beat) | :closing_chord(beat)) => beat.time
+      none => until
+    }
+
+    not (waited_until > max(limit, stomp.time))
+  }
+
   guess = try ear.leader()
   is_stumbling = @latest.stumble > 0 and ear.has_stopped_by(@latest.time)
   (time, wanted) = if is_stumbling {
