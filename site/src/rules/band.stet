@@ -17,6 +17,8 @@ const lurches = [1.25, 0.75, 1.5, 0.85, 1.35]
 // A guess has to match this many stomps before the band will move its bar line for it.
 const trusted_age = 4
 
+// From a bar's last beat to the next downbeat. That lets six beats go by, with half a beat to
+// spare.
 const longest_wait_in_beats = 7.5
 
 // A stomp may show that a beat has just gone by. The band still plays it if it's this recent, which
@@ -154,13 +156,15 @@ pub fn Band.play_next(edit self, ear: Ear, until: F64) -> Cue? {
   }
 
   guess = try ear.leader()
+  last_stomp = (try ear.last_stomp).time
   is_stumbling = @latest.stumble > 0 and ear.has_stopped_by(@latest.time)
-  (time, wanted) = if is_stumbling {
+  (planned, wanted) = if is_stumbling {
     (@lurch(), @score.meter())
   } else {
-    @follow(guess, (try ear.last_stomp).time)
+    @follow(guess, last_stomp)
   }
 
+  time = @cut_wait_short(planned, guess, last_stomp)
   if time > until { return none }
 
   if is_stumbling and @latest.stumble >= shortest_stumble and @score.is_at_bar_line() {
@@ -198,6 +202,13 @@ fn Band.would_wait(self, guess: Guess, next_beat: F64, downbeat: F64) -> Bool {
   // If one more bar of the old meter fits before the downbeat, that's better than a long silence.
   has_room = (downbeat - next_beat) / guess.period > F64(@score.meter().beats) - 0.5
   @score.bars_led_by(guess.meter()) == 2 and (not has_room or @is_overdue(guess.meter()))
+}
+
+// The band begins no wait that's too long, but a late stomp can still move the end of one.
+fn Band.cut_wait_short(self, planned: F64, guess: Guess, last_stomp: F64) -> F64 {
+  longest_wait = longest_wait_in_beats * max(@latest.period, guess.period)
+  limit = max(@latest.time + longest_wait, last_stomp)
+  if @score.is_at_bar_line() and planned > limit { limit } else { planned }
 }
 
 // The ear may keep moving a rival's downbeat, so that there's always room for one more bar. But a
