@@ -63,19 +63,23 @@ export async function openSite(folder, prelude) {
   await call("Page.enable", {}, sessionId)
   await call("Page.addScriptToEvaluateOnNewDocument", { source: prelude }, sessionId)
 
+  // Loads the page afresh, with room to record this many seconds, and runs a function in it. That
+  // can use its arguments, but nothing else from this side.
+  async function record(seconds, steps, ...args) {
+    const loaded = arrival("Page.loadEventFired")
+    const url = `http://127.0.0.1:${server.address().port}/?seconds=${seconds}`
+    await call("Page.navigate", { url }, sessionId)
+    await loaded
+    const expression = `studio.ready().then(() => (${steps})(...${JSON.stringify(args)}))`
+    const options = { expression, awaitPromise: true, returnByValue: true }
+    const { result, exceptionDetails } = await call("Runtime.evaluate", options, sessionId)
+    if (exceptionDetails) throw new Error(exceptionDetails.exception.description)
+    return result.value
+  }
+
   return {
-    // Loads the page afresh, and runs a function in it. That can use its arguments, but nothing
-    // else from this side.
-    async run(steps, ...args) {
-      const loaded = arrival("Page.loadEventFired")
-      await call("Page.navigate", { url: `http://127.0.0.1:${server.address().port}/` }, sessionId)
-      await loaded
-      const expression = `studio.ready().then(() => (${steps})(...${JSON.stringify(args)}))`
-      const options = { expression, awaitPromise: true, returnByValue: true }
-      const { result, exceptionDetails } = await call("Runtime.evaluate", options, sessionId)
-      if (exceptionDetails) throw new Error(exceptionDetails.exception.description)
-      return result.value
-    },
+    record,
+    run: (steps, ...args) => record(8, steps, ...args),
 
     async close() {
       const ended = once(chromium.off("exit", endedEarly), "exit")

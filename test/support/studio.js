@@ -3,7 +3,7 @@
 // Every time that a test sees is in milliseconds on the page's clock.
 {
   const sampleRate = 24_000
-  const recordedSeconds = 8
+  const recordedSeconds = Number(new URLSearchParams(location.search).get("seconds"))
   const frameMs = 500
 
   const realTimeout = window.setTimeout.bind(window)
