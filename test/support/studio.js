@@ -56,14 +56,21 @@
 
   let started = []
   let isMuted = false
+  let recorded = [0, Infinity]
   for (const { prototype } of [AudioScheduledSourceNode, AudioBufferSourceNode]) {
     const start = prototype.start
     prototype.start = function (at = 0, ...rest) {
       const time = Math.round(now + 1000 * Math.max(at - audio.currentTime, 0))
       started.push({ time, pitch: this.frequency?.value })
-      if (!isMuted) start.call(this, at, ...rest)
+      if (!isMuted && recorded[0] <= time && time < recorded[1]) start.call(this, at, ...rest)
       else this.stop = () => {}
     }
+  }
+
+  // Instruments are slow to render even when they're silent, so those from long before are left out.
+  const connect = AudioNode.prototype.connect
+  AudioNode.prototype.connect = function (next, ...rest) {
+    return now < recorded[0] - 200 ? next : connect.call(this, next, ...rest)
   }
 
   // Each of the steps below returns the oscillators and noises that the page started during it.
@@ -120,6 +127,11 @@
         sounds.push(...(await studio.wait(period)))
       }
       return sounds
+    },
+
+    // Leaves out of the recording whatever starts at any other time.
+    recordOnly(from, to) {
+      recorded = [from, to]
     },
 
     // Time passes, and no timer runs.
