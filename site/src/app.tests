@@ -139,6 +139,17 @@ test "a listener hears whole bars even when the player loses the beat" {
   expect heard.values().join("") == "Op".repeat(heard.size / 2) + "O"
 }
 
+test "the page says that the band is holding, for as long as it is" {
+  tab = open_tab("/")
+  tab.set_frame_rate(2)
+  tread(tab, "fjjfjfj".repeat(6) + "fjjfjf" + "fjjfjfj" + "fjj")
+  tread(tab, "f", period: 300ms)
+  expect says(tab) == "They're holding it for your downbeat…"
+  wait(100ms)
+  tread(tab, "jfj" + "f")
+  expect says(tab) == "The whole band is playing a kalamatianos. Rush it, or change your step!"
+}
+
 test "someone who gives up, flails or hops on one foot is told what to try" {
   set_time_limit(120s)
   tab = open_tab("/")

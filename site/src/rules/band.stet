@@ -21,6 +21,12 @@ const trusted_age = 4
 // spare.
 const longest_wait_in_beats = 7.5
 
+// Once a beat is half a beat late, the band has let it go by.
+const overdue_in_beats = 1.5
+
+// A held chord begins to swell this soon after the bar's last beat, while that's still ringing.
+const hold_delay_ms = 200.0
+
 // A stomp may show that a beat has just gone by. The band still plays it if it's this recent, which
 // leaves the page time to sound it.
 const catch_up_ms = 100.0
@@ -54,10 +60,24 @@ pub type Band {
   pub readonly score: Score,
   pub readonly first: Beat,
   pub readonly latest: Beat,
+  // While the band lets beats go by between bars, it holds a chord. This is when that began.
+  pub readonly held_from: F64? = none,
   settled_at: F64,
 }
   // The beat that's sounded is the one that the score has just recorded.
   claim @latest.meter == @score.meter() and @latest.place == @score.beats_played() - 1
+  // A held chord belongs to no bar.
+  claim if @held_from is not none { @score.is_at_bar_line() }
+
+// Whether a listener would hear that a beat has gone by since the bar ended, and nothing else. A
+// stumble lets none go by, though it lurches.
+pub spec fn Band.is_dead_at(self, time: F64, ear: Ear) -> Bool {
+  is_stumbling = @latest.stumble > 0 and ear.has_stopped_by(@latest.time)
+  @score.is_at_bar_line()
+    and time >= @latest.time + 1.5 * @latest.period
+    and @held_from is none
+    and not is_stumbling
+}
 
 // The bassist comes in on the dancer's next downbeat, if that's due by `until`.
 pub fn strike_up(ear: Ear, until: F64) -> Band? {
@@ -113,7 +133,18 @@ pub fn Band.play_next(edit self, ear: Ear, until: F64) -> Cue? {
   claim if result is some(:beat(beat)) {
     identical(beat, @latest) and identical(@score.entries(), old @score.entries() + [beat.entry()])
   } else {
-    identical(self, old self)
+    identical(self, Band { ..old self, held_from: @held_from })
+  }
+
+  // A wait is filled by one chord, which lasts until the band plays on.
+  claim if result is none and ear.leader() is not none and ear.last_stomp is not none {
+    not @is_dead_at(until, ear)
+  }
+
+  claim if result is not none {
+    @held_from is none
+  } else if old @held_from is not none {
+    identical(@held_from, old @held_from)
   }
 
   // Only a stomp changes who leads.
@@ -165,14 +196,28 @@ pub fn Band.play_next(edit self, ear: Ear, until: F64) -> Cue? {
   }
 
   time = @cut_wait_short(planned, guess, last_stomp)
-  if time > until { return none }
+  if time > until {
+    if not is_stumbling { @hold_for(time, last_stomp, until) }
+    return none
+  }
 
+  @held_from = none
   if is_stumbling and @latest.stumble >= shortest_stumble and @score.is_at_bar_line() {
     return :closing_chord(Beat { ..@latest, time })
   }
 
   @play_beat(ear, time, guess.period, wanted)
   :beat(@latest)
+}
+
+// Begins a held chord, if the next beat is so far off that one will go by first.
+fn Band.hold_for(edit self, next_beat: F64, last_stomp: F64, until: F64) {
+  overdue = @latest.time + overdue_in_beats * @latest.period
+  if @held_from is not none or not @score.is_at_bar_line() or next_beat <= overdue { return }
+
+  // A later stomp may be what showed that there's a wait.
+  swell = @latest.time + hold_delay_ms
+  if until >= swell or until >= overdue { @held_from = max(min(swell, overdue), last_stomp) }
 }
 
 fn Band.lurch(self) -> F64 {

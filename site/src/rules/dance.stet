@@ -24,6 +24,11 @@ spec fn Dance.played(self) -> List<Entry> {
   if @band is some(band) { band.score.entries() } else { [] }
 }
 
+spec fn Dance.is_dead_at(self, time: F64) -> Bool {
+  has_heard = @ear.leader() is not none and @ear.last_stomp is not none
+  has_heard and @band is some(band) and band.is_dead_at(time, @ear)
+}
+
 pub fn Dance.new() -> Dance {
   claim result.played().is_empty()
 
@@ -77,6 +82,9 @@ pub fn Dance.advance(edit self, until: F64) -> List<Cue> {
     @band is some(band) and band.score.keeps_leaders_of(earlier.score)
   }
 
+  // Between bars, the band holds a chord sooner than fall silent.
+  claim if not @is_over { not @is_dead_at(until) }
+
   // No beat is held back for a later call.
   claim @is_over or last Dance.next_cue returned none
 
@@ -97,7 +105,16 @@ pub fn Dance.advance(edit self, until: F64) -> List<Cue> {
 fn Dance.next_cue(edit self, until: F64) -> Cue? {
   claim match result {
     some(cue) => @band is not none and identical(@played(), old @played() + cue.entries())
-    none => identical(self, old self)
+    none => not @is_dead_at(until)
+  }
+
+  // If it plays nothing, all that it can have done is begin to hold a chord.
+  claim if result is none {
+    match (old @band, @band) {
+      (some(earlier), some(band)) =>
+        identical(band.score, earlier.score) and identical(band.latest, earlier.latest)
+      else => identical(self, old self)
+    }
   }
 
   claim if result is some(:closing_chord(_)) { @band is some(band) and band.score.is_at_bar_line() }

@@ -11,6 +11,8 @@ data Performance {
   leads: List<(Int, Meter?)> = [],
   // And the length of a beat, as the ear then heard it.
   periods: List<F64> = [],
+  // When each held chord began, by the number of beats that had been played before it.
+  holds: Map<Int, F64> = Map(),
   now: F64 = 0.0,
 }
 
@@ -27,6 +29,8 @@ fn Performance.keep_time(edit self, edit dance: Dance, until: F64) {
         :closing_chord(_) => @closing_chords += 1
       }
     }
+
+    if dance.band is some(band) and band.held_from is some(from) { @holds[@beats.size] = from }
   }
 }
 
@@ -218,6 +222,8 @@ fn expect_lawful(heard: [Stomp]) {
   expect performance.closing_chords == 1
   for i in 1..beats.size { expect beats[i].time - beats[i - 1].time >= 60.0 - 1e-6 }
 
+  for played, _ in performance.holds { expect beats[played].place == 0 }
+
   var bar_lines = List<Int>(), at = 0
   while at < beats.size {
     meter = beats[at].meter
@@ -237,6 +243,12 @@ fn expect_lawful(heard: [Stomp]) {
       to = performance.leads.partition_point(lead => lead.0 <= at)
       slowest = max(beats[at - 1].period, performance.periods[from..to].max() else 0.0)
       expect beats[at].time <= beats[at - 1].time + 7.5 * slowest
+
+      // A chord is held by the time that a beat is missed. The page only asks every 20 ms.
+      missed = beats[at - 1].time + 1.5 * beats[at - 1].period
+      if beats[at].time > missed + 20.0 {
+        expect performance.holds.get(at) is some(held_from) and held_from <= missed
+      }
     }
 
     bar_lines.push(at)
@@ -419,4 +431,40 @@ fn Performance.widest_gap(self) -> F64 {
 
 test "a downbeat that keeps moving never has the band let more than six beats go by" {
   expect perform(stomps("Hll".repeat(14) + "HlHHllH".repeat(6))).widest_gap().round() <= 2800.0
+}
+
+// The beats on either side of each held chord, and when it began.
+fn Performance.waits(self) -> List<(F64, F64, F64)> {
+  @holds.map(
+    (played, from) => (@beats[played - 1].time.round(), from.round(), @beats[played].time.round())
+  )
+}
+
+test "the band holds a chord while it waits for a dancer who dropped a beat" {
+  in_seven = stomps("HllHlHl".repeat(6) + "HllHlH" + "HllHlHl".repeat(6))
+  expect perform(in_seven).waits() == [(22_000.0, 22_200.0, 24_800.0)]
+  in_three = stomps("Hll".repeat(14) + "Hl" + "Hll".repeat(10))
+  expect perform(in_three).waits() == [(20_000.0, 20_200.0, 21_200.0)]
+}
+
+test "a band that plays straight through a missed step never holds, nor does it in the stumble" (
+  period: Period,
+  seed: u8,
+) {
+  marks = "Hll".repeat(14) + each("H.l", ".ll") + "Hll".repeat(6)
+  beat = F64(period)
+  expect perform(stomps(marks, period: beat, wobble: 0.03 * beat, seed: seed)).holds.is_empty()
+}
+
+test "a dancer who stops during a wait has the chord held until the stumble" {
+  performance = perform(stomps("HllHlHl".repeat(6) + "HllHlH" + "HllHlHl" + "Hl"))
+  expect performance.waits() == [(22_000.0, 22_200.0, 24_800.0)]
+  expect performance.between(22_400.0, 99_000.0).map(beat => beat.stumble) == [1, 2, 3, 4, 5, 6, 7]
+  expect performance.closing_chords == 1
+}
+
+test "a dancer who slows down is still waited for, through six of their own beats" {
+  heard = stomps("HllHlHl".repeat(4) + "HllHlH" + "HllHlHl".repeat(5), period: 300.0, rush: 1.02)
+  [(_, _, downbeat)] = perform(heard).waits() else panic("the band waits once")
+  expect heard.any(stomp => stomp.foot == :heavy and stomp.time.is_near(downbeat, 100.0))
 }

@@ -18,6 +18,7 @@ pub fn caption(dance: Dance) -> Text {
 
 fn while_playing(band: Band, ear: Ear) -> Text {
   (meter, players) = (band.score.meter(), band.latest.players)
+  if band.held_from is not none { return "They're holding it for your downbeat…" }
   if band.latest.stumble > 0 { return "You stopped! The band is stumbling…" }
   if band.score.rival() is some(rival) {
     return "Is that in {rival.name}? Keep it up, and the band will follow."
