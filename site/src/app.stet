@@ -16,6 +16,9 @@ with Speaker = WebSpeaker {}
 claim never uses Dance.advance except [vat.play_until]
 claim never uses vat.sound except [vat.play_until]
 claim never uses Speaker.play except [vat.sound]
+claim never uses vat.sound_hold except [vat.play_until]
+claim never uses Speaker.hold except [vat.sound_hold]
+claim never uses Speaker.let_go except [vat.sound_hold]
 
 // The band hears no stomp that hasn't sounded, and none sounds without the band's hearing it.
 claim never uses Dance.stomp except [vat.stomp]

@@ -1,4 +1,4 @@
-import test_tabs { css, open_tab, wait }
+import test_tabs { BrowserTab, css, open_tab, wait }
 import ./music/arrangement { Note }
 import ./player { Recorder, says, tread }
 
@@ -139,15 +139,43 @@ test "a listener hears whole bars even when the player loses the beat" {
   expect heard.values().join("") == "Op".repeat(heard.size / 2) + "O"
 }
 
-test "the page says that the band is holding, for as long as it is" {
-  tab = open_tab("/")
+// One beat is dropped, so the band waits from 22.0 to 24.8 seconds. This stops at 22.8.
+fn slip_in_seven(tab: BrowserTab) {
   tab.set_frame_rate(2)
-  tread(tab, "fjjfjfj".repeat(6) + "fjjfjf" + "fjjfjfj" + "fjj")
-  tread(tab, "f", period: 300ms)
+  tread(tab, "fjjfjfj".repeat(6) + "fjjfjf" + "fjjfjfj" + "fj")
+}
+
+fn held_chords() -> List<(F64, F64)> {
+  Speaker.held.map(chord => (chord.from.round(), chord.until.round()))
+}
+
+test "the band holds one chord for a dancer's downbeat, and the page says so" {
+  set_time_limit(120s)
+  tab = open_tab("/")
+  slip_in_seven(tab)
+  tread(tab, "j")
+  tab.key_down("f")
+  expect Speaker.stomps.size == 59 and Speaker.holding?.tones.size == 6
+  tab.key_up("f")
+  wait(300ms)
   expect says(tab) == "They're holding it for your downbeat…"
   wait(100ms)
   tread(tab, "jfj" + "f")
   expect says(tab) == "The whole band is playing a kalamatianos. Rush it, or change your step!"
+  expect held_chords() == [(22_200.0, 24_800.0)] and Speaker.holding is none
+}
+
+test "a dance that stops during a held chord stumbles, ends once and is bottled" {
+  set_time_limit(120s)
+  tab = open_tab("/")
+  slip_in_seven(tab)
+  wait(2s)
+  expect says(tab) == "You stopped! The band is stumbling…"
+  wait(10s)
+  expect held_chords() == [(22_200.0, 24_800.0)] and Speaker.holding is none
+  expect bass_line(Speaker.notes).values().join("") == "OppOpOp".repeat(7) + "O"
+  expect tab.texts(css(".label p"))[0] == "7 bars in seven"
+  expect tab.count(css(".shelf button")) == 1
 }
 
 test "someone who gives up, flails or hops on one foot is told what to try" {

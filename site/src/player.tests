@@ -1,16 +1,32 @@
 // A player and a listener, for the page tests.
 import test_tabs { BrowserTab, css, wait }
-import ./music/arrangement { Note }
+import ./music/arrangement { Note, Tone }
 import ./rules/step { Foot }
 import ./sound/speaker { Speaker }
 
-pub data Recorder { stomps: List<Foot> = [], notes: List<Note> = [], wakes: Int = 0 }
+pub data HeldChord { tones: List<Tone>, from: F64, until: F64 }
+
+pub data Recorder {
+  stomps: List<Foot> = [],
+  notes: List<Note> = [],
+  holding: HeldChord? = none,
+  held: List<HeldChord> = [],
+  wakes: Int = 0,
+}
 
 pub Recorder is Speaker {
   fn tune_up(self) {}
   fn wake(edit self) { @wakes += 1 }
   fn stomp(edit self, foot: Foot) { @stomps.push(foot) }
   fn play(edit self, notes: [Note]) { @notes.extend(notes) }
+
+  fn hold(edit self, chord: [Tone], from: F64, until: F64) {
+    @holding = HeldChord { tones: chord, from, until }
+  }
+
+  fn let_go(edit self, time: F64) {
+    if @holding.take() is some(chord) { @held.push(HeldChord { ..chord, until: time }) }
+  }
 }
 
 // Presses each key in turn, a beat apart. A dot is a beat with no key.

@@ -2,7 +2,7 @@
 import browser
 import ./cellar
 import ./music/arrangement
-import ./rules/band { Beat, Cue }
+import ./rules/band { Band, Beat, Cue }
 import ./rules/dance { Dance }
 import ./rules/ear { Percent }
 import ./rules/step { Foot, Stomp }
@@ -16,6 +16,10 @@ const tick = 20ms
 
 // After the page has been frozen, the notes that it slept through are dropped.
 const stale_ms = 150.0
+
+// A held chord is only ever asked for this far ahead, so a page that freezes can't leave it
+// ringing.
+const hold_ahead_ms = 500.0
 
 pub type Stomper = player | lesson
 
@@ -44,7 +48,10 @@ pub live confidence: Percent = if @is_dancing { @dance.ear.confidence() } else {
 // The sound comes first, and doesn't depend on what the band makes of the stomp.
 pub fn stomp(foot: Foot, time: F64, stomper: Stomper) {
   claim Speaker.stomp.calls.size == 1
-  claim before Speaker.stomp(sounded) { sounded == foot and Speaker.play never called }
+  claim before Speaker.stomp(sounded) {
+    sounded == foot and Speaker.play never called and Speaker.hold never called
+  }
+
   claim Dance.stomp.calls.size == 1
   claim before Dance.stomp(_, heard) {
     identical(heard, Stomp { time, foot }) and Speaker.stomp called
@@ -73,8 +80,19 @@ fn play_until(time: F64) {
       and identical(present, reading)
   }
 
+  // The speaker is told about a held chord each time too, after the band has had its say.
+  claim sound_hold.calls.size == 1
+  claim before sound_hold(heeded, _, present) {
+    last Dance.advance returned played
+      and identical(heeded, played)
+      and last clock returned reading
+      and identical(present, reading)
+  }
+
   cues = @dance.advance(time)
-  sound(cues, clock())
+  present_time = clock()
+  sound(cues, present_time)
+  sound_hold(cues, @dance.band, present_time)
   for cue in cues {
     match cue {
       :beat(beat) => @trail.beats.push(beat)
@@ -92,6 +110,25 @@ fn sound(cues: [Cue], present: F64) {
 
   for cue in cues {
     Speaker.play(arrangement.notes(cue).filter(note => note.time >= present - stale_ms))
+  }
+}
+
+fn sound_hold(cues: [Cue], band: Band?, present: F64) {
+  // Whatever the band plays next ends its chord, even if that's too late to be sounded itself.
+  claim Speaker.let_go.calls.size == if cues.is_empty() { 0 } else { 1 }
+  claim before Speaker.let_go(time) {
+    identical(cues.first()?.time(), some(time)) and Speaker.hold never called
+  }
+
+  // A chord sounds just while the band is holding, and is never asked for over half a second ahead.
+  claim Speaker.hold.calls.size == if band?.held_from is none { 0 } else { 1 }
+  claim before Speaker.hold(_, from, until) {
+    identical(band?.held_from, some(from)) and identical(until, present + 500.0)
+  }
+
+  if cues.first() is some(cue) { Speaker.let_go(cue.time()) }
+  if band is some(holding) and holding.held_from is some(from) {
+    Speaker.hold(arrangement.held_chord(holding.latest), from, present + hold_ahead_ms)
   }
 }
 

@@ -17,6 +17,9 @@ pub data Note {
   sag: F64 = 0.0,
 }
 
+// One part of a held chord. It has no length, since nobody knows how long a wait will be.
+pub data Tone { player: Neighbor, pitch: Int }
+
 // If the beats are quicker than this, the band leaves out the notes between them.
 const quickest_divided_beat = 260.0
 
@@ -29,6 +32,20 @@ pub fn notes(cue: Cue) -> List<Note> {
       .flat_map(player => part(player, beat).map(note => fumbled(note, player, beat.stumble)))
     :closing_chord(beat) => players(beat).flat_map(player => last_word(player, beat))
   }
+}
+
+// They stay on the chord of the bar that has just ended, and the tambourine shimmers.
+pub fn held_chord(last: Beat) -> List<Tone> {
+  chord = measure(last.meter, last.bar).chord
+  players(last).flat_map(player => {
+    intervals: List<Int> = match player {
+      :bassist => [0, 7, 12 + chord.third]
+      :drummer => [0]
+      :fiddler => [19, 24]
+    }
+
+    intervals.map(interval => Tone { player, pitch: chord.root + interval })
+  })
 }
 
 fn players(beat: Beat) -> List<Neighbor> {

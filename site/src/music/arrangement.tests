@@ -61,3 +61,13 @@ test "a steady band is together and in tune, and a stumbling one is neither" {
   expect stumbled.map(note => note.time) == [1000.0, 1032.0, 1032.0, 1064.0]
   expect stumbled.all(note => note.sag == 1.0)
 }
+
+test "those who are in the vat hold the last bar's chord, which here is G minor" {
+  players = each(1, 2, 3)
+  chord = held_chord(Beat { ..full_band(:three, 2, 2), players })
+  pitches =
+    Neighbor.all.map(player => chord.filter(tone => tone.player == player).map(tone => tone.pitch))
+  expect pitches[0] == [43, 50, 58]
+  expect pitches[1].size == if players >= 2 { 1 } else { 0 }
+  expect if players == 3 { pitches[2] == [62, 67] } else { pitches[2].is_empty() }
+}

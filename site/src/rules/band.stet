@@ -52,6 +52,12 @@ pub spec fn Beat.entry(self) -> Entry { Entry { meter: @meter, place: @place, ti
 // The closing chord comes after the last bar line, and belongs to no bar.
 pub type Cue = beat(Beat) | closing_chord(Beat)
 
+pub fn Cue.time(self) -> F64 {
+  match self {
+    :beat(beat) | :closing_chord(beat) => beat.time
+  }
+}
+
 pub spec fn Cue.entries(self) -> List<Entry> {
   if self is :beat(beat) { [beat.entry()] } else { [] }
 }
@@ -178,11 +184,7 @@ pub fn Band.play_next(edit self, ear: Ear, until: F64) -> Cue? {
   // wait.
   claim if was_bar_full and ear.leader() is some(leader) and ear.last_stomp is some(stomp) {
     limit = old @latest.time + 7.5 * max(old @latest.period, leader.period)
-    waited_until = match result {
-      some(:beat(beat) | :closing_chord(beat)) => beat.time
-      none => until
-    }
-
+    waited_until = result?.time() else until
     not (waited_until > max(limit, stomp.time))
   }
 

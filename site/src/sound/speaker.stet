@@ -1,8 +1,8 @@
 // All sound leaves through this port, so a test can listen in.
 import browser
-import ../music/arrangement { Note }
+import ../music/arrangement { Note, Tone }
 import ../rules/step { Foot }
-import ./synth { Synth }
+import ./synth { Hold, Synth }
 
 pub port Speaker {
   tune_up()
@@ -13,12 +13,21 @@ pub port Speaker {
   // A stomp has no time, since it can only sound now.
   stomp(foot: Foot)
   play(notes: [Note])
+
+  // Begins a chord, unless one is being held already. Either way, it dies away at `until` if
+  // nobody calls again.
+  hold(chord: [Tone], from: F64, until: F64)
+
+  // Has any chord that's being held die away at this time.
+  let_go(time: F64)
 }
 
 var audio: (AudioContext, Synth)? = none
 
 // When each foot's sound was last started, on the audio clock.
 var last_starts = Map<Foot, F64>()
+
+var held: Hold? = none
 
 pub data WebSpeaker {}
 
@@ -75,6 +84,27 @@ pub WebSpeaker is Speaker {
     (audio_now, now) = (audio_time(context), page_time())
     for note in notes { synth.play(note, start_time(note.time, now, audio_now)) }
   }
+
+  fn hold(self, chord: [Tone], from: F64, until: F64) { hold_chord(chord, from, until) }
+
+  fn let_go(self, time: F64) { let_chord_go(time) }
+}
+
+fn hold_chord(chord: [Tone], from: F64, until: F64) {
+  (context, synth) = current_audio() else return
+  if not is_running(context) { return }
+  (audio_now, now) = (audio_time(context), page_time())
+  end = start_time(until, now, audio_now)
+  if edit @held is some(hold) and hold.end > audio_now { return hold.move_end(end) }
+  @held = synth.hold(chord, start_time(from, now, audio_now), end)
+}
+
+// This is done on a stopped clock too, or the chord would ring on when that starts again.
+fn let_chord_go(time: F64) {
+  (context, _) = current_audio() else return
+  var hold = @held.take() else return
+  end = start_time(time, page_time(), audio_time(context))
+  if end < hold.end { hold.move_end(end) }
 }
 
 // Turns a time on the page's clock, in milliseconds, into one on the audio clock, in seconds.

@@ -2,7 +2,7 @@
 // clock.
 import browser
 import random
-import ../music/arrangement { Note }
+import ../music/arrangement { Note, Tone }
 import ../rules/step { Foot }
 
 const silence = 0.0001
@@ -79,6 +79,58 @@ pub fn Synth.play(self, note: Note, at: F64) {
   }
 }
 
+// A chord that's being held. It always has an end, which can be moved until it has come.
+pub type Hold { fader: GainNode, sources: List<AudioScheduledSourceNode>, pub readonly end: F64 }
+
+// The strings are bowed without vibrato and the jingles are rolled, so that nothing pulses.
+pub fn Synth.hold(self, chord: [Tone], at: F64, end: F64) -> Hold {
+  (swell, fader) = (GainNode(@context, gain: 0), GainNode(@context))
+  swell.gain.set_target_at_time(1, at, 0.07)
+  swell.connect(fader).connect(@mix)
+
+  var sources = List<AudioScheduledSourceNode>()
+  for tone in chord {
+    (level, side) = match tone.player {
+      :bassist => (0.055, -0.3)
+      :drummer => (0.06, 0.25)
+      :fiddler => (0.035, 0.4)
+    }
+
+    out = GainNode(@context, gain: level)
+    out.connect(StereoPannerNode(@context, pan: side)).connect(swell)
+    source = @endless(tone, out)
+    source.start(at)
+    sources.push(source)
+  }
+
+  var hold = Hold { fader, sources, end }
+  hold.move_end(end)
+  hold
+}
+
+fn Synth.endless(self, tone: Tone, out: AudioNode) -> AudioScheduledSourceNode {
+  if tone.player == :drummer {
+    rattle = AudioBufferSourceNode(@context, buffer: @noise, loop_value: true)
+    @ring_jingles(rattle, out)
+    return rattle
+  }
+
+  string = OscillatorNode(@context, type: :sawtooth, frequency: hertz(F64(tone.pitch)))
+  if tone.player == :fiddler {
+    @fiddle_body(string).connect(out)
+  } else {
+    string.connect(BiquadFilterNode(@context, type: :lowpass, frequency: 700)).connect(out)
+  }
+
+  string
+}
+
+pub fn Hold.move_end(edit self, end: F64) {
+  @fader.gain.cancel_scheduled_values(@end).set_target_at_time(0, end, 0.05)
+  for source in @sources { source.stop(end + 0.4) }
+  @end = end
+}
+
 // A plucked string loses its brightness first. The sawtooth lets a small speaker carry it.
 fn Synth.bass(self, note: Note, at: F64, length: F64) {
   ring = length + 0.2
@@ -94,10 +146,12 @@ fn Synth.skin(self, note: Note, at: F64, length: F64) {
     .connect(@struck(0.3 * note.loudness, at, length, 0.25))
 }
 
-// The jingles are noise that rings at a few pitches which have nothing in common.
 fn Synth.jingles(self, note: Note, at: F64, length: F64) {
-  rattle = @hiss(at, length)
-  out = @struck(0.75 * note.loudness, at, length, 0.25)
+  @ring_jingles(@hiss(at, length), @struck(0.75 * note.loudness, at, length, 0.25))
+}
+
+// The jingles are noise that rings at a few pitches which have nothing in common.
+fn Synth.ring_jingles(self, rattle: AudioNode, out: AudioNode) {
   for pitch in [5300, 7400, 9900] {
     rattle.connect(BiquadFilterNode(@context, type: :bandpass, frequency: pitch, q: 9)).connect(out)
   }
@@ -115,13 +169,16 @@ fn Synth.fiddle(self, note: Note, at: F64, length: F64) {
   bow = GainNode(@context, gain: 0)
   bow.gain.set_target_at_time(0.19 * note.loudness, at, 0.015)
   bow.gain.set_target_at_time(0, at + 0.88 * length, 0.03)
+  @fiddle_body(string).connect(bow)
+  @send(bow, 0.4)
+}
+
+fn Synth.fiddle_body(self, string: AudioNode) -> AudioNode {
   string
     .connect(BiquadFilterNode(@context, type: :peaking, frequency: 480, q: 2, gain: 5))
     .connect(BiquadFilterNode(@context, type: :peaking, frequency: 1500, q: 2, gain: -6))
     .connect(BiquadFilterNode(@context, type: :peaking, frequency: 2700, q: 2, gain: 5))
     .connect(BiquadFilterNode(@context, type: :lowpass, frequency: 4300))
-    .connect(bow)
-  @send(bow, 0.4)
 }
 
 fn Synth.string(self, shape: OscillatorType, note: Note, at: F64, length: F64) -> OscillatorNode {
