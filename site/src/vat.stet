@@ -6,7 +6,7 @@ import ./rules/band { Band, Beat, Cue }
 import ./rules/dance { Dance }
 import ./rules/ear { Percent }
 import ./rules/step { Foot, Stomp }
-import ./rules/trail { Trail }
+import ./rules/trail { Hold, Trail }
 import ./rules/wine
 import ./sound/speaker { Speaker }
 
@@ -98,6 +98,10 @@ fn play_until(time: F64) {
       :beat(beat) => @trail.beats.push(beat)
       :closing_chord(chord) => finish(chord)
     }
+  }
+
+  if @dance.band is some(band) and band.held_from is some(from) {
+    @trail.note_hold(Hold { meter: band.latest.meter, from, to: max(from, present_time) })
   }
 }
 

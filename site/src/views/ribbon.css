@@ -6,6 +6,7 @@
 svg { flex: none; width: max(100%, 26rem); max-width: none; height: 60px }
 line { stroke: var(--meter); stroke-width: 1.5 }
 .rule { stroke: var(--edge) }
+.hold { stroke-width: 5; stroke-linecap: round; opacity: .7 }
 circle { fill: var(--foot) }
 text { fill: var(--meter); font: 14px var(--font-heading); text-anchor: middle }
 .downbeat text { font-size: 18px; font-weight: bold }

@@ -1,4 +1,5 @@
-// The last few seconds roll by, with the player's stomps above the band's beats and bar lines.
+// The last few seconds roll by, with the player's stomps above the band's beats, bar lines and
+// held chords.
 import ../rules/trail { memory_ms }
 import ../vat
 
@@ -10,6 +11,15 @@ pub view Ribbon() {
     <div class="window">
       <svg role="img" aria-label="Your stomps, above the band's beats">
         <line class="rule" x2="100%" y1="16" y2="16"/>
+        for i, hold in vat.trail.holds key i {
+          <line
+            class="hold meter-{hold.meter.name}"
+            x1="{across(hold.from)}%"
+            x2="{across(hold.to)}%"
+            y1="46"
+            y2="46"
+          />
+        }
         for i, beat in vat.trail.beats key i {
           <g class="meter-{beat.meter.name}" class.downbeat={beat.place == 0}>
             if beat.place == 0 {
