@@ -266,6 +266,8 @@ fn Band.is_overdue(self, rival: Meter) -> Bool {
 }
 
 fn Band.play_beat(edit self, ear: Ear, time: F64, period: F64, wanted: Meter) {
+  proved require @held_from is none
+
   has_stopped = ear.has_stopped_by(time)
   @score.play_beat(time, if has_stopped { @score.meter() } else { wanted })
   (meter, place) = (@score.meter(), @score.beats_played() - 1)
