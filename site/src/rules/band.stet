@@ -184,7 +184,11 @@ pub fn Band.play_next(edit self, ear: Ear, until: F64) -> Cue? {
   // wait.
   claim if was_bar_full and ear.leader() is some(leader) and ear.last_stomp is some(stomp) {
     limit = old @latest.time + 7.5 * max(old @latest.period, leader.period)
-    waited_until = result?.time() else until
+    waited_until = match result {
+      some(:beat(beat) | :closing_chord(beat)) => beat.time
+      none => until
+    }
+
     not (waited_until > max(limit, stomp.time))
   }
 
