@@ -52,7 +52,8 @@ const waits = {
 for (const [name, [keys, period, from, downbeat]] of Object.entries(waits)) {
   test(`${name}: the chord has no gap and no pulse, and dies at the downbeat`, async () => {
     const dance = (keys, period) => studio.tread(keys, period)
-    const levels = await listen({ from, cutoff: downbeat, to: downbeat + 1000 }, dance, keys, period)
+    const stretch = { from, cutoff: downbeat, to: downbeat + 1000 }
+    const levels = await listen(stretch, dance, keys, period)
     const waiting = levels.slice(0, Math.floor((downbeat - from) / 100))
     assertAudible(waiting)
     assert.ok(levels[Math.ceil((downbeat + 400 - from) / 100)].peak < audible / 2, shown(levels))

@@ -67,7 +67,7 @@
     }
   }
 
-  // Instruments are slow to render even when they're silent, so those from long before are left out.
+  // Even a silent instrument is slow to render, so those from long before are left unconnected.
   const connect = AudioNode.prototype.connect
   AudioNode.prototype.connect = function (next, ...rest) {
     return now < recorded[0] - 200 ? next : connect.call(this, next, ...rest)
