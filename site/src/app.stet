@@ -21,7 +21,8 @@ claim never uses Speaker.hold except [vat.sound_hold]
 claim never uses Speaker.let_go except [vat.sound_hold]
 
 // The band hears no stomp that hasn't sounded, and none sounds without the band's hearing it.
-claim never uses Dance.stomp except [vat.stomp]
+claim never uses Dance.stomp except [vat.hear]
+claim never uses vat.hear except [vat.stomp]
 claim never uses Speaker.stomp except [vat.stomp]
 
 view Page() {

@@ -98,6 +98,16 @@ test "the bass that's heard keeps the player's time" {
   }
 }
 
+test "a beat that an early stomp brings forward doesn't wait for the next timer" {
+  tab = open_tab("/")
+  tab.set_frame_rate(2)
+  tread(tab, "fjj".repeat(4) + "fj")
+  tread(tab, "j", period: 305ms)
+  played = Speaker.notes.size
+  tab.press("f")
+  expect Speaker.notes.size > played and Speaker.notes[played].time.is_near(5938.0, 1.0)
+}
+
 // What the bass plays at each time: O for an "oom", which is one loud note, and p for a "pah",
 // which is two soft ones. A dance's last "oom" is its closing chord's.
 fn bass_line(notes: [Note]) -> Map<Int, Text> {

@@ -1,17 +1,18 @@
 // The page's state: the dance that's going on, and the clock that drives it.
 import browser
 import ./cellar
-import ./music/arrangement
+import ./music/arrangement { Note }
 import ./rules/band { Band, Beat, Cue }
 import ./rules/dance { Dance }
 import ./rules/ear { Percent }
 import ./rules/step { Foot, Stomp }
+import ./rules/tape { Tread }
 import ./rules/trail { Hold, Trail }
 import ./rules/wine
 import ./sound/speaker { Speaker }
 
 // The band commits to each beat this far ahead, so that a late timer doesn't make it late.
-const lookahead_ms = 80.0
+const lookahead_ms = 80
 const tick = 20ms
 
 // After the page has been frozen, the notes that it slept through are dropped.
@@ -25,6 +26,14 @@ pub type Stomper = player | lesson
 
 pub var dance = Dance()
 pub var trail = Trail {}
+
+// A dance has its own clock, which counts from its first stomp, so that its sums come out the same
+// whenever it's performed. This is when that clock read 0.
+var origin = 0.0
+
+// The stomps that the band has heard, and how far it has committed to its beats, by that clock.
+var treads = List<Tread>()
+var committed = 0
 
 // A lesson can't take a dance from the player once the band has joined it.
 var owner = Stomper.player
@@ -52,28 +61,67 @@ pub fn stomp(foot: Foot, time: F64, stomper: Stomper) {
     sounded == foot and Speaker.play never called and Speaker.hold never called
   }
 
-  claim Dance.stomp.calls.size == 1
-  claim before Dance.stomp(_, heard) {
-    identical(heard, Stomp { time, foot }) and Speaker.stomp called
+  claim hear.calls.size == 1
+  claim before hear(heard, at) {
+    heard == foot and last dance_time(time) returned fell and at == fell and Speaker.stomp called
   }
 
   // Only the dance itself decides when to start again.
   claim Dance.new never called
 
   Speaker.stomp(foot)
-  play_until(time)
-  @dance.restart_if_over()
-  @dance.stomp(Stomp { time, foot })
+  if @is_dancing { commit_to(dance_time(time)) }
+  if not @is_dancing { begin(time) }
+  hear(foot, dance_time(time))
   @trail.stomps.push(Stomp { time, foot })
   @now = max(@now, time)
   if stomper == :player or @dance.band is none { @owner = stomper }
   if stomper == :player { cellar.put_back() }
 }
 
+fn begin(time: F64) {
+  @dance.restart_if_over()
+  @origin = time
+  @treads.clear()
+  @committed = 0
+}
+
+fn dance_time(time: F64) -> Int { (time - @origin).round().to_int_clamped() }
+
+fn hear(foot: Foot, time: Int) {
+  claim Dance.stomp.calls.size == 1
+  claim before Dance.stomp(_, heard) { identical(heard, Stomp { time: F64(time), foot }) }
+
+  tread = Tread { foot, time, committed: @committed }
+  @dance.stomp(tread.stomp())
+  @treads.push(tread)
+
+  // The stomp may have brought a beat forward, and a late timer mustn't make that late.
+  commit_to(time + lookahead_ms)
+}
+
+fn commit_to(time: Int) {
+  // A short hold could begin and end between two timers, and then luck would decide if it's heard.
+  if @dance.band?.could_hold_at() is some(due) and F64(@committed) < due < F64(time) {
+    play_until(due)
+  }
+
+  @committed = max(@committed, time)
+  play_until(F64(@committed))
+}
+
+// Puts the band's times on the page's clock.
+data Timing { origin: F64, last_stomp: F64 }
+
+fn Timing.due(self, time: F64) -> F64 { @origin + time }
+
+// A stomp may show that a beat has just gone by, and that can't sound before the stomp does.
+fn Timing.start(self, time: F64) -> F64 { @origin + max(time, @last_stomp) }
+
 fn play_until(time: F64) {
   // All that the band plays is sounded once, and the clock says what's too late.
   claim Dance.advance.calls.size == 1 and sound.calls.size == 1
-  claim before sound(sounded, present) {
+  claim before sound(sounded, _, present) {
     last Dance.advance returned played
       and identical(sounded, played)
       and last clock returned reading
@@ -82,7 +130,7 @@ fn play_until(time: F64) {
 
   // The speaker is told about a held chord each time too, after the band has had its say.
   claim sound_hold.calls.size == 1
-  claim before sound_hold(heeded, _, present) {
+  claim before sound_hold(heeded, _, _, present) {
     last Dance.advance returned played
       and identical(heeded, played)
       and last clock returned reading
@@ -90,49 +138,62 @@ fn play_until(time: F64) {
   }
 
   cues = @dance.advance(time)
+  timing = Timing { origin: @origin, last_stomp: F64(@treads.last()?.time else 0) }
   present_time = clock()
-  sound(cues, present_time)
-  sound_hold(cues, @dance.band, present_time)
+
+  // A band that's catching up after a freeze passes through holds that are long over.
+  holder = if timing.due(time) >= present_time - stale_ms { @dance.band } else { none }
+  sound(cues, timing, present_time)
+  sound_hold(cues, holder, timing, present_time)
   for cue in cues {
     match cue {
-      :beat(beat) => @trail.beats.push(beat)
-      :closing_chord(chord) => finish(chord)
+      :beat(beat) => @trail.beats.push(Beat { ..beat, time: timing.due(beat.time) })
+      :closing_chord(chord) => finish(Beat { ..chord, time: timing.due(chord.time) })
     }
   }
 
-  if @dance.band is some(band) and band.held_from is some(from) {
+  if holder is some(band) and band.held_from is some(held_from) {
+    from = timing.due(held_from)
     @trail.note_hold(Hold { meter: band.latest.meter, from, to: max(from, present_time) })
   }
 }
 
-fn sound(cues: [Cue], present: F64) {
+fn sound(cues: [Cue], timing: Timing, present: F64) {
   // The speaker gets every note, once and in order, apart from those that are over 150 ms late.
   claim identical(
     Speaker.play.calls.map(call => call.args.notes),
-    cues.map(cue => arrangement.notes(cue).filter(note => note.time >= present - 150.0)),
+    cues.map(cue => {
+      arrangement.notes(cue)
+        .filter(note => timing.origin + note.time >= present - 150.0)
+        .map(note => Note { ..note, time: timing.origin + max(note.time, timing.last_stomp) })
+    }),
   )
 
   for cue in cues {
-    Speaker.play(arrangement.notes(cue).filter(note => note.time >= present - stale_ms))
+    notes = arrangement.notes(cue).filter(note => timing.due(note.time) >= present - stale_ms)
+    Speaker.play(notes.map(note => Note { ..note, time: timing.start(note.time) }))
   }
 }
 
-fn sound_hold(cues: [Cue], band: Band?, present: F64) {
+fn sound_hold(cues: [Cue], band: Band?, timing: Timing, present: F64) {
   // Whatever the band plays next ends its chord, even if that's too late to be sounded itself.
   claim Speaker.let_go.calls.size == if cues.is_empty() { 0 } else { 1 }
   claim before Speaker.let_go(time) {
-    identical(cues.first()?.time(), some(time)) and Speaker.hold never called
+    identical(cues.first().map(cue => timing.start(cue.time())), some(time))
+      and Speaker.hold never called
   }
 
   // A chord sounds just while the band is holding, and is never asked for over half a second ahead.
   claim Speaker.hold.calls.size == if band?.held_from is none { 0 } else { 1 }
   claim before Speaker.hold(_, from, until) {
-    identical(band?.held_from, some(from)) and identical(until, present + 500.0)
+    identical(band?.held_from.map(time => timing.origin + time), some(from))
+      and identical(until, present + 500.0)
   }
 
-  if cues.first() is some(cue) { Speaker.let_go(cue.time()) }
+  if cues.first() is some(cue) { Speaker.let_go(timing.start(cue.time())) }
   if band is some(holding) and holding.held_from is some(from) {
-    Speaker.hold(arrangement.held_chord(holding.latest), from, present + hold_ahead_ms)
+    chord = arrangement.held_chord(holding.latest)
+    Speaker.hold(chord, timing.due(from), present + hold_ahead_ms)
   }
 }
 
@@ -146,7 +207,7 @@ task keep_time {
 
   loop {
     await sleep(tick)
-    play_until(clock() + lookahead_ms)
+    commit_to(dance_time(clock()) + lookahead_ms)
   }
 }
 

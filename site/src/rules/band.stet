@@ -216,6 +216,11 @@ pub fn Band.play_next(edit self, ear: Ear, until: F64) -> Cue? {
   :beat(@latest)
 }
 
+// The first time at which the band could begin to hold a chord after its latest beat.
+pub fn Band.could_hold_at(self) -> F64 {
+  @latest.time + min(hold_delay_ms, overdue_in_beats * @latest.period)
+}
+
 // Begins a held chord, if the next beat is so far off that one will go by first.
 fn Band.hold_for(edit self, next_beat: F64, last_stomp: F64, until: F64) {
   overdue = @latest.time + overdue_in_beats * @latest.period
