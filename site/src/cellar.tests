@@ -32,6 +32,17 @@ test "a finished dance is bottled, and is still in the cellar after a reload" {
   expect tab.count(css(".label")) == 0
 }
 
+test "a bottle from before there was Uncork says that it has no music, and a new one doesn't" {
+  tab = open_cellar()
+  finish_a_waltz(tab)
+  tab.reload()
+  tab.click("Lively Waltz Noir")
+  expect not tab.is_visible("Bottled without its music")
+  tab.click("Mellow Polka Rosé")
+  expect tab.texts(css(".label p")) == ["5 bars in two", "99 beats a minute"]
+  expect tab.is_visible("Bottled without its music")
+}
+
 test "a bottle that's picked up can be read, on any screen and during a lesson too" {
   set_time_limit(120s)
   tab = open_cellar()

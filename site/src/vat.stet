@@ -6,7 +6,7 @@ import ./rules/band { Band, Beat, Cue }
 import ./rules/dance { Dance }
 import ./rules/ear { Percent }
 import ./rules/step { Foot, Stomp }
-import ./rules/tape { Tread }
+import ./rules/tape { Tape, Tread }
 import ./rules/trail { Hold, Trail }
 import ./rules/wine
 import ./sound/speaker { Speaker }
@@ -199,7 +199,9 @@ fn sound_hold(cues: [Cue], band: Band?, timing: Timing, present: F64) {
 
 fn finish(chord: Beat) {
   @trail.closing_chord = chord
-  if @owner == :player and @dance.band is some(band) { cellar.store(wine.bottle(band)) }
+  if @owner == :player and @dance.band is some(band) {
+    cellar.store(wine.bottle(band, Tape { treads: @treads, length: u32(dance_time(chord.time)) }))
+  }
 }
 
 task keep_time {

@@ -1,6 +1,9 @@
 // The record of a dance. The band's part isn't on it, since a band that hears the same stomps at
 // the same points in its playing always plays the same.
+import leb128
 import ./step { Foot, Stomp }
+
+pub const most_stomps = 3000
 
 // A stomp as the band heard it. Its times are whole milliseconds from the dance's first stomp.
 pub data Tread {
@@ -8,6 +11,44 @@ pub data Tread {
   time: Int,
   // How far the band had committed to its beats by then, which depends on how busy the page was.
   committed: Int,
-}
+} where committed >= time
 
 pub fn Tread.stomp(self) -> Stomp { Stomp { time: F64(@time), foot: @foot } }
+
+// The treads are in the order that the band heard them, which on a busy page isn't always the order
+// that they fell in. `length` is the time of the closing chord.
+pub data Tape { treads: List<Tread>, length: u32 }
+
+// A tread usually takes three bytes: two for its foot and the gap before it, and one for how far
+// ahead the band was.
+pub fn Tape.pack(self) -> List<u8> {
+  var bytes = List<u8>(), previous = 0
+  leb128.put(edit bytes, @length)
+  leb128.put(edit bytes, u64(@treads.size))
+  for tread in @treads {
+    leb128.put_signed(edit bytes, 2 * (tread.time - previous) + Int(tread.foot))
+    leb128.put(edit bytes, u64(tread.committed - tread.time))
+    previous = tread.time
+  }
+
+  bytes
+}
+
+// The bytes may have been made by hand.
+pub fn unpack(bytes: [u8]) -> Tape? {
+  claim if result is some(tape) { 1 <= tape.treads.size <= 3000 and tape.treads[0].time == 0 }
+
+  var at = 0, time = 0, treads = List<Tread>()
+  length = try u32.of(try leb128.read(bytes, edit at))
+  count = try leb128.read(bytes, edit at)
+  if count > most_stomps { return none }
+  for _ in 0..Int(count) {
+    mark = Int(try i32.of(try leb128.read_signed(bytes, edit at)))
+    ahead = try u32.of(try leb128.read(bytes, edit at))
+    time += mark.floor_div(2)
+    treads.push(Tread { foot: Foot.all[mark.floor_mod(2)], time, committed: time + ahead })
+  }
+
+  if at != bytes.size or treads.first()?.time != 0 { return none }
+  Tape { treads, length }
+}

@@ -4,20 +4,30 @@ import ./band { Band }
 import ./guess { tempo_of }
 import ./meter { Meter }
 import ./score { Bar }
+import ./tape { Tape, most_stomps, unpack }
 
 // A run of bars in one meter.
 pub data Layer { meter: Meter, bars: u32 } where bars > 0
 
-pub data Wine { layers: List<Layer>, first_tempo: u16, last_tempo: u16 }
+pub data Wine {
+  layers: List<Layer>,
+  first_tempo: u16,
+  last_tempo: u16,
+  // The dance's tape, which is packed so that a full cellar is quick to save.
+  music: List<u8>? = none,
+}
 
 pub Layer is Json
 pub Wine is Json
 
-pub fn bottle(band: Band) -> Wine {
+pub fn bottle(band: Band, tape: Tape) -> Wine {
+  claim (result.music is none) == (tape.treads.size > 3000)
+
   Wine {
     layers: layers(band.score.bars),
     first_tempo: u16(tempo_of(band.first.period)),
     last_tempo: u16(tempo_of(band.latest.period)),
+    music: if tape.treads.size <= most_stomps { tape.pack() } else { none },
   }
 }
 
@@ -35,6 +45,8 @@ fn layers(bars: [Bar]) -> List<Layer> {
 }
 
 pub fn Layer.beats(self) -> Int { Int(@bars) * @meter.beats }
+
+pub fn Wine.tape(self) -> Tape? { unpack(try @music) }
 
 pub fn Wine.name(self) -> Text { "{@character()} {@variety()}" }
 

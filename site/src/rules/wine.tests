@@ -1,3 +1,8 @@
+import ./band { strike_up }
+import ./ear { Ear }
+import ./feet { stomps }
+import ./tape { even_tape }
+
 fn wine(meters: [Meter], first_tempo: u16, last_tempo: u16) -> Wine {
   bars = meters.map(meter => Bar { meter, beats: [], leaders: [] })
   Wine { layers: layers(bars), first_tempo, last_tempo }
@@ -14,4 +19,13 @@ test "a meter that comes back gets a new layer, and is added up on the label" {
   expect blend.layers.map(layer => layer.beats()) == [4, 7, 2]
   expect blend.recipe() == "3 bars in two, 1 bar in seven"
   expect blend.pace() == "From 120 to 130 beats a minute"
+}
+
+test "a bottle holds 3,000 stomps, and a longer dance gets only its label" {
+  var ear = Ear()
+  for stomp in stomps("Hl".repeat(6)) { ear.hear(stomp) }
+  band = strike_up(ear, 5000.0) else panic("the bassist is sure by now")
+  (full, spilled) = (bottle(band, even_tape(3000)), bottle(band, even_tape(3001)))
+  expect full.tape() == even_tape(3000)
+  expect spilled == Wine { ..full, music: none }
 }

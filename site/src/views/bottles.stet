@@ -28,6 +28,7 @@ pub view Label() {
         <h2>{wine.name()}</h2>
         <p>{wine.recipe()}</p>
         <p>{wine.pace()}</p>
+        if wine.tape() is none { <small>"Bottled without its music"</small> }
       </div>
       <button class="plain" aria-label="Put the bottle back" on.click={cellar.put_back()}>
         <Icon name={icons.x}/>

@@ -1,0 +1,38 @@
+// A tape of even stomps on the heavy foot.
+pub fn even_tape(count: Int, gap: Int = 400) -> Tape {
+  treads = List.filled_by(count, i => Tread { foot: :heavy, time: gap * i, committed: gap * i })
+  Tape { treads, length: u32(gap * count) }
+}
+
+test "a tape unpacks as it was packed, even if its stomps were heard out of order" (
+  first: Foot,
+  later: List<(Foot, i16, u16)>,
+  length: u32,
+) {
+  var treads: List<Tread> = [Tread { foot: first, time: 0, committed: 0 }], time = 0
+  for (foot, gap, ahead) in later {
+    time += gap
+    treads.push(Tread { foot, time, committed: time + ahead })
+  }
+
+  tape = Tape { treads, length }
+  expect unpack(tape.pack()) == tape
+}
+
+test "a tape has from 1 to 3,000 stomps" {
+  for count in [1, 3000] { expect unpack(even_tape(count).pack()) == even_tape(count) }
+  for count in [0, 3001] { expect unpack(even_tape(count).pack()) is none }
+}
+
+test "a tape with bytes missing or to spare is refused" {
+  bytes = even_tape(5).pack()
+  expect unpack(bytes[..each(0..bytes.size)]) is none
+  expect unpack(bytes + [0]) is none
+}
+
+test "a damaged tape is refused, or is a tape" (at: u8, damage: List<u8>) {
+  var bytes = even_tape(5).pack()
+  place = Int(at) % bytes.size
+  bytes = concat([bytes[..place], damage, bytes[place + 1..]])
+  if unpack(bytes) is some(tape) { expect unpack(tape.pack()) == tape }
+}
