@@ -49,6 +49,9 @@ h1 {
 
 .notice { position: absolute; inset: auto 0 .6rem; width: fit-content; margin-inline: auto; padding: .2rem .9rem; border-radius: 1rem; background: var(--cream); color: var(--cellar); font-size: .9rem }
 
+/* At the bottom, a toast would cover the pads or the shelf. */
+.toasts { --toasts-inset: 1rem auto auto 1rem }
+
 .controls { grid-area: controls; display: grid; grid-template-columns: minmax(0, 1fr); gap: .6rem; padding: .75rem 1rem 1.25rem }
 .caption { display: grid; place-items: center; font: 1.25rem / 1.25 var(--font-heading); text-align: center }
 

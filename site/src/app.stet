@@ -1,10 +1,11 @@
+import widgets/toasts
 import ./cellar
 import ./lesson
 import ./rules/dance { Dance }
 import ./scene/scene { Scene }
 import ./sound/speaker { Speaker, WebSpeaker }
 import ./vat
-import ./views/bottles { Label, Shelf }
+import ./views/bottles { Hand, Shelf }
 import ./views/caption { caption }
 import ./views/feet
 import ./views/guesses { Guesses }
@@ -30,7 +31,7 @@ view Page() {
     <div class="stage" id="stage">
       <Scene/>
       <h1>"The Grape Stomping Band"</h1>
-      <Label/>
+      <Hand/>
       if lesson.meter is not none and cellar.in_hand is none {
         <p class="notice">"She's showing you. Stomp to take over."</p>
       }
@@ -41,5 +42,6 @@ view Page() {
       <feet.Pads/>
     </div>
     <aside><Guesses/><Shelf/></aside>
+    <toasts.ToastList/>
   </main>
 }

@@ -1,21 +1,26 @@
-// The player's last few bottles, which the browser keeps between visits.
+// The player's bottles, which the browser keeps between visits.
 import storage
+import ./rules/rack
 import ./rules/wine { Wine }
 
-const shelf_size = 10
+// The slot's own notice would cover a pad.
+live saved = storage.slot("cellar", List<Wine>(), shows_notice: false)
 
-live saved = storage.slot("cellar", List<Wine>())
+pub live is_unsaved = @saved.has_failed
 
 // The newest comes first.
 pub live wines = @saved.value
 
+// `place` is where it was on the shelf when it was picked up.
+pub data InHand { wine: Wine, place: Int = 0 }
+
 // The bottle whose label is being read.
-pub var in_hand: Wine? = none
+pub var in_hand: InHand? = none
 
 var unshelved: Wine? = none
 
 pub fn store(wine: Wine) {
-  @in_hand = wine
+  @in_hand = InHand { wine }
   @unshelved = wine
 }
 
@@ -24,15 +29,24 @@ task shelve {
   run while @unshelved is not none
 
   wine = @unshelved.take() else return
-  @saved.change(shelf => {
-    shelf.insert(0, wine)
-    shelf.truncate(shelf_size)
-  })
+  @saved.change(shelf => rack.add(edit shelf, wine))
+}
+
+pub fn is_kept(bottle: InHand) -> Bool {
+  rack.find(@wines, bottle.wine, bottle.place) is some(place) and @wines[place].is_kept
+}
+
+pub fn keep(bottle: InHand) {
+  @saved.change(shelf => rack.keep(edit shelf, bottle.wine, bottle.place))
+}
+
+pub fn let_go(bottle: InHand) {
+  @saved.change(shelf => rack.let_go(edit shelf, bottle.wine, bottle.place))
 }
 
 // The label is shown over the vat, which on a small screen is far above the shelf.
-pub fn pick_up(wine: Wine) {
-  @in_hand = wine
+pub fn pick_up(bottle: InHand) {
+  @in_hand = bottle
   Window.scroll_into_view("stage")
 }
 

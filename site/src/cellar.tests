@@ -1,5 +1,5 @@
 import test_tabs { BrowserTab, css, open_blank_tab, open_tab, wait }
-import ./player { Recorder, says, tread }
+import ./player { Recorder, open_old_cellar, says, shelf, take_down, tread }
 import ./sound/speaker { Speaker }
 
 with test_tabs, Speaker = Recorder {}
@@ -98,6 +98,88 @@ test "two tabs that finish a dance together both keep their bottles" {
 
   wait(5s)
   for tab in tabs { expect tab.count(css(".shelf button")) == 2 }
+}
+
+test "kept bottles outlast newer ones and a reload, and a tenth is refused" {
+  set_time_limit(120s)
+  tab = open_old_cellar([30, 29, 28, 27, 26, 25, 24, 23, 22, 21])
+  for place in [9, 7] {
+    take_down(tab, place)
+    tab.click("Keep")
+  }
+
+  finish_a_waltz(tab)
+  expect shelf(tab) == "5 30 29 28 27 26 25 24 23* 21*"
+  finish_a_waltz(tab)
+  expect shelf(tab) == "5 5 30 29 28 27 26 25 23* 21*"
+  for place in 1..=7 {
+    take_down(tab, place)
+    tab.click("Keep")
+  }
+
+  expect not tab.is_visible("You can keep nine. Let one go first.")
+  take_down(tab, 0)
+  tab.click("Keep")
+  expect tab.is_visible("You can keep nine. Let one go first.") and not tab.is_checked("Keep")
+
+  tread(tab, "fjj".repeat(7))
+  wait(5s)
+  tab.reload()
+  expect shelf(tab) == "6 5* 30* 29* 28* 27* 26* 25* 23* 21*"
+  expect tab.name_of(css(".shelf button:last-child")) == "Mellow Polka Rosé, kept"
+  for place in [3, 0] {
+    take_down(tab, place)
+    tab.click("Keep")
+  }
+
+  expect shelf(tab) == "6* 5* 30* 29 28* 27* 26* 25* 23* 21*"
+}
+
+test "a bottle that one tab keeps is safe from another's dance, and the limit is for both" {
+  first = open_old_cellar([30, 29, 28, 27, 26, 25, 24, 23, 22, 21])
+  second = open_tab("/")
+  take_down(first, 9)
+  take_down(second, 8)
+  first.click("Keep")
+  finish_a_waltz(first)
+  second.click("Keep")
+  expect shelf(first) == "22* 5 30 29 28 27 26 25 24 21*"
+
+  for place in 1..=7 {
+    take_down(first, place)
+    first.click("Keep")
+  }
+
+  take_down(second, 8)
+  second.click("Keep")
+  expect shelf(second) == "22* 5* 30* 29* 28* 27* 26* 25* 24 21*"
+}
+
+test "Keep works from the keyboard, and so do the feet afterwards" {
+  tab = open_cellar()
+  tab.press_in("Mellow Polka Rosé", "enter")
+  for key in ["tab", "space"] { tab.press(key) }
+  expect tab.is_checked("Keep")
+  for key in ["f", "j"] { tab.press(key) }
+  expect Speaker.stomps == [:heavy, :light]
+}
+
+test "the page says when the browser won't save" {
+  tab = open_cellar()
+  tab.click("Mellow Polka Rosé")
+  tab.set_storage_full(true)
+  if each(true, false) { tab.click("Keep") } else { finish_a_waltz(tab) }
+  expect tab.is_visible("This browser won't save your cellar.")
+  tab.click("Put the bottle back")
+  expect tab.is_visible("Not saved. Any changes last only until you leave.")
+
+  tab.set_storage_full(false)
+  take_down(tab, 0)
+  tab.click("Keep")
+  expect not tab.is_visible("This browser won't save your cellar.")
+  before = shelf(tab)
+  tab.reload()
+  expect shelf(tab) == before
 }
 
 test "a cellar that's damaged or full doesn't spoil the dance" {

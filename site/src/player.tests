@@ -1,5 +1,5 @@
 // A player and a listener, for the page tests.
-import test_tabs { BrowserTab, css, wait }
+import test_tabs { BrowserTab, css, open_blank_tab, wait }
 import ./music/arrangement { Note, Tone }
 import ./rules/step { Foot }
 import ./sound/speaker { Speaker }
@@ -38,3 +38,27 @@ pub fn tread(tab: BrowserTab, keys: Str, period: Duration = 400ms) {
 }
 
 pub fn says(tab: BrowserTab) -> Text { tab.texts(css(".caption")).join("") }
+
+pub fn take_down(tab: BrowserTab, place: Int) { tab.click(css(".shelf button:nth-child({place + 1})")) }
+
+// Each bottle is known by its number of bars, and a star marks one that's kept.
+pub fn shelf(tab: BrowserTab) -> Text {
+  var found = List<Text>()
+  for place in 0..tab.count(css(".shelf button")) {
+    take_down(tab, place)
+    is_marked = tab.count(css(".shelf button:nth-child({place + 1}) .kept")) == 1
+    expect tab.is_checked("Keep") == is_marked
+    found.push(tab.texts(css(".label p"))[0].cut(' ').0 + (if is_marked { "*" } else { "" }))
+  }
+
+  found.join(" ")
+}
+
+// These are as the page saved them before there was Keep.
+pub fn open_old_cellar(bars: [Int]) -> BrowserTab {
+  tab = open_blank_tab()
+  label = `{"layers":[{"meter":"two","bars":?}],"first_tempo":99,"last_tempo":99}`
+  tab.store(:local, "cellar", "[{bars.map(count => label.replace("?", "{count}")).join(",")}]")
+  tab.visit("/")
+  tab
+}

@@ -15,6 +15,7 @@ pub data Wine {
   last_tempo: u16,
   // The dance's tape, which is packed so that a full cellar is quick to save.
   music: List<u8>? = none,
+  is_kept: Bool = false,
 }
 
 pub Layer is Json
@@ -45,6 +46,14 @@ fn layers(bars: [Bar]) -> List<Layer> {
 }
 
 pub fn Layer.beats(self) -> Int { Int(@bars) * @meter.beats }
+
+pub fn Wine.is_same(self, other: Wine) -> Bool {
+  claim result == (Wine { ..self, is_kept: other.is_kept } == other)
+
+  (@first_tempo, @last_tempo) == (other.first_tempo, other.last_tempo)
+    and @layers == other.layers
+    and @music == other.music
+}
 
 pub fn Wine.tape(self) -> Tape? { unpack(try @music) }
 

@@ -1,33 +1,39 @@
 .layer { fill: var(--meter) }
 
 .shelf > div { display: flex; align-items: center; height: 5.25rem; border-bottom: 6px solid #84491f }
-.shelf button { align-self: end; width: 10%; padding: 0; transition: translate .15s }
+.shelf > p { margin-top: .4rem }
+.shelf button { position: relative; align-self: end; width: 10%; padding: 0; transition: translate .15s }
 .shelf button:hover { translate: 0 -3px }
-.shelf svg { display: block; height: 4.5rem; margin-inline: auto }
+.shelf button > svg { display: block; height: 4.5rem; margin-inline: auto }
+
+/* A kept bottle has a gold seal on its shoulder. */
+.kept { position: absolute; inset: 1.2rem 0 auto; display: grid; place-items: center; width: 1.15rem; height: 1.15rem; margin-inline: auto; border-radius: 50%; background: var(--gold); box-shadow: 0 1px 3px #22101fb0; color: #7d1f5c; font-size: .7rem }
+.kept :global(svg) { fill: currentColor }
+
+.hand { position: absolute; inset: auto .75rem .75rem; display: grid; grid-template-columns: minmax(0, 1fr); gap: .5em; justify-items: center; outline: 0; font: clamp(.75rem, 1.6vw, 1.05rem) / 1.35 var(--font-heading) }
 
 .label {
-  position: absolute;
-  inset: auto 0 .75rem;
-  display: flex;
-  gap: 1em;
-  align-items: center;
-  width: fit-content;
-  max-width: calc(100% - 1.5rem);
-  margin-inline: auto;
-  padding: .9em 1em .9em 1.4em;
+  display: grid;
+  grid-template: "bottle words close" "bottle controls controls" / auto minmax(0, 1fr) auto;
+  gap: .6em 1em;
+  padding: .9em 1em 1em 1.4em;
   border-radius: .75em;
   outline: 1px solid #b5763b;
   outline-offset: -.4em;
   background: var(--cream);
   box-shadow: 0 .5rem 1.5rem #22101f90;
   color: var(--cellar);
-  font: clamp(.75rem, 1.6vw, 1.05rem) / 1.35 var(--font-heading);
   animation: rise .5s both;
 }
 
-.label > svg { flex: none; height: 8em; margin-top: -3.6em; rotate: -7deg }
+.label > svg { grid-area: bottle; align-self: end; height: 10.5em; margin-top: -3.6em; rotate: -7deg }
 .label h2 { margin-bottom: .2em; color: #7d1f5c; font-size: 1.55em }
-.label button { align-self: start; padding: .25rem }
+.label small { display: block; color: #6b4a60; font-size: 1em; font-style: italic }
+.label [role=alert] { color: #a3202a }
+.close { grid-area: close; align-self: start; padding: .25rem }
+
+footer { grid-area: controls; display: flex; flex-wrap: wrap; gap: .5em .9em; align-items: center }
+footer label { display: flex; gap: .45em; align-items: center; min-height: 2rem; color: inherit; font: inherit; font-weight: bold }
 
 @keyframes rise {
   from { opacity: 0; translate: 0 2rem }

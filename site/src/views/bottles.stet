@@ -1,6 +1,7 @@
 // The bottles that finished dances have filled.
 import icons { Icon }
-import ../cellar
+import widgets/toasts
+import ../cellar { InHand }
 import ../rules/wine { Wine }
 
 pub view Shelf() {
@@ -10,31 +11,65 @@ pub view Shelf() {
       if cellar.wines.is_empty() {
         <p class="hint">"Each dance that you finish is bottled here."</p>
       }
-      for i, wine in cellar.wines key i {
-        <button class="plain" aria-label={wine.name()} on.click={cellar.pick_up(wine)}>
+      for place, wine in cellar.wines key place {
+        <button
+          class="plain"
+          aria-label={if wine.is_kept { "{wine.name()}, kept" } else { wine.name() }}
+          on.click={
+            cellar.pick_up(InHand { wine, place })
+            Window.focus("hand")
+          }
+        >
           <Bottle wine={wine}/>
+          if wine.is_kept { <span class="kept"><Icon name={icons.heart}/></span> }
         </button>
       }
     </div>
+    if cellar.is_unsaved { <p class="hint">"Not saved. Any changes last only until you leave."</p> }
   </section>
 }
 
+// This keeps the focus when a control inside it goes away, so Tab leads to whatever took its place.
+pub view Hand() {
+  <div class="hand" id="hand" tabindex="-1">
+    if cellar.in_hand is some(bottle) { <Label bottle={bottle}/> }
+  </div>
+}
+
 // This isn't a dialog, which would take the keys. A stomp has to sound even while it's up.
-pub view Label() {
-  if cellar.in_hand is some(wine) {
-    <section class="label">
-      <Bottle wine={wine}/>
-      <div>
-        <h2>{wine.name()}</h2>
-        <p>{wine.recipe()}</p>
-        <p>{wine.pace()}</p>
-        if wine.tape() is none { <small>"Bottled without its music"</small> }
-      </div>
-      <button class="plain" aria-label="Put the bottle back" on.click={cellar.put_back()}>
-        <Icon name={icons.x}/>
-      </button>
-    </section>
+view Label(bottle: InHand) {
+  wine = bottle.wine
+
+  <section class="label light" aria-label="Label">
+    <Bottle wine={wine}/>
+    <div>
+      <h2>{wine.name()}</h2>
+      <p>{wine.recipe()}</p>
+      <p>{wine.pace()}</p>
+      if wine.tape() is none { <small>"Bottled without its music"</small> }
+      if cellar.is_unsaved { <small role="alert">"This browser won't save your cellar."</small> }
+    </div>
+    <footer><KeepSwitch bottle={bottle}/></footer>
+    <button class="plain close" aria-label="Put the bottle back" on.click={cellar.put_back()}>
+      <Icon name={icons.x}/>
+    </button>
+  </section>
+}
+
+view KeepSwitch(bottle: InHand) {
+  fn keep() {
+    cellar.keep(bottle) catch _ { toasts.show("You can keep nine. Let one go first.") }
   }
+
+  <label>
+    <input
+      type="checkbox"
+      role="switch"
+      checked={cellar.is_kept(bottle)}
+      on.change={if checked { keep() } else { cellar.let_go(bottle) }}
+    />
+    "Keep"
+  </label>
 }
 
 // The meters settle in layers, with the first at the bottom.
