@@ -22,9 +22,11 @@ claim never uses Speaker.hold except [vat.sound_hold]
 claim never uses Speaker.let_go except [vat.sound_hold]
 
 // The band hears no stomp that hasn't sounded, and none sounds without the band's hearing it.
+// Only a bottle's stomps go another way.
 claim never uses Dance.stomp except [vat.hear]
-claim never uses vat.hear except [vat.stomp]
+claim never uses vat.hear except [vat.stomp, vat.hear_bottle]
 claim never uses Speaker.stomp except [vat.stomp]
+claim never uses Speaker.stomp_at except [vat.sound_bottle]
 
 view Page() {
   <main class="dark" on.keydown={feet.press_key(event)}>

@@ -44,6 +44,8 @@ pub fn let_go(bottle: InHand) {
   @saved.change(shelf => rack.let_go(edit shelf, bottle.wine, bottle.place))
 }
 
+pub fn give(bottle: InHand) { @in_hand = bottle }
+
 // The label is shown over the vat, which on a small screen is far above the shelf.
 pub fn pick_up(bottle: InHand) {
   @in_hand = bottle

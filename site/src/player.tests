@@ -1,22 +1,26 @@
 // A player and a listener, for the page tests.
 import test_tabs { BrowserTab, css, open_blank_tab, wait }
 import ./music/arrangement { Note, Tone }
-import ./rules/step { Foot }
+import ./rules/step { Foot, Stomp }
 import ./sound/speaker { Speaker }
 
 pub data HeldChord { tones: List<Tone>, from: F64, until: F64 }
 
-pub data Recorder {
-  stomps: List<Foot> = [],
-  notes: List<Note> = [],
-  holding: HeldChord? = none,
-  held: List<HeldChord> = [],
-  wakes: Int = 0,
+pub shared type Recorder {
+  pub stomps: List<Foot> = [],
+  pub bottled: List<Stomp> = [],
+  pub notes: List<Note> = [],
+  pub holding: HeldChord? = none,
+  pub held: List<HeldChord> = [],
+  pub wakes: Int = 0,
+  pub is_asleep: Bool = false,
 }
 
 pub Recorder is Speaker {
   fn tune_up(self) {}
   fn wake(edit self) { @wakes += 1 }
+  fn is_awake(self) -> Bool { not @is_asleep }
+  fn stomp_at(edit self, stomp: Stomp) { @bottled.push(stomp) }
   fn stomp(edit self, foot: Foot) { @stomps.push(foot) }
   fn play(edit self, notes: [Note]) { @notes.extend(notes) }
 
@@ -39,7 +43,9 @@ pub fn tread(tab: BrowserTab, keys: Str, period: Duration = 400ms) {
 
 pub fn says(tab: BrowserTab) -> Text { tab.texts(css(".caption")).join("") }
 
-pub fn take_down(tab: BrowserTab, place: Int) { tab.click(css(".shelf button:nth-child({place + 1})")) }
+pub fn take_down(tab: BrowserTab, place: Int) {
+  tab.click(css(".shelf button:nth-child({place + 1})"))
+}
 
 // Each bottle is known by its number of bars, and a star marks one that's kept.
 pub fn shelf(tab: BrowserTab) -> Text {

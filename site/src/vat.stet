@@ -22,7 +22,11 @@ const stale_ms = 150.0
 // ringing.
 const hold_ahead_ms = 500.0
 
-pub type Stomper = player | lesson
+// A bottle's stomps are dealt with this many to a tick, so that neither a long freeze nor a link
+// that was made by hand can hang the page.
+const batch_size = 16
+
+pub type Stomper = player | lesson | bottle
 
 pub var dance = Dance()
 pub var trail = Trail {}
@@ -34,6 +38,10 @@ var origin = 0.0
 // The stomps that the band has heard, and how far it has committed to its beats, by that clock.
 var treads = List<Tread>()
 var committed = 0
+
+// What's left of a bottle that's being performed. The stomps are on the page's clock.
+var unheard = List<Tread>()
+var unsounded = List<Stomp>()
 
 // A lesson can't take a dance from the player once the band has joined it.
 var owner = Stomper.player
@@ -70,13 +78,67 @@ pub fn stomp(foot: Foot, time: F64, stomper: Stomper) {
   claim Dance.new never called
 
   Speaker.stomp(foot)
+  end_performance()
   if @is_dancing { commit_to(dance_time(time)) }
   if not @is_dancing { begin(time) }
   hear(foot, dance_time(time))
-  @trail.stomps.push(Stomp { time, foot })
   @now = max(@now, time)
+  @trail.stomps.push(Stomp { time, foot })
   if stomper == :player or @dance.band is none { @owner = stomper }
   if stomper == :player { cellar.put_back() }
+}
+
+// Treads a bottle's stomps again, and returns when the first one falls.
+pub fn perform(bottled: [Tread]) -> F64 {
+  if @is_dancing { panic("a bottle is only uncorked between dances") }
+
+  begin(clock() + F64(lookahead_ms))
+  @owner = :bottle
+  @unheard = bottled
+  @unsounded = bottled
+    .sorted_by(tread => tread.time)
+    .map(tread => Stomp { time: @origin + F64(tread.time), foot: tread.foot })
+  keep_up()
+  @origin
+}
+
+// The page may have been frozen, so the band first hears what it missed.
+pub fn end_performance() {
+  _ = hear_bottle(dance_time(clock()))
+  @unheard.clear()
+  @unsounded.clear()
+}
+
+// Like the band's notes, a bottle's stomps are asked for ahead of their time.
+fn keep_up() {
+  present = clock()
+  until = dance_time(present) + lookahead_ms
+  sound_bottle(present)
+  if hear_bottle(until) { commit_to(until) }
+}
+
+fn sound_bottle(present: F64) {
+  @unsounded.remove_range(0, @unsounded.partition_point(stomp => stomp.time < present - stale_ms))
+  for _ in 0..batch_size {
+    if @unsounded.first() is not some(next) or next.time > present + F64(lookahead_ms) { return }
+    stomp = @unsounded.remove(0)
+    Speaker.stomp_at(stomp)
+    @trail.coming.push(stomp)
+  }
+}
+
+// The band hears each stomp at the point in its playing where it did before. Returns whether it has
+// caught up with them, since it mustn't play on until it has.
+fn hear_bottle(until: Int) -> Bool {
+  for _ in 0..batch_size {
+    if @unheard.first() is not some(next) or next.time > until { return true }
+    tread = @unheard.remove(0)
+    commit_to(tread.committed)
+    if @dance.is_over { return true }
+    hear(tread.foot, tread.time)
+  }
+
+  false
 }
 
 fn begin(time: F64) {
@@ -209,7 +271,7 @@ task keep_time {
 
   loop {
     await sleep(tick)
-    commit_to(dance_time(clock()) + lookahead_ms)
+    keep_up()
   }
 }
 
@@ -220,7 +282,7 @@ task animate {
   loop {
     frame = await Window.next_frame()
     @now = max(@now, frame)
-    @trail.forget(@now)
+    @trail.move_to(@now)
   }
 }
 

@@ -11,13 +11,19 @@ pub data Hold { meter: Meter, from: F64, to: F64 }
 
 pub data Trail {
   stomps: List<Stomp> = [],
+  // A bottle's stomps are known a moment before they fall.
+  coming: List<Stomp> = [],
   beats: List<Beat> = [],
   holds: List<Hold> = [],
   closing_chord: Beat? = none,
 }
 
 pub fn Trail.is_empty(self) -> Bool {
-  @stomps.is_empty() and @beats.is_empty() and @holds.is_empty() and @closing_chord is none
+  @stomps.is_empty()
+    and @coming.is_empty()
+    and @beats.is_empty()
+    and @holds.is_empty()
+    and @closing_chord is none
 }
 
 // Adds a hold, or brings the last one up to date if it's the same.
@@ -26,7 +32,9 @@ pub fn Trail.note_hold(edit self, hold: Hold) {
   @holds.push(hold)
 }
 
-pub fn Trail.forget(edit self, now: F64) {
+pub fn Trail.move_to(edit self, now: F64) {
+  @stomps.extend(@coming.filter(stomp => stomp.time <= now))
+  @coming.retain(stomp => stomp.time > now)
   @stomps.retain(stomp => now - stomp.time < memory_ms)
   @beats.retain(beat => now - beat.time < memory_ms)
   @holds.retain(hold => now - hold.to < memory_ms)

@@ -1,7 +1,7 @@
 // All sound leaves through this port, so a test can listen in.
 import browser
 import ../music/arrangement { Note, Tone }
-import ../rules/step { Foot }
+import ../rules/step { Foot, Stomp }
 import ./synth { Hold, Synth }
 
 pub port Speaker {
@@ -10,8 +10,14 @@ pub port Speaker {
   // Asks to be heard. A browser only agrees once the player has done something.
   wake()
 
+  // Whether there's nothing more to wait for after `wake`.
+  is_awake() -> Bool
+
   // A stomp has no time, since it can only sound now.
   stomp(foot: Foot)
+
+  // A bottle's stomps are known ahead, and keep their times as notes do.
+  stomp_at(stomp: Stomp)
   play(notes: [Note])
 
   // Begins a chord, unless one is being held already. Either way, it dies away at `until` if
@@ -35,6 +41,11 @@ pub WebSpeaker is Speaker {
   fn tune_up(self) { build_audio() }
 
   fn wake(self) { wake_audio() }
+
+  fn is_awake(self) -> Bool {
+    (context, _) = current_audio() else return true
+    is_running(context)
+  }
 
   fn stomp(self, foot: Foot) {
     // Wherever there's Web Audio, the foot's sound starts at the audio clock's present time.
@@ -63,6 +74,22 @@ pub WebSpeaker is Speaker {
     }
 
     if is_stopped { resume(context) }
+  }
+
+  fn stomp_at(self, stomp: Stomp) {
+    // While the audio clock runs, it's started once, for the time at which it's due.
+    claim current_audio returned none or is_running returned false or Synth.stomp.calls.size == 1
+    claim before Synth.stomp(_, foot, at) {
+      foot == stomp.foot
+        and last audio_time returned audio_now
+        and last page_time returned now
+        and identical(at, start_time(stomp.time, now, audio_now))
+    }
+
+    (context, synth) = current_audio() else return
+    if not is_running(context) { return }
+    (audio_now, now) = (audio_time(context), page_time())
+    synth.stomp(stomp.foot, start_time(stomp.time, now, audio_now))
   }
 
   fn play(self, notes: [Note]) {

@@ -33,6 +33,7 @@
 .close { grid-area: close; align-self: start; padding: .25rem }
 
 footer { grid-area: controls; display: flex; flex-wrap: wrap; gap: .5em .9em; align-items: center }
+footer button { gap: .4em; min-height: 2rem; padding: 0 .9em; border-radius: 2em; font: inherit; font-weight: bold }
 footer label { display: flex; gap: .45em; align-items: center; min-height: 2rem; color: inherit; font: inherit; font-weight: bold }
 
 @keyframes rise {

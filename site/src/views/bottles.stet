@@ -2,7 +2,9 @@
 import icons { Icon }
 import widgets/toasts
 import ../cellar { InHand }
+import ../replay
 import ../rules/wine { Wine }
+import ./playing { Playing }
 
 pub view Shelf() {
   <section class="shelf">
@@ -25,7 +27,9 @@ pub view Shelf() {
         </button>
       }
     </div>
-    if cellar.is_unsaved { <p class="hint">"Not saved. Any changes last only until you leave."</p> }
+    if cellar.is_unsaved {
+      <p class="hint">"Not saved. Any changes last only until you leave."</p>
+    }
   </section>
 }
 
@@ -33,11 +37,14 @@ pub view Shelf() {
 pub view Hand() {
   <div class="hand" id="hand" tabindex="-1">
     if cellar.in_hand is some(bottle) { <Label bottle={bottle}/> }
+    if replay.current is some(current) { <Playing current={current}/> }
   </div>
 }
 
 // This isn't a dialog, which would take the keys. A stomp has to sound even while it's up.
 view Label(bottle: InHand) {
+  live has_music = bottle.wine.tape() is not none
+
   wine = bottle.wine
 
   <section class="label light" aria-label="Label">
@@ -46,14 +53,33 @@ view Label(bottle: InHand) {
       <h2>{wine.name()}</h2>
       <p>{wine.recipe()}</p>
       <p>{wine.pace()}</p>
-      if wine.tape() is none { <small>"Bottled without its music"</small> }
-      if cellar.is_unsaved { <small role="alert">"This browser won't save your cellar."</small> }
+      if not @has_music { <small>"Bottled without its music"</small> }
+      if cellar.is_unsaved {
+        <small role="alert">"This browser won't save your cellar."</small>
+      }
     </div>
-    <footer><KeepSwitch bottle={bottle}/></footer>
+    <footer>
+      if @has_music { <Uncork bottle={bottle}/> }
+      <KeepSwitch bottle={bottle}/>
+    </footer>
     <button class="plain close" aria-label="Put the bottle back" on.click={cellar.put_back()}>
       <Icon name={icons.x}/>
     </button>
   </section>
+}
+
+view Uncork(bottle: InHand) {
+  <button
+    class="primary"
+    disabled={not replay.can_uncork}
+    on.click={
+      replay.uncork(bottle)
+      Window.focus("stop")
+    }
+  >
+    <Icon name={icons.play}/>
+    "Uncork"
+  </button>
 }
 
 view KeepSwitch(bottle: InHand) {

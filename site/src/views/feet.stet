@@ -1,5 +1,6 @@
 // The two feet, as keys and as pads to press.
 import ../lesson
+import ../replay
 import ../rules/step { Foot }
 import ../sound/speaker { Speaker }
 import ../vat
@@ -7,6 +8,7 @@ import ../vat
 fn stomp(foot: Foot, time: F64) {
   vat.stomp(foot, time, :player)
   lesson.stop()
+  replay.give_way()
 }
 
 // What a key says comes before where it is.

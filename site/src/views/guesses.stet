@@ -1,5 +1,6 @@
 // What the band is thinking: its guesses at each meter, and how sure it is.
 import ../lesson
+import ../replay
 import ../rules/guess { Guess }
 import ../rules/lineup { Neighbor }
 import ../rules/meter { Meter }
@@ -96,6 +97,7 @@ view ShowMe(meter: Meter) {
     class="plain show-me"
     class.showing={@is_showing}
     aria-label={if @is_showing { "Stop showing {meter.name}" } else { "Show me {meter.name}" }}
+    disabled={replay.current is not none}
     on.click={if @is_showing { lesson.stop() } else { lesson.show(meter) }}
   >
     if @is_showing { "Stop" } else { "Show me" }

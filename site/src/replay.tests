@@ -1,0 +1,213 @@
+import test_tabs { BrowserTab, css, open_tab, role, wait }
+import ./music/arrangement { Note, Voice }
+import ./player { Recorder, open_old_cellar, says, shelf, take_down, tread }
+import ./rules/step { Foot }
+
+with test_tabs, Speaker = Recorder {}
+
+// This is how long the first stomp comes after Uncork.
+const lead_in = 80ms
+
+// The page opens at 0, so this dance's notes are timed from its first stomp.
+fn bottle_the_waltz(bars: Int = 14) -> BrowserTab {
+  tab = open_tab("/")
+  tab.set_frame_rate(2)
+  tread(tab, "fjj".repeat(bars))
+  wait(5s)
+  tab
+}
+
+// Returns as the first stomp falls, with the time of that and with the speaker's past forgotten.
+fn uncork_it(tab: BrowserTab) -> F64 {
+  Speaker.stomps.clear()
+  Speaker.bottled.clear()
+  Speaker.notes.clear()
+  Speaker.held.clear()
+  tab.click("Uncork")
+  wait(lead_in)
+  Speaker.bottled[0].time
+}
+
+fn keys(feet: [Foot]) -> Text {
+  feet.map(foot => if foot == :heavy { "f" } else { "j" }).join("")
+}
+
+fn bottled_times(start: F64) -> List<F64> {
+  Speaker.bottled.map(stomp => (stomp.time - start).round())
+}
+
+fn notes_from(start: F64) -> List<Note> {
+  Speaker.notes.map(note => Note { ..note, time: (note.time - start + 0.001).round() })
+}
+
+// The closing chord's bass note is the only one of this length.
+fn closing_chords(start: F64) -> List<F64> {
+  notes_from(start).filter(it => it.voice == :bass and it.length == 1400.0).map(it => it.time)
+}
+
+fn stumble_begins(start: F64) -> F64? {
+  notes_from(start).first_where(note => note.sag > 0.0)?.time
+}
+
+test "an uncorked waltz is danced as it was, and then its label is back" {
+  set_time_limit(120s)
+  tab = bottle_the_waltz()
+  danced = notes_from(0.0)
+  tab.reload()
+  tab.set_frame_rate(2)
+  tab.click("Lively Waltz Noir")
+  start = uncork_it(tab)
+  wait(12_600ms)
+  expect tab.texts(css(".hand h2, .hand p, .hand button"))
+    == ["Lively Waltz Noir", "0:12 / 0:19", "Stop"]
+  expect tab.count(css(".neighbor.playing")) == 3
+
+  tab.click("Lively Waltz Noir")
+  wait(6700ms)
+  for control in ["Uncork", "Show me two"] { expect tab.is_disabled(control) }
+  tab.click("Put the bottle back")
+  wait(100ms)
+  for control in ["Uncork", "Show me two"] { expect tab.is_enabled(control) }
+  expect tab.texts(css(".hand p")) == ["13 bars in three", "150 beats a minute"]
+
+  expect keys(Speaker.bottled.map(stomp => stomp.foot)) == "fjj".repeat(14)
+  expect bottled_times(start) == List.filled_by(42, i => 400.0 * F64(i))
+  heard = notes_from(start)
+  expect heard == danced and Speaker.stomps.is_empty()
+  for (voice, joins_at) in [(Voice.bass, 3600.0), (Voice.skin, 6000.0), (Voice.fiddle, 8400.0)] {
+    expect heard.first_where(note => note.voice == voice)?.time == joins_at
+  }
+
+  expect stumble_begins(start) == 18_000.0 and closing_chords(start) == [19_400.0]
+  expect shelf(tab) == "13"
+}
+
+test "the scene and the ribbon show a bottle's stomp when it falls, and no sooner" {
+  tab = bottle_the_waltz(bars: 6)
+  wait(6s)
+  tab.set_frame_rate(50)
+  _ = uncork_it(tab)
+  wait(380ms)
+  expect tab.count(css(".ribbon circle")) == 1 and tab.count(css(".pad.down")) == 0
+  wait(60ms)
+  expect tab.count(css(".ribbon circle")) == 2 and tab.count(css(".pad.down.foot-light")) == 1
+}
+
+test "Stop ends the bottle's stomps, and the band stumbles to a finish" {
+  set_time_limit(120s)
+  tab = bottle_the_waltz()
+  saved = tab.stored(:local, "cellar")
+  start = uncork_it(tab)
+  wait(11_800ms)
+  tab.click("Stop")
+  wait(2s)
+  expect tab.is_disabled("Show me two")
+  wait(10s)
+  expect bottled_times(start).last() == 11_600.0
+  expect stumble_begins(start) == 13_200.0 and closing_chords(start) == [14_600.0]
+  expect Speaker.notes.count(note => note.voice == :bass and note.loudness == 1.0) == 9 + 1
+  expect tab.stored(:local, "cellar") == saved and tab.is_enabled("Uncork")
+}
+
+test "a stomp takes a replay over, and the whole dance fills a new bottle" {
+  set_time_limit(120s)
+  tab = bottle_the_waltz()
+  saved = tab.stored(:local, "cellar") else panic("the waltz was saved")
+  start = uncork_it(tab)
+  wait(11_900ms)
+  tab.press("f")
+  expect Speaker.stomps == [:heavy] and tab.is_enabled("Show me two") and not tab.is_visible("Stop")
+  wait(400ms)
+  always(() => tab.count(css(".neighbor.playing")) == 3, () => tread(tab, "jf".repeat(19) + "j"))
+  wait(5s)
+  expect bottled_times(start).last() == 11_600.0
+  expect tab.texts(css(".label p"))[0] == "17 bars in two, 11 bars in three"
+  expect tab.stored(:local, "cellar")?.ends_with("," + saved[1..]) == true
+
+  danced = notes_from(start)
+  again = uncork_it(tab)
+  wait(35s)
+  expect keys(Speaker.bottled.map(stomp => stomp.foot)) == "fjj".repeat(10) + "fj".repeat(20)
+  expect notes_from(again) == danced
+  expect shelf(tab) == "17 13"
+}
+
+test "a stomp rescues a replay that was stopped, and that's a takeover too" {
+  set_time_limit(120s)
+  tab = bottle_the_waltz()
+  _ = uncork_it(tab)
+  wait(8200ms)
+  tab.press("enter")
+  wait(1400ms)
+  expect says(tab) == "You stopped! The band is stumbling…"
+  tread(tab, "fjj".repeat(2))
+  wait(5s)
+  expect shelf(tab) == "9 13"
+}
+
+test "the stomps that Show me made are in the bottle" {
+  set_time_limit(120s)
+  tab = open_tab("/")
+  tab.set_frame_rate(2)
+  tab.click("Show me three")
+  wait(4750ms)
+  tread(tab, "fjj".repeat(2))
+  wait(5s)
+  (feet, danced) = (copy Speaker.stomps, notes_from(0.0))
+  start = uncork_it(tab)
+  wait(15s)
+  expect Speaker.bottled.map(stomp => stomp.foot) == feet and notes_from(start) == danced
+}
+
+test "Uncork is unavailable during a dance or a lesson, and a bottle with no music has none" {
+  tab = bottle_the_waltz(bars: 6)
+  if each(true, false) { tab.press("f") } else { tab.click("Show me two") }
+  take_down(tab, 0)
+  expect tab.is_disabled("Uncork")
+
+  old_cellar = open_old_cellar([5])
+  take_down(old_cellar, 0)
+  expect old_cellar.texts(css(".label footer > *")) == ["Keep"]
+}
+
+test "a bottle that the browser wouldn't save can still be uncorked" {
+  set_time_limit(120s)
+  tab = open_tab("/")
+  tab.set_frame_rate(2)
+  tab.set_storage_full(true)
+  tread(tab, "fjj".repeat(6))
+  wait(5s)
+  _ = uncork_it(tab)
+  wait(12s)
+  expect Speaker.bottled.size == 18 and tab.is_enabled("Uncork")
+}
+
+test "a replay waits a second at most for the audio clock, and can be ended meanwhile" {
+  tab = bottle_the_waltz(bars: 6)
+  Speaker.is_asleep = true
+  tab.click("Uncork")
+  wait(500ms)
+  expect Speaker.bottled.is_empty() and tab.texts(role(:timer)) == ["0:00 / 0:09"]
+  key = each("x", "enter", "f")
+  tab.press(key)
+  wait(600ms)
+  expect Speaker.bottled.size == if key == "x" { 1 } else { 0 }
+  expect tab.is_visible("Uncork") == (key == "enter")
+}
+
+test "a replay works from the keyboard, and the feet work at every point" {
+  tab = bottle_the_waltz(bars: 6)
+  tab.press_in("Lively Waltz Noir", "enter")
+  for key in ["tab", "enter"] { tab.press(key) }
+  expect tab.is_focused("Stop")
+  if each(true, false) { tab.press("space") }
+  if each(true, false) {
+    wait(10s)
+    tab.press("tab")
+    expect tab.is_focused("Uncork")
+  }
+
+  Speaker.stomps.clear()
+  for key in ["f", "j"] { tab.press(key) }
+  expect Speaker.stomps == [:heavy, :light]
+}
