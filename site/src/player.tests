@@ -21,6 +21,7 @@ pub Recorder is Speaker {
   fn wake(edit self) { @wakes += 1 }
   fn is_awake(self) -> Bool { not @is_asleep }
   fn stomp_at(edit self, stomp: Stomp) { @bottled.push(stomp) }
+  fn take_back(edit self, after: F64) { @bottled.retain(stomp => stomp.time <= after) }
   fn stomp(edit self, foot: Foot) { @stomps.push(foot) }
   fn play(edit self, notes: [Note]) { @notes.extend(notes) }
 

@@ -132,6 +132,24 @@ test "a stomp takes a replay over, and the whole dance fills a new bottle" {
   expect shelf(tab) == "17 13"
 }
 
+test "a bottle's stomp that's about to fall is called off, and stays silent in the new bottle" {
+  set_time_limit(120s)
+  tab = bottle_the_waltz(bars: 6)
+  start = uncork_it(tab)
+  early = each(1, 30, 79)
+  wait(Duration.from_ms(4800 - early))
+  if each(true, false) { tab.click("Stop") }
+  tread(tab, "jjj")
+  expect bottled_times(start).last() == 4400.0 and tab.count(css(".ribbon .foot-heavy")) == 4
+  wait(5s)
+
+  danced = notes_from(start)
+  again = uncork_it(tab)
+  wait(10s)
+  expect keys(Speaker.bottled.map(stomp => stomp.foot)) == "fjj".repeat(4) + "jjj"
+  expect bottled_times(again)[12] == F64(4800 - early) and notes_from(again) == danced
+}
+
 test "a stomp rescues a replay that was stopped, and that's a takeover too" {
   set_time_limit(120s)
   tab = bottle_the_waltz()

@@ -40,6 +40,7 @@ var treads = List<Tread>()
 var committed = 0
 
 // What's left of a bottle that's being performed. The stomps are on the page's clock.
+var is_performing = false
 var unheard = List<Tread>()
 var unsounded = List<Stomp>()
 
@@ -70,7 +71,7 @@ pub fn stomp(foot: Foot, time: F64, stomper: Stomper) {
   }
 
   claim hear.calls.size == 1
-  claim before hear(heard, at) {
+  claim before hear(heard, at, _) {
     heard == foot and last dance_time(time) returned fell and at == fell and Speaker.stomp called
   }
 
@@ -94,19 +95,35 @@ pub fn perform(bottled: [Tread]) -> F64 {
 
   begin(clock() + F64(lookahead_ms))
   @owner = :bottle
+  @is_performing = true
   @unheard = bottled
   @unsounded = bottled
+    .filter(tread => not tread.is_silent)
     .sorted_by(tread => tread.time)
     .map(tread => Stomp { time: @origin + F64(tread.time), foot: tread.foot })
   keep_up()
   @origin
 }
 
-// The page may have been frozen, so the band first hears what it missed.
+// No more of the bottle's stomps are sounded, even those that have been asked for. The band can't
+// forget one that it has heard ahead, so the tape keeps that, in silence.
 pub fn end_performance() {
-  _ = hear_bottle(dance_time(clock()))
+  if not @is_performing { return }
+  present = clock()
+  Speaker.take_back(present)
+
+  // The page may have been frozen, so the band first hears what it missed.
+  _ = hear_bottle(dance_time(present) + lookahead_ms)
+  for edit tread in @treads {
+    if @origin + F64(tread.time) > present { tread.is_silent = true }
+  }
+
+  @trail.move_to(present)
+  @trail.coming.clear()
+  @now = max(@now, present)
   @unheard.clear()
   @unsounded.clear()
+  @is_performing = false
 }
 
 // Like the band's notes, a bottle's stomps are asked for ahead of their time.
@@ -135,7 +152,7 @@ fn hear_bottle(until: Int) -> Bool {
     tread = @unheard.remove(0)
     commit_to(tread.committed)
     if @dance.is_over { return true }
-    hear(tread.foot, tread.time)
+    hear(tread.foot, tread.time, is_silent: tread.is_silent)
   }
 
   false
@@ -150,11 +167,11 @@ fn begin(time: F64) {
 
 fn dance_time(time: F64) -> Int { (time - @origin).round().to_int_clamped() }
 
-fn hear(foot: Foot, time: Int) {
+fn hear(foot: Foot, time: Int, is_silent: Bool = false) {
   claim Dance.stomp.calls.size == 1
   claim before Dance.stomp(_, heard) { identical(heard, Stomp { time: F64(time), foot }) }
 
-  tread = Tread { foot, time, committed: @committed }
+  tread = Tread { foot, time, committed: @committed, is_silent }
   @dance.stomp(tread.stomp())
   @treads.push(tread)
 

@@ -11,6 +11,8 @@ pub data Tread {
   time: Int,
   // How far the band had committed to its beats by then, which depends on how busy the page was.
   committed: Int,
+  // A replay was ended just before this fell, when the band had heard it already.
+  is_silent: Bool = false,
 } where committed >= time
 
 pub fn Tread.stomp(self) -> Stomp { Stomp { time: F64(@time), foot: @foot } }
@@ -19,14 +21,15 @@ pub fn Tread.stomp(self) -> Stomp { Stomp { time: F64(@time), foot: @foot } }
 // that they fell in. `length` is the time of the closing chord.
 pub data Tape { treads: List<Tread>, length: u32 }
 
-// A tread usually takes three bytes: two for its foot and the gap before it, and one for how far
+// A tread usually takes three bytes: two for its kind and the gap before it, and one for how far
 // ahead the band was.
 pub fn Tape.pack(self) -> List<u8> {
   var bytes = List<u8>(), previous = 0
   leb128.put(edit bytes, @length)
   leb128.put(edit bytes, u64(@treads.size))
   for tread in @treads {
-    leb128.put_signed(edit bytes, 2 * (tread.time - previous) + Int(tread.foot))
+    kind = (if tread.is_silent { 2 } else { 0 }) + Int(tread.foot)
+    leb128.put_signed(edit bytes, 4 * (tread.time - previous) + kind)
     leb128.put(edit bytes, u64(tread.committed - tread.time))
     previous = tread.time
   }
@@ -45,8 +48,10 @@ pub fn unpack(bytes: [u8]) -> Tape? {
   for _ in 0..Int(count) {
     mark = Int(try i32.of(try leb128.read_signed(bytes, edit at)))
     ahead = try u32.of(try leb128.read(bytes, edit at))
-    time += mark.floor_div(2)
-    treads.push(Tread { foot: Foot.all[mark.floor_mod(2)], time, committed: time + ahead })
+    kind = mark.floor_mod(4)
+    time += mark.floor_div(4)
+    foot = Foot.all[kind % 2]
+    treads.push(Tread { foot, time, committed: time + ahead, is_silent: kind >= 2 })
   }
 
   if at != bytes.size or treads.first()?.time != 0 { return none }

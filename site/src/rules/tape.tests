@@ -6,13 +6,13 @@ pub fn even_tape(count: Int, gap: Int = 400) -> Tape {
 
 test "a tape unpacks as it was packed, even if its stomps were heard out of order" (
   first: Foot,
-  later: List<(Foot, i16, u16)>,
+  later: List<(Foot, i16, u16, Bool)>,
   length: u32,
 ) {
   var treads: List<Tread> = [Tread { foot: first, time: 0, committed: 0 }], time = 0
-  for (foot, gap, ahead) in later {
+  for (foot, gap, ahead, is_silent) in later {
     time += gap
-    treads.push(Tread { foot, time, committed: time + ahead })
+    treads.push(Tread { foot, time, committed: time + ahead, is_silent })
   }
 
   tape = Tape { treads, length }

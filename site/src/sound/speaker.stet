@@ -18,6 +18,10 @@ pub port Speaker {
 
   // A bottle's stomps are known ahead, and keep their times as notes do.
   stomp_at(stomp: Stomp)
+
+  // Calls off each of those that's due after this time.
+  take_back(after: F64)
+
   play(notes: [Note])
 
   // Begins a chord, unless one is being held already. Either way, it dies away at `until` if
@@ -32,6 +36,9 @@ var audio: (AudioContext, Synth)? = none
 
 // When each foot's sound was last started, on the audio clock.
 var last_starts = Map<Foot, F64>()
+
+// The bottle's stomps that may not have begun yet, by when they're due.
+var coming = List<(F64, Synth)>()
 
 var held: Hold? = none
 
@@ -88,9 +95,12 @@ pub WebSpeaker is Speaker {
 
     (context, synth) = current_audio() else return
     if not is_running(context) { return }
-    (audio_now, now) = (audio_time(context), page_time())
-    synth.stomp(stomp.foot, start_time(stomp.time, now, audio_now))
+    (audio_now, now, branch) = (audio_time(context), page_time(), synth.branch())
+    branch.stomp(stomp.foot, start_time(stomp.time, now, audio_now))
+    note_coming(stomp.time, branch, now)
   }
+
+  fn take_back(self, after: F64) { call_off(after) }
 
   fn play(self, notes: [Note]) {
     // While the audio clock runs, each note is started once, for the time at which it's due.
@@ -115,6 +125,19 @@ pub WebSpeaker is Speaker {
   fn hold(self, chord: [Tone], from: F64, until: F64) { hold_chord(chord, from, until) }
 
   fn let_go(self, time: F64) { let_chord_go(time) }
+}
+
+fn note_coming(due: F64, branch: Synth, now: F64) {
+  @coming.retain(stomp => stomp.0 > now)
+  @coming.push((due, branch))
+}
+
+fn call_off(after: F64) {
+  for (due, branch) in @coming {
+    if due > after { branch.cut_off() }
+  }
+
+  @coming.clear()
 }
 
 fn hold_chord(chord: [Tone], from: F64, until: F64) {

@@ -46,6 +46,15 @@ fn noise_buffer(context: BaseAudioContext, seconds: F64, fade: F64) -> AudioBuff
   buffer
 }
 
+// The same instruments with their own way into the mix, so that what they play can be called off.
+pub fn Synth.branch(self) -> Synth {
+  mix = GainNode(@context)
+  mix.connect(@mix)
+  Synth { ..self, mix }
+}
+
+pub fn Synth.cut_off(self) { @mix.disconnect() }
+
 // A stomp is a thud on the boards, a squelch, and a few grapes bursting. No two are quite alike.
 pub fn Synth.stomp(self, foot: Foot, at: F64) {
   (thud, squelch, length, level, side) = match foot {
