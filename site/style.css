@@ -49,8 +49,8 @@ h1 {
 
 .notice { position: absolute; inset: auto 0 .6rem; width: fit-content; margin-inline: auto; padding: .2rem .9rem; border-radius: 1rem; background: var(--cream); color: var(--cellar); font-size: .9rem }
 
-/* At the bottom, a toast would cover the pads or the shelf. */
-.toasts { --toasts-inset: 1rem auto auto 1rem }
+/* Toasts go in the sky over the label, since at the bottom they'd cover the pads or the shelf. */
+.toasts { --toasts-inset: 5rem 22rem auto 0; width: fit-content; margin-inline: auto }
 
 .controls { grid-area: controls; display: grid; grid-template-columns: minmax(0, 1fr); gap: .6rem; padding: .75rem 1rem 1.25rem }
 .caption { display: grid; place-items: center; font: 1.25rem / 1.25 var(--font-heading); text-align: center }
@@ -58,6 +58,7 @@ h1 {
 @media (max-width: 56rem) {
   main { grid-template: "stage" min(76vw, 52dvh) "controls" "side" / minmax(0, 1fr); height: auto; min-height: 100dvh }
   aside { border: 0 }
+  .toasts { --toasts-inset: 2.25rem 0 auto }
 
   /* There's always room for two lines, so that the pads stay put under the player's thumbs. */
   .caption { height: 2.5em; font-size: 1.05rem }
@@ -68,5 +69,6 @@ h1 {
   main { grid-template: "stage" calc(100dvh - 8.5rem) "controls" "side" / minmax(0, 1fr); height: auto }
   h1 { top: .4rem; font-size: 1.1rem }
   .caption { height: auto }
+  .toasts { --toasts-inset: .25rem 0 auto }
   .controls .ribbon { order: 1 }
 }

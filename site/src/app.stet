@@ -34,7 +34,7 @@ view Page() {
       <Scene/>
       <h1>"The Grape Stomping Band"</h1>
       <Hand/>
-      if lesson.meter is not none and cellar.in_hand is none {
+      if lesson.meter is not none and cellar.in_hand is none and not cellar.is_broken {
         <p class="notice">"She's showing you. Stomp to take over."</p>
       }
     </div>

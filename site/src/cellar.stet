@@ -12,15 +12,18 @@ pub live is_unsaved = @saved.has_failed
 pub live wines = @saved.value
 
 // `place` is where it was on the shelf when it was picked up.
-pub data InHand { wine: Wine, place: Int = 0 }
+pub data InHand { wine: Wine, place: Int = 0, is_gift: Bool = false }
 
 // The bottle whose label is being read.
 pub var in_hand: InHand? = none
 
+// Whether there's a link that couldn't be read, in the label's place.
+pub var is_broken = false
+
 var unshelved: Wine? = none
 
 pub fn store(wine: Wine) {
-  @in_hand = InHand { wine }
+  give(InHand { wine })
   @unshelved = wine
 }
 
@@ -44,12 +47,24 @@ pub fn let_go(bottle: InHand) {
   @saved.change(shelf => rack.let_go(edit shelf, bottle.wine, bottle.place))
 }
 
-pub fn give(bottle: InHand) { @in_hand = bottle }
+pub fn give(bottle: InHand) {
+  @in_hand = bottle
+  @is_broken = false
+}
 
 // The label is shown over the vat, which on a small screen is far above the shelf.
 pub fn pick_up(bottle: InHand) {
-  @in_hand = bottle
+  give(bottle)
   Window.scroll_into_view("stage")
 }
 
-pub fn put_back() { @in_hand = none }
+pub fn put_back() {
+  @in_hand = none
+  @is_broken = false
+}
+
+pub fn report_breakage() {
+  @in_hand = none
+  @is_broken = true
+  Window.scroll_into_view("stage")
+}

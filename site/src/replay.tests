@@ -9,7 +9,7 @@ with test_tabs, Speaker = Recorder {}
 const lead_in = 80ms
 
 // The page opens at 0, so this dance's notes are timed from its first stomp.
-fn bottle_the_waltz(bars: Int = 14) -> BrowserTab {
+pub fn bottle_the_waltz(bars: Int = 14) -> BrowserTab {
   tab = open_tab("/")
   tab.set_frame_rate(2)
   tread(tab, "fjj".repeat(bars))
@@ -18,7 +18,7 @@ fn bottle_the_waltz(bars: Int = 14) -> BrowserTab {
 }
 
 // Returns as the first stomp falls, with the time of that and with the speaker's past forgotten.
-fn uncork_it(tab: BrowserTab) -> F64 {
+pub fn uncork_it(tab: BrowserTab) -> F64 {
   Speaker.stomps.clear()
   Speaker.bottled.clear()
   Speaker.notes.clear()
@@ -36,12 +36,12 @@ fn bottled_times(start: F64) -> List<F64> {
   Speaker.bottled.map(stomp => (stomp.time - start).round())
 }
 
-fn notes_from(start: F64) -> List<Note> {
+pub fn notes_from(start: F64) -> List<Note> {
   Speaker.notes.map(note => Note { ..note, time: (note.time - start + 0.001).round() })
 }
 
 // The closing chord's bass note is the only one of this length.
-fn closing_chords(start: F64) -> List<F64> {
+pub fn closing_chords(start: F64) -> List<F64> {
   notes_from(start).filter(it => it.voice == :bass and it.length == 1400.0).map(it => it.time)
 }
 

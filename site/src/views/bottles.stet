@@ -1,7 +1,9 @@
 // The bottles that finished dances have filled.
+import browser
 import icons { Icon }
 import widgets/toasts
 import ../cellar { InHand }
+import ../post
 import ../replay
 import ../rules/wine { Wine }
 import ./playing { Playing }
@@ -37,6 +39,7 @@ pub view Shelf() {
 pub view Hand() {
   <div class="hand" id="hand" tabindex="-1">
     if cellar.in_hand is some(bottle) { <Label bottle={bottle}/> }
+    if cellar.is_broken { <Breakage/> }
     if replay.current is some(current) { <Playing current={current}/> }
   </div>
 }
@@ -50,6 +53,9 @@ view Label(bottle: InHand) {
   <section class="label light" aria-label="Label">
     <Bottle wine={wine}/>
     <div>
+      if bottle.is_gift {
+        <span class="gift"><Icon name={icons.gift}/>"A gift"</span>
+      }
       <h2>{wine.name()}</h2>
       <p>{wine.recipe()}</p>
       <p>{wine.pace()}</p>
@@ -61,11 +67,26 @@ view Label(bottle: InHand) {
     <footer>
       if @has_music { <Uncork bottle={bottle}/> }
       <KeepSwitch bottle={bottle}/>
+      if @has_music { <CopyLink wine={wine}/> }
     </footer>
-    <button class="plain close" aria-label="Put the bottle back" on.click={cellar.put_back()}>
-      <Icon name={icons.x}/>
-    </button>
+    <Close label="Put the bottle back"/>
   </section>
+}
+
+view Breakage() {
+  <section class="label broken light">
+    <div role="alert">
+      <h2>"This bottle broke on the way"</h2>
+      <p>"Ask for its link again, or stomp a dance of your own."</p>
+    </div>
+    <Close label="Sweep it up"/>
+  </section>
+}
+
+view Close(label: Str) {
+  <button class="plain close" aria-label={label} on.click={cellar.put_back()}>
+    <Icon name={icons.x}/>
+  </button>
 }
 
 view Uncork(bottle: InHand) {
@@ -96,6 +117,32 @@ view KeepSwitch(bottle: InHand) {
     />
     "Keep"
   </label>
+}
+
+view CopyLink(wine: Wine) {
+  // The bottle whose link the browser wouldn't copy, and that link.
+  var refused: (Wine, Text)? = none
+
+  action copy_link() {
+    skip if running
+
+    (sent, address) = (copy wine, post.address_of(wine) else return)
+    if await Clipboard.write(address) {
+      @refused = none
+      toasts.show("Link copied", kind: :success)
+    } else {
+      @refused = (sent, address)
+      Window.focus("address")
+    }
+  }
+
+  <button on.click={copy_link()}><Icon name={icons.link}/>"Copy link"</button>
+  if @refused is some((sent, address)) and sent.is_same(wine) {
+    <label class="address">
+      "Copy this"
+      <input id="address" readonly value={address} on.mount={element.select()}/>
+    </label>
+  }
 }
 
 // The meters settle in layers, with the first at the bottom.

@@ -1,0 +1,24 @@
+// Sending bottles and receiving them. A link holds its bottle after the #, which no server sees.
+import browser
+import ./cellar { InHand }
+import ./rules/link
+import ./rules/wine { Wine }
+
+pub fn address_of(wine: Wine) -> Text? {
+  "{window.location.href.cut('#').0}#{try link.encode(wine)}"
+}
+
+// A link that's opened in a tab that has the page already doesn't load it again, and may not even
+// change its address.
+task receive {
+  loop {
+    if window.location.href.cut('#').1 is some(text) {
+      match link.decode(text) {
+        some(wine) => cellar.pick_up(InHand { wine, is_gift: true })
+        none => cellar.report_breakage()
+      }
+    }
+
+    await Window.wait_for(["popstate"])
+  }
+}
