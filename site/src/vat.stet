@@ -24,7 +24,7 @@ const hold_ahead_ms = 500.0
 
 // A bottle's stomps are dealt with this many to a tick, so that neither a long freeze nor a link
 // that was made by hand can hang the page.
-const batch_size = 16
+const batch_size = 32
 
 pub type Stomper = player | lesson | bottle
 
@@ -113,7 +113,7 @@ pub fn end_performance() {
   Speaker.take_back(present)
 
   // The page may have been frozen, so the band first hears what it missed.
-  _ = hear_bottle(dance_time(present) + lookahead_ms)
+  while not hear_bottle(dance_time(present) + lookahead_ms) {}
   for edit tread in @treads {
     if @origin + F64(tread.time) > present { tread.is_silent = true }
   }

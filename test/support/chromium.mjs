@@ -66,10 +66,17 @@ export async function openSite(folder, prelude) {
   // Loads the page afresh, with room to record this many seconds, and runs a function in it. That
   // can use its arguments, but nothing else from this side.
   async function record(seconds, steps, ...args) {
+    await load(`http://127.0.0.1:${server.address().port}/?seconds=${seconds}`)
+    return evaluate(steps, ...args)
+  }
+
+  async function load(url) {
     const loaded = arrival("Page.loadEventFired")
-    const url = `http://127.0.0.1:${server.address().port}/?seconds=${seconds}`
     await call("Page.navigate", { url }, sessionId)
     await loaded
+  }
+
+  async function evaluate(steps, ...args) {
     const expression = `studio.ready().then(() => (${steps})(...${JSON.stringify(args)}))`
     const options = { expression, awaitPromise: true, returnByValue: true }
     const { result, exceptionDetails } = await call("Runtime.evaluate", options, sessionId)
@@ -79,7 +86,17 @@ export async function openSite(folder, prelude) {
 
   return {
     record,
+    evaluate,
     run: (steps, ...args) => record(8, steps, ...args),
+
+    // Opens a link as if from another site.
+    async follow(url) {
+      await load("about:blank")
+      await load(url)
+    },
+
+    // Does what pasting a link to this page into its own tab does.
+    paste: url => call("Page.navigate", { url }, sessionId),
 
     async close() {
       const ended = once(chromium.off("exit", endedEarly), "exit")

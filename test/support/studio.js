@@ -14,9 +14,11 @@
   let lastTimer = 0
   const timers = new Map()
   performance.now = () => now
-  Object.defineProperty(Event.prototype, "timeStamp", { get: () => now })
+  let eventAge = 0
+  let lateness = () => 0
+  Object.defineProperty(Event.prototype, "timeStamp", { get: () => now - eventAge })
   window.setTimeout = (run, delay = 0, ...args) => {
-    timers.set(++lastTimer, { due: now + delay, run: () => run(...args) })
+    timers.set(++lastTimer, { due: now + delay + lateness(), run: () => run(...args) })
     return lastTimer
   }
   window.requestAnimationFrame = draw => setTimeout(() => draw(now), frameMs)
@@ -61,7 +63,7 @@
     const start = prototype.start
     prototype.start = function (at = 0, ...rest) {
       const time = Math.round(now + 1000 * Math.max(at - audio.currentTime, 0))
-      started.push({ time, pitch: this.frequency?.value })
+      started.push({ time, pitch: this.frequency?.value, shape: this.type })
       if (!isMuted && recorded[0] <= time && time < recorded[1]) start.call(this, at, ...rest)
       else this.stop = () => {}
     }
@@ -109,10 +111,13 @@
         now = end
       }),
 
-    press: (key, code = `Key${key.toUpperCase()}`) =>
+    // On a busy page, a key is `age` milliseconds old by the time that it's heard of.
+    press: (key, code = `Key${key.toUpperCase()}`, age = 0) =>
       soundsOf(() => {
         const options = { key, code, bubbles: true, cancelable: true }
+        eventAge = age
         document.querySelector("main").dispatchEvent(new KeyboardEvent("keydown", options))
+        eventAge = 0
       }),
 
     clickWithoutPointer: selector => soundsOf(() => document.querySelector(selector).click()),
@@ -132,6 +137,11 @@
     // Leaves out of the recording whatever starts at any other time.
     recordOnly(from, to) {
       recorded = [from, to]
+    },
+
+    // From now on, each timer is late by up to this much.
+    delayTimers(most, seed) {
+      lateness = () => (most * (seed = (seed * 48271) % 2147483647)) / 2147483647
     },
 
     // Time passes, and no timer runs.

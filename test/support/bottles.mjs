@@ -1,0 +1,62 @@
+// What the scripts about bottles share. They listen in the way that listen.mjs describes.
+import assert from "node:assert/strict"
+import { readFile } from "node:fs/promises"
+import { crc32 } from "node:zlib"
+import { openSite } from "./chromium.mjs"
+
+export async function openCellar() {
+  const read = name => readFile(new URL(name, import.meta.url), "utf8")
+  return openSite(process.env.SITE, (await read("studio.js")) + (await read("cellar.js")))
+}
+
+export function random(seed) {
+  const next = () => (seed = (seed * 48271) % 2147483647) / 2147483647
+  for (let i = 0; i < 3; i++) next()
+  return next
+}
+
+// Each stomp but the first is up to `wobble` milliseconds early or late.
+export function stomps(keys, { period = 400, wobble = 0, seed = 1 } = {}) {
+  const next = random(seed)
+  return [...keys].map((key, i) => [key, i && i * period + wobble * (2 * next() - 1)])
+}
+
+function assertSamePart(heard, expected) {
+  expected.forEach(([name, time], i) => {
+    const isSame = heard[i]?.[0] === name && Math.abs(heard[i][1] - time) <= 5
+    assert.ok(isSame, `sound ${i} is ${heard[i]}, and not ${expected[i]}`)
+  })
+  assert.equal(heard.length, expected.length)
+}
+
+export function assertSame(heard, expected) {
+  assert.ok(expected.notes.length > 0)
+  assertSamePart(heard.stomps, expected.stomps)
+  assertSamePart(heard.notes, expected.notes)
+}
+
+function varint(number, isSigned = false) {
+  const bytes = []
+  for (;;) {
+    const low = ((number % 128) + 128) % 128
+    number = Math.floor(number / 128)
+    if (number === (isSigned && low >= 64 ? -1 : 0)) return [...bytes, low]
+    bytes.push(low + 128)
+  }
+}
+
+// Makes a link's bottle by hand. Each tread is a key, the gap before it and how far the band was
+// ahead, and each layer is a number of bars.
+export function forge(treads, layers = [1]) {
+  const label = [1, 99, 99, layers.length, ...layers.map((bars, i) => 3 * bars + (i % 3))]
+  const body = Buffer.from([
+    ...[...label, 60_000, treads.length].flatMap(number => varint(number)),
+    ...treads.flatMap(([key, gap, ahead = 0]) => [
+      ...varint(4 * gap + "fj".indexOf(key), true),
+      ...varint(ahead),
+    ]),
+  ])
+  const checksum = Buffer.alloc(4)
+  checksum.writeUInt32LE(crc32(body))
+  return Buffer.concat([checksum, body]).toString("base64url")
+}
