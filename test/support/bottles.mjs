@@ -21,6 +21,23 @@ export function stomps(keys, { period = 400, wobble = 0, seed = 1 } = {}) {
   return [...keys].map((key, i) => [key, i && i * period + wobble * (2 * next() - 1)])
 }
 
+export function danceAndSend(site, dance) {
+  const steps = async dance => {
+    const danced = cellar.score(await cellar.dance(dance))
+    const link = cellar.has("Copy link") ? await cellar.copyLink() : null
+    return { danced, link, label: cellar.label(), canUncork: cellar.has("Uncork") }
+  }
+  return site.run(steps, dance)
+}
+
+export async function openAndUncork(site, link, ms) {
+  await site.follow(link)
+  return site.evaluate(async ms => {
+    studio.recordOnly(Infinity, Infinity)
+    return cellar.score(await cellar.uncork(ms))
+  }, ms)
+}
+
 function assertSamePart(heard, expected) {
   expected.forEach(([name, time], i) => {
     const isSame = heard[i]?.[0] === name && Math.abs(heard[i][1] - time) <= 5

@@ -116,7 +116,8 @@
       soundsOf(() => {
         const options = { key, code, bubbles: true, cancelable: true }
         eventAge = age
-        document.querySelector("main").dispatchEvent(new KeyboardEvent("keydown", options))
+        const target = document.activeElement.closest("main *") ?? document.querySelector("main")
+        target.dispatchEvent(new KeyboardEvent("keydown", options))
         eventAge = 0
       }),
 

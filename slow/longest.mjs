@@ -1,0 +1,32 @@
+#!/usr/bin/env node
+// Dances the longest dance that a bottle holds, and one stomp more. It takes a few minutes, so the
+// gate doesn't run it. After `stet build`, run `SITE=site/tmp/site slow/longest.mjs`.
+import assert from "node:assert/strict"
+import { test } from "node:test"
+import {
+  assertSame,
+  danceAndSend,
+  openAndUncork,
+  openCellar,
+  stomps,
+} from "../test/support/bottles.mjs"
+
+const dance = stomps("fjj".repeat(1001), { period: 200, wobble: 20 })
+
+test("a dance of 3,000 stomps can be sent and uncorked", async t => {
+  const site = await openCellar()
+  t.after(() => site.close())
+  const { danced, link } = await danceAndSend(site, dance.slice(0, 3000))
+  assert.equal(danced.stomps.length, 3000)
+  assertSame(await openAndUncork(site, link, 630_000), danced)
+})
+
+test("a dance of 3,001 stomps can only be kept", async t => {
+  const site = await openCellar()
+  t.after(() => site.close())
+  const { label, link, canUncork } = await danceAndSend(site, dance.slice(0, 3001))
+  assert.match(label, /Bottled without its music/)
+  assert.ok(link === null && !canUncork)
+  await site.evaluate(() => cellar.click("Keep"))
+  assert.ok(await site.evaluate(() => JSON.parse(localStorage.cellar)[0].is_kept))
+})
