@@ -24,9 +24,14 @@ claim never uses Speaker.let_go except [vat.sound_hold]
 // The band hears no stomp that hasn't sounded, and none sounds without the band's hearing it.
 // Only a bottle's stomps go another way.
 claim never uses Dance.stomp except [vat.hear]
-claim never uses vat.hear except [vat.stomp, vat.hear_bottle]
+claim never uses vat.hear except [vat.hear_live, vat.hear_bottle]
+claim never uses vat.hear_live except [vat.stomp]
 claim never uses Speaker.stomp except [vat.stomp]
 claim never uses Speaker.stomp_at except [vat.sound_bottle]
+
+// Only a dance's end and the Keep switch change the cellar.
+claim never uses Storage.set except [cellar.shelve, cellar.keep, cellar.let_go]
+claim never uses cellar.store except [vat.finish]
 
 view Page() {
   <main class="dark" on.keydown={feet.press_key(event)}>

@@ -1,5 +1,6 @@
 // "Uncork": the page treads a bottle's stomps again, and the band follows them as it did before.
 import ./cellar { InHand }
+import ./rules/tape { Tape }
 import ./sound/speaker { Speaker }
 import ./vat
 
@@ -8,35 +9,25 @@ const poll = 20ms
 // If the browser still hasn't allowed sound after this many polls, the replay begins without it.
 const most_polls = 50
 
-pub data Replay { bottle: InHand, length: F64, began_at: F64? = none, is_stopped: Bool = false }
+pub data Replay { bottle: InHand, tape: Tape, is_stopped: Bool = false }
 
 // It lasts until the closing chord, unless the player takes over.
 pub var current: Replay? = none
 
+var began_at: F64? = none
+
 pub live can_uncork = @current is none and not vat.is_dancing
 
-pub action uncork(bottle: InHand) {
-  skip if running
+pub live whole_time = F64(@current?.tape.length else 0)
+pub live time_gone = (vat.now - (@began_at else vat.now)).clamp(0.0, @whole_time)
 
+pub fn uncork(bottle: InHand) {
   if not @can_uncork { return }
   tape = bottle.wine.tape() else return
-  @current = Replay { bottle, length: F64(tape.length) }
+  @current = Replay { bottle, tape }
+  @began_at = none
   cellar.put_back()
-
-  // The audio clock may take a moment to start, and the first stomp would be lost or late.
   Speaker.wake()
-  for _ in 0..most_polls {
-    if Speaker.is_awake() { break }
-    await sleep(poll)
-  }
-
-  if @current is some(replay) and not replay.is_stopped {
-    @current = Replay { ..replay, began_at: vat.perform(tape.treads) }
-  }
-
-  while vat.is_dancing { await sleep(poll) }
-  @current = none
-  cellar.give(bottle)
 }
 
 pub fn stop() {
@@ -44,11 +35,20 @@ pub fn stop() {
   vat.end_performance()
 }
 
-pub fn give_way() {
-  uncork.stop()
-  @current = none
-}
+pub fn give_way() { @current = none }
 
-pub fn Replay.time_gone(self, now: F64) -> F64 {
-  (now - (@began_at else return 0.0)).clamp(0.0, @length)
+task play {
+  run while @current is not none
+
+  // The audio clock may take a moment to start, and the first stomp would be lost or late.
+  for _ in 0..most_polls {
+    if Speaker.is_awake() { break }
+    await sleep(poll)
+  }
+
+  replay = @current else return
+  if not replay.is_stopped { @began_at = vat.perform(replay.tape.treads) }
+  while vat.is_dancing { await sleep(poll) }
+  @current = none
+  cellar.give(replay.bottle)
 }

@@ -50,7 +50,7 @@ var owner = Stomper.player
 // The time of the frame that's being drawn.
 pub var now = 0.0
 
-pub live is_dancing = @dance.stomp_count > 0 and not @dance.is_over
+pub live is_dancing = @dance.is_going_on()
 
 // How many neighbors are in the vat. They stay for as long as the closing chord rings.
 pub live players: Int = if @is_dancing and @dance.band is some(band) {
@@ -70,9 +70,9 @@ pub fn stomp(foot: Foot, time: F64, stomper: Stomper) {
     sounded == foot and Speaker.play never called and Speaker.hold never called
   }
 
-  claim hear.calls.size == 1
-  claim before hear(heard, at, _) {
-    heard == foot and last dance_time(time) returned fell and at == fell and Speaker.stomp called
+  claim hear_live.calls.size == 1
+  claim before hear_live(heard, fell) {
+    heard == foot and identical(fell, time) and Speaker.stomp called
   }
 
   // Only the dance itself decides when to start again.
@@ -80,13 +80,23 @@ pub fn stomp(foot: Foot, time: F64, stomper: Stomper) {
 
   Speaker.stomp(foot)
   end_performance()
-  if @is_dancing { commit_to(dance_time(time)) }
-  if not @is_dancing { begin(time) }
-  hear(foot, dance_time(time))
+  hear_live(foot, time)
   @now = max(@now, time)
   @trail.stomps.push(Stomp { time, foot })
   if stomper == :player or @dance.band is none { @owner = stomper }
   if stomper == :player { cellar.put_back() }
+}
+
+fn hear_live(foot: Foot, time: F64) {
+  // The band hears it once, at its time on the dance's clock.
+  claim Dance.stomp.calls.size == 1
+  claim before Dance.stomp(_, heard) {
+    last dance_time(time) returned fell and identical(heard, Stomp { time: F64(fell), foot })
+  }
+
+  if @dance.is_going_on() { commit_to(dance_time(time)) }
+  if not @dance.is_going_on() { begin(time) }
+  hear(foot, dance_time(time))
 }
 
 // Treads a bottle's stomps again, and returns when the first one falls.
@@ -197,6 +207,19 @@ fn Timing.due(self, time: F64) -> F64 { @origin + time }
 // A stomp may show that a beat has just gone by, and that can't sound before the stomp does.
 fn Timing.start(self, time: F64) -> F64 { @origin + max(time, @last_stomp) }
 
+fn Timing.timely(self, notes: [Note], present: F64) -> List<Note> {
+  claim identical(
+    result,
+    notes
+      .filter(note => @origin + note.time >= present - 150.0)
+      .map(note => Note { ..note, time: @origin + max(note.time, @last_stomp) }),
+  )
+
+  notes
+    .filter(note => @due(note.time) >= present - stale_ms)
+    .map(note => Note { ..note, time: @start(note.time) })
+}
+
 fn play_until(time: F64) {
   // All that the band plays is sounded once, and the clock says what's too late.
   claim Dance.advance.calls.size == 1 and sound.calls.size == 1
@@ -241,17 +264,10 @@ fn sound(cues: [Cue], timing: Timing, present: F64) {
   // The speaker gets every note, once and in order, apart from those that are over 150 ms late.
   claim identical(
     Speaker.play.calls.map(call => call.args.notes),
-    cues.map(cue => {
-      arrangement.notes(cue)
-        .filter(note => timing.origin + note.time >= present - 150.0)
-        .map(note => Note { ..note, time: timing.origin + max(note.time, timing.last_stomp) })
-    }),
+    cues.map(cue => timing.timely(arrangement.notes(cue), present)),
   )
 
-  for cue in cues {
-    notes = arrangement.notes(cue).filter(note => timing.due(note.time) >= present - stale_ms)
-    Speaker.play(notes.map(note => Note { ..note, time: timing.start(note.time) }))
-  }
+  for cue in cues { Speaker.play(timing.timely(arrangement.notes(cue), present)) }
 }
 
 fn sound_hold(cues: [Cue], band: Band?, timing: Timing, present: F64) {

@@ -35,6 +35,8 @@ pub fn Dance.new() -> Dance {
   Dance {}
 }
 
+pub fn Dance.is_going_on(self) -> Bool { @stomp_count > 0 and not @is_over }
+
 pub fn Dance.restart_if_over(edit self) {
   // A dance that's going on is never dropped, since that could cut a bar short.
   claim if old @is_over { not @is_over and @band is none } else { identical(self, old self) }
