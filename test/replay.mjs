@@ -69,6 +69,17 @@ test("keys that the page heard of late are replayed when they were pressed", asy
   assertSame(replay, { stomps: made, notes: danced.notes })
 })
 
+test("a replay keeps its time on an audio clock that moves in steps", async () => {
+  const [danced, replay] = await site.run(async dance => {
+    const danced = await cellar.dance(dance)
+    studio.stepAudioClock(10.7)
+    return [danced, await cellar.uncork(30_000)].map(cellar.score)
+  }, waltz)
+  assertSame(replay, danced)
+  const errors = replay.stomps.map(([, time], i) => time - 400 * i)
+  assert.ok(Math.max(...errors) - Math.min(...errors) <= 5, `they're off by ${errors}`)
+})
+
 // Returns the dance, and its replay with a freeze in it.
 function freezeDuringReplay(dance, from, to) {
   const steps = async (dance, from, to) => {

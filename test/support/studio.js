@@ -26,6 +26,7 @@
 
   // As in a browser, the audio clock stands still until the page asks for sound.
   let audio
+  let audioStep = 0
   window.AudioContext = class extends OfflineAudioContext {
     wokenAt = null
     interruptedAt = null
@@ -39,8 +40,13 @@
       return this.wokenAt === null || this.interruptedAt !== null ? "suspended" : "running"
     }
 
-    get currentTime() {
+    get exactTime() {
       return ((this.interruptedAt ?? now) - (this.wokenAt ?? now)) / 1000
+    }
+
+    get currentTime() {
+      const time = this.exactTime
+      return audioStep === 0 ? time : time - (time % audioStep)
     }
 
     async resume() {
@@ -62,7 +68,7 @@
   for (const { prototype } of [AudioScheduledSourceNode, AudioBufferSourceNode]) {
     const start = prototype.start
     prototype.start = function (at = 0, ...rest) {
-      const time = Math.round(now + 1000 * Math.max(at - audio.currentTime, 0))
+      const time = Math.round(now + 1000 * Math.max(at - audio.exactTime, 0))
       started.push({ time, pitch: this.frequency?.value, shape: this.type })
       if (!isMuted && recorded[0] <= time && time < recorded[1]) start.call(this, at, ...rest)
       else this.stop = () => {}
@@ -143,6 +149,11 @@
     // From now on, each timer is late by up to this much.
     delayTimers(most, seed) {
       lateness = () => (most * (seed = (seed * 48271) % 2147483647)) / 2147483647
+    },
+
+    // A real audio clock moves a buffer at a time.
+    stepAudioClock(ms) {
+      audioStep = ms / 1000
     },
 
     // Time passes, and no timer runs.

@@ -40,6 +40,9 @@ var last_starts = Map<Foot, F64>()
 // The bottle's stomps that may not have begun yet, by when they're due.
 var coming = List<(F64, Synth)>()
 
+// How far the page's clock is ahead of the audio clock, in milliseconds.
+var page_lead: F64? = none
+
 var held: Hold? = none
 
 pub data WebSpeaker {}
@@ -95,9 +98,10 @@ pub WebSpeaker is Speaker {
 
     (context, synth) = current_audio() else return
     if not is_running(context) { return }
-    (audio_now, now, branch) = (audio_time(context), page_time(), synth.branch())
+    (audio_now, branch) = (audio_time(context), synth.branch())
+    now = page_time(audio_now)
     branch.stomp(stomp.foot, start_time(stomp.time, now, audio_now))
-    note_coming(stomp.time, branch, now)
+    note_coming(stomp.time, branch)
   }
 
   fn take_back(self, after: F64) { call_off(after) }
@@ -118,7 +122,8 @@ pub WebSpeaker is Speaker {
 
     // While the audio clock is stopped, notes would pile up, and then all sound together.
     if not is_running(context) { return }
-    (audio_now, now) = (audio_time(context), page_time())
+    audio_now = audio_time(context)
+    now = page_time(audio_now)
     for note in notes { synth.play(note, start_time(note.time, now, audio_now)) }
   }
 
@@ -127,7 +132,8 @@ pub WebSpeaker is Speaker {
   fn let_go(self, time: F64) { let_chord_go(time) }
 }
 
-fn note_coming(due: F64, branch: Synth, now: F64) {
+fn note_coming(due: F64, branch: Synth) {
+  now = window.performance.now()
   @coming.retain(stomp => stomp.0 > now)
   @coming.push((due, branch))
 }
@@ -143,7 +149,8 @@ fn call_off(after: F64) {
 fn hold_chord(chord: [Tone], from: F64, until: F64) {
   (context, synth) = current_audio() else return
   if not is_running(context) { return }
-  (audio_now, now) = (audio_time(context), page_time())
+  audio_now = audio_time(context)
+  now = page_time(audio_now)
   end = start_time(until, now, audio_now)
   if edit @held is some(hold) and hold.end > audio_now { return hold.move_end(end) }
   @held = synth.hold(chord, start_time(from, now, audio_now), end)
@@ -153,7 +160,8 @@ fn hold_chord(chord: [Tone], from: F64, until: F64) {
 fn let_chord_go(time: F64) {
   (context, _) = current_audio() else return
   var hold = @held.take() else return
-  end = start_time(time, page_time(), audio_time(context))
+  audio_now = audio_time(context)
+  end = start_time(time, page_time(audio_now), audio_now)
   if end < hold.end { hold.move_end(end) }
 }
 
@@ -173,7 +181,19 @@ fn audio_time(context: AudioContext) -> F64 { context.current_time }
 
 fn is_running(context: AudioContext) -> Bool { context.state == :running }
 
-fn page_time() -> F64 { window.performance.now() }
+// The page's time when the audio clock has this reading. That clock moves in steps of about 10 ms,
+// so going by one reading would start each sound up to that much early or late.
+fn page_time(audio_now: F64) -> F64 {
+  lead = steadied(@page_lead, window.performance.now() - 1000.0 * audio_now)
+  @page_lead = lead
+  1000.0 * audio_now + lead
+}
+
+// A reading that's further off than one step means that the audio clock has been stopped.
+fn steadied(usual: F64?, reading: F64) -> F64 {
+  lead = usual else return reading
+  if (reading - lead).abs() > 15.0 { reading } else { lead + 0.01 * (reading - lead) }
+}
 
 fn current_audio() -> (AudioContext, Synth)? { @audio }
 
