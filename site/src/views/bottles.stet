@@ -5,7 +5,7 @@ import widgets/toasts
 import ../cellar { InHand }
 import ../post
 import ../replay
-import ../rules/wine { Wine }
+import ../rules/wine { Layer, Wine }
 import ./playing { Playing }
 
 pub view Shelf() {
@@ -155,8 +155,7 @@ view Bottle(wine: Wine) {
       fill="#35603f"
     />
     <rect x="12" width="12" height="20" rx="2" fill="#d63f45"/>
-    for i, layer in wine.layers key i {
-      filled = wine.layers[..i + 1].sum(lower => lower.beats())
+    for i, (layer, filled) in levels(wine.layers) key i {
       <rect
         class="layer meter-{layer.meter.name}"
         x="4"
@@ -167,4 +166,15 @@ view Bottle(wine: Wine) {
     }
     <path d="M9 48v56" stroke="#ffffff70" stroke-width="3" stroke-linecap="round"/>
   </svg>
+}
+
+// Each layer, with the number of beats from the bottom of the bottle to its top.
+fn levels(layers: [Layer]) -> List<(Layer, Int)> {
+  var found = List<(Layer, Int)>(), filled = 0
+  for layer in layers {
+    filled += layer.beats()
+    found.push((layer, filled))
+  }
+
+  found
 }
