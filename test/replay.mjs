@@ -131,7 +131,7 @@ test("a stomp as the page wakes takes over from the right place", async () => {
   assert.match(label, /32 bars in three/)
 })
 
-test("a bottle's first stomp is heard on a new visit, and one that's called off isn't", async () => {
+test("a bottle's first stomp is heard on a new visit, and one called off isn't", async () => {
   await site.run(dance => cellar.dance(dance), waltz)
   const [first, calledOff] = await site.run(async () => {
     await studio.clickWithoutPointer(".shelf button")
