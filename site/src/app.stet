@@ -1,6 +1,7 @@
 import widgets/toasts
 import ./cellar
 import ./lesson
+import ./replay
 import ./rules/dance { Dance }
 import ./scene/scene { Scene }
 import ./sound/speaker { Speaker, WebSpeaker }
@@ -44,7 +45,7 @@ view Page() {
       }
     </div>
     <div class="controls">
-      <p class="caption" role="status">{caption(vat.dance)}</p>
+      <p class="caption" role="status">{caption(vat.dance, replay.current is not none)}</p>
       <Ribbon/>
       <feet.Pads/>
     </div>

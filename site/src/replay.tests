@@ -82,6 +82,15 @@ test "an uncorked waltz is danced as it was, and then its label is back" {
   expect shelf(tab) == "13"
 }
 
+test "a listener is told only that they can take over, until the replay ends" {
+  set_time_limit(120s)
+  tab = bottle_the_waltz()
+  _ = uncork_it(tab)
+  always(() => says(tab) == "Uncorked. Stomp to take over.", () => wait(19_300ms))
+  wait(100ms)
+  expect says(tab) == "And that's the dance. Stomp to start another."
+}
+
 test "the scene and the ribbon show a bottle's stomp when it falls, and no sooner" {
   tab = bottle_the_waltz(bars: 6)
   wait(6s)
@@ -157,8 +166,9 @@ test "a stomp rescues a replay that was stopped, and that's a takeover too" {
   wait(8200ms)
   tab.press("enter")
   wait(1400ms)
-  expect says(tab) == "You stopped! The band is stumbling…"
+  expect says(tab) == "Uncorked. Stomp to take over." and tab.count(css(".mood-alarmed")) > 0
   tread(tab, "fjj".repeat(2))
+  expect says(tab).starts_with("The whole band is playing a waltz.")
   wait(5s)
   expect shelf(tab) == "9 13"
 }

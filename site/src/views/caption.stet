@@ -4,7 +4,8 @@ import ../rules/dance { Dance }
 import ../rules/ear { Ear }
 import ../rules/lineup { Neighbor }
 
-pub fn caption(dance: Dance) -> Text {
+pub fn caption(dance: Dance, is_uncorked: Bool) -> Text {
+  if is_uncorked { return "Uncorked. Stomp to take over." }
   match dance.band {
     some(_) if dance.is_over => "And that's the dance. Stomp to start another."
     some(band) => while_playing(band, dance.ear)
