@@ -30,6 +30,8 @@ pub fn notes(cue: Cue) -> List<Note> {
   match cue {
     :beat(beat) => players(beat)
       .flat_map(player => part(player, beat).map(note => fumbled(note, player, beat.stumble)))
+    :closing_chord(beat) if beat.is_after_bow =>
+      players(beat).flat_map(player => flourish(player, beat))
     :closing_chord(beat) => players(beat).flat_map(player => last_word(player, beat))
   }
 }
@@ -130,7 +132,23 @@ fn fumbled(note: Note, player: Neighbor, stumble: Int) -> Note {
   Note { ..note, time: note.time + 16.0 * mess * F64(Int(player)), sag: 0.5 * mess }
 }
 
-// They reach the closing chord one after another, and then the tambourine is dropped.
+// After a bow, they strike the closing chord together.
+fn flourish(player: Neighbor, beat: Beat) -> List<Note> {
+  home = measure(beat.meter, 0).chord
+  note = Note { voice: :bass, time: beat.time, length: 1400.0, loudness: 1.0, pitch: home.root }
+  match player {
+    :bassist => [note]
+    :drummer => [
+      Note { voice: :skin, time: beat.time, length: 160.0, loudness: 1.0 },
+      Note { voice: :jingles, time: beat.time, length: 900.0, loudness: 1.0 },
+    ]
+    :fiddler => [12 + home.third, 24].map(interval => {
+      Note { ..note, voice: :fiddle, loudness: 0.7, pitch: home.root + interval }
+    })
+  }
+}
+
+// After a stumble, they reach it one after another, and then the tambourine is dropped.
 fn last_word(player: Neighbor, beat: Beat) -> List<Note> {
   home = measure(beat.meter, 0).chord
   note = Note { voice: :bass, time: beat.time, length: 1400.0, loudness: 1.0, pitch: home.root }

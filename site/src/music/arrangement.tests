@@ -12,7 +12,7 @@ fn heard(beat: Beat, voice: Voice) -> List<(F64, F64, Int)> {
 }
 
 test "only those who have climbed in are heard" {
-  beat = Beat { ..full_band(:two, 0, 0), players: each(1, 2, 3) }
+  beat = Beat { ..full_band(:two, 0, 0), players: each(1, 2, 3), is_after_bow: each(false, true) }
   voices = notes(each(Cue.beat(beat), Cue.closing_chord(beat))).map(note => note.voice)
   expect voices.has(:bass)
   expect voices.has(:jingles) == (beat.players >= 2)
@@ -60,6 +60,14 @@ test "a steady band is together and in tune, and a stumbling one is neither" {
   stumbled = notes(:beat(Beat { ..beat, stumble: 2 }))
   expect stumbled.map(note => note.time) == [1000.0, 1032.0, 1032.0, 1064.0]
   expect stumbled.all(note => note.sag == 1.0)
+}
+
+test "after a bow, they strike the tune's home chord together and in tune" {
+  (meter, third) = each((Meter.two, 66), (Meter.three, 65))
+  chord = notes(:closing_chord(Beat { ..full_band(meter, 2, 1), is_after_bow: true }))
+  expect chord.map(note => (note.voice, note.pitch))
+    == [(:bass, 50), (:skin, 0), (:jingles, 0), (:fiddle, third), (:fiddle, 74)]
+  expect chord.all(note => note.time == 1000.0 and note.sag == 0.0)
 }
 
 test "those who are in the vat hold the last bar's chord, which here is G minor" {

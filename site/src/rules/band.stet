@@ -35,6 +35,10 @@ const catch_up_ms = 100.0
 // after a stomp that comes early, and he can still come in on that one.
 const least_notice_ms = 20.0
 
+// If a bow finds that the band's next beat has gone by, that comes this long after the bow, which
+// leaves the page time to sound it.
+const after_bow_ms = 50.0
+
 pub data Beat {
   time: F64,
   period: F64,
@@ -45,6 +49,7 @@ pub data Beat {
   players: Lineup = 1,
   // How many beats the band has been stumbling for.
   stumble: Int = 0,
+  is_after_bow: Bool = false,
 }
 
 pub spec fn Beat.entry(self) -> Entry { Entry { meter: @meter, place: @place, time: @time } }
@@ -68,6 +73,7 @@ pub type Band {
   pub readonly latest: Beat,
   // While the band lets beats go by between bars, it holds a chord. This is when that began.
   pub readonly held_from: F64? = none,
+  pub readonly bowed_at: F64? = none,
   settled_at: F64,
 }
   // The beat that's sounded is the one that the score has just recorded.
@@ -105,6 +111,19 @@ pub fn strike_up(ear: Ear, until: F64) -> Band? {
 
   first = Beat { time, period: guess.period, meter: guess.meter() }
   Band { score: Score(guess.meter(), time), first, latest: first, settled_at: time + settling_ms }
+}
+
+pub fn Band.has_bowed(self) -> Bool { @bowed_at is not none }
+
+// A stomp rescues a stumble at once, before the band has played again.
+fn Band.is_stumbling(self, ear: Ear) -> Bool {
+  not @has_bowed() and @latest.stumble > 0 and ear.has_stopped_by(@latest.time)
+}
+
+pub fn Band.can_bow(self, ear: Ear) -> Bool { not @has_bowed() and not @is_stumbling(ear) }
+
+pub fn Band.bow(edit self, ear: Ear, time: F64) {
+  if @can_bow(ear) { @bowed_at = time }
 }
 
 pub fn Band.note_leader(edit self, leader: Meter) {
@@ -161,13 +180,16 @@ pub fn Band.play_next(edit self, ear: Ear, until: F64) -> Cue? {
     beat.place == 0 and beat.players == next_lineup(old @latest.players, ear.confidence())
   }
 
-  // A stumble counts the beats in a row that were played after the dancer had stopped.
+  // A stumble counts the beats in a row that were played after the dancer had stopped, with no
+  // bow.
   claim if result is some(:beat(beat)) {
-    beat.stumble == if ear.has_stopped_by(beat.time) { old @latest.stumble + 1 } else { 0 }
+    is_astray = not @has_bowed() and ear.has_stopped_by(beat.time)
+    beat.stumble == if is_astray { old @latest.stumble + 1 } else { 0 }
   }
 
-  // The band never ends on someone who's still dancing, or without a stumble to warn them.
-  claim if result is some(:closing_chord(_)) {
+  // Unless they've bowed, the band never ends on someone who's still dancing, or without a stumble
+  // to warn them.
+  claim if result is some(:closing_chord(_)) and not @has_bowed() {
     old @latest.stumble >= 3 and ear.has_stopped_by(old @latest.time)
   }
 
@@ -194,8 +216,10 @@ pub fn Band.play_next(edit self, ear: Ear, until: F64) -> Cue? {
 
   guess = try ear.leader()
   last_stomp = (try ear.last_stomp).time
-  is_stumbling = @latest.stumble > 0 and ear.has_stopped_by(@latest.time)
-  (planned, wanted) = if is_stumbling {
+  is_stumbling = @is_stumbling(ear)
+  (planned, wanted) = if @bowed_at is some(bow) {
+    (@keep_tempo(bow), @score.meter())
+  } else if is_stumbling {
     (@lurch(), @score.meter())
   } else {
     @follow(guess, last_stomp)
@@ -208,11 +232,12 @@ pub fn Band.play_next(edit self, ear: Ear, until: F64) -> Cue? {
   }
 
   @held_from = none
-  if is_stumbling and @latest.stumble >= shortest_stumble and @score.is_at_bar_line() {
-    return :closing_chord(Beat { ..@latest, time })
+  is_last_bar = @has_bowed() or (is_stumbling and @latest.stumble >= shortest_stumble)
+  if is_last_bar and @score.is_at_bar_line() {
+    return :closing_chord(Beat { ..@latest, time, is_after_bow: @has_bowed() })
   }
 
-  @play_beat(ear, time, guess.period, wanted)
+  @play_beat(ear, time, if @has_bowed() { @latest.period } else { guess.period }, wanted)
   :beat(@latest)
 }
 
@@ -229,6 +254,11 @@ fn Band.hold_for(edit self, next_beat: F64, last_stomp: F64, until: F64) {
   // A later stomp may be what showed that there's a wait.
   swell = @latest.time + hold_delay_ms
   if until >= swell or until >= overdue { @held_from = max(min(swell, overdue), last_stomp) }
+}
+
+fn Band.keep_tempo(self, bow: F64) -> F64 {
+  due = @latest.time + @latest.period
+  if due >= bow { due } else { bow + after_bow_ms }
 }
 
 fn Band.lurch(self) -> F64 {
@@ -277,7 +307,7 @@ fn Band.is_overdue(self, rival: Meter) -> Bool {
 fn Band.play_beat(edit self, ear: Ear, time: F64, period: F64, wanted: Meter) {
   proved require @held_from is none
 
-  has_stopped = ear.has_stopped_by(time)
+  has_stopped = not @has_bowed() and ear.has_stopped_by(time)
   @score.play_beat(time, if has_stopped { @score.meter() } else { wanted })
   (meter, place) = (@score.meter(), @score.beats_played() - 1)
 
@@ -296,5 +326,5 @@ fn Band.play_beat(edit self, ear: Ear, time: F64, period: F64, wanted: Meter) {
   }
 
   stumble = if has_stopped { @latest.stumble + 1 } else { 0 }
-  @latest = Beat { time, period, meter, bar, place, players, stumble }
+  @latest = Beat { time, period, meter, bar, place, players, stumble, is_after_bow: @has_bowed() }
 }

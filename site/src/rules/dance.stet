@@ -8,11 +8,16 @@ import ./step { Stomp }
 // One stomp gives the ear no tempo, so this has to outlast the longest rest of the slowest step.
 const forgotten_after_ms = 5000.0
 
+// After a bow, the dancer has this long to stamp on the closing chord.
+const stamping_ms = 1000.0
+
 pub type Dance {
   pub readonly ear: Ear = Ear(),
   pub readonly band: Band? = none,
   pub readonly stomp_count: Int = 0,
   pub readonly is_over: Bool = false,
+  // The time of the closing chord, once the band has committed to it.
+  closed_at: F64? = none,
 }
   // The score always knows which guess leads.
   claim if @band is some(band) and @ear.leader() is some(leader) {
@@ -37,6 +42,19 @@ pub fn Dance.new() -> Dance {
 
 pub fn Dance.is_going_on(self) -> Bool { @stomp_count > 0 and not @is_over }
 
+pub fn Dance.has_bowed(self) -> Bool { @band is some(band) and band.has_bowed() }
+
+pub fn Dance.can_bow(self) -> Bool { not @is_over and @band is some(band) and band.can_bow(@ear) }
+
+// Whether a time is in the last bar after a bow, or in the second after its chord.
+pub fn Dance.is_bowing_at(self, time: F64) -> Bool {
+  @has_bowed() and not (@closed_at is some(chord) and time >= chord + stamping_ms)
+}
+
+pub fn Dance.bow(edit self, time: F64) {
+  if not @is_over and edit @band is some(band) { band.bow(@ear, time) }
+}
+
 pub fn Dance.restart_if_over(edit self) {
   // A dance that's going on is never dropped, since that could cut a bar short.
   claim if old @is_over { not @is_over and @band is none } else { identical(self, old self) }
@@ -45,8 +63,8 @@ pub fn Dance.restart_if_over(edit self) {
 }
 
 pub fn Dance.stomp(edit self, stomp: Stomp) {
-  // The ear is given each stomp, once and as it fell.
-  claim Ear.hear.calls.size == 1
+  // Until a bow, the ear is given each stomp, once and as it fell.
+  claim Ear.hear.calls.size == if old @has_bowed() { 0 } else { 1 }
   claim before Ear.hear(_, heard) { identical(heard, stomp) }
 
   // The page would never hear of a beat that was played here.
@@ -58,6 +76,7 @@ pub fn Dance.stomp(edit self, stomp: Stomp) {
   }
 
   @stomp_count += 1
+  if @has_bowed() { return }
   @ear.hear(stomp)
   leader = @ear.leader() else return
   if edit @band is some(band) { band.note_leader(leader.meter()) }
@@ -94,6 +113,7 @@ pub fn Dance.advance(edit self, until: F64) -> List<Cue> {
   while not @is_over {
     cue = @next_cue(until) else break
     @is_over = cue is :closing_chord(_)
+    if @is_over { @closed_at = cue.time() }
     cues.push(cue)
   }
 

@@ -7,6 +7,7 @@ import ./step { Foot, Step }
 data Performance {
   beats: List<Beat> = [],
   closing_chords: Int = 0,
+  chord: Beat? = none,
   // For each stomp, how many beats had been played before it, and the meter that led after it.
   leads: List<(Int, Meter?)> = [],
   // And the length of a beat, as the ear then heard it.
@@ -26,7 +27,10 @@ fn Performance.keep_time(edit self, edit dance: Dance, until: F64) {
 
       match cue {
         :beat(beat) => @beats.push(beat)
-        :closing_chord(_) => @closing_chords += 1
+        :closing_chord(chord) => {
+          @closing_chords += 1
+          @chord = chord
+        }
       }
     }
 
@@ -467,4 +471,101 @@ test "a dancer who slows down is still waited for, through six of their own beat
   heard = stomps("HllHlHl".repeat(4) + "HllHlH" + "HllHlHl".repeat(5), period: 300.0, rush: 1.02)
   [(_, _, downbeat)] = perform(heard).waits() else panic("the band waits once")
   expect heard.any(stomp => stomp.foot == :heavy and stomp.time.is_near(downbeat, 100.0))
+}
+
+// Dances up to a time, and leaves the band playing.
+fn dance_until(heard: [Stomp], time: F64) -> (Dance, Performance) {
+  var dance = Dance(), performance = Performance {}
+  for stomp in heard.filter(it => it.time <= time) {
+    performance.keep_time(edit dance, stomp.time)
+    dance.stomp(stomp)
+  }
+
+  performance.keep_time(edit dance, time)
+  (dance, performance)
+}
+
+// Returns what the band plays after a bow. The dancer bows again after each later stomp.
+fn after_bow(heard: [Stomp], bow: F64) -> Performance {
+  var dance = dance_until(heard, bow).0, ending = Performance { now: bow }
+  dance.bow(bow)
+  for stomp in heard.filter(it => it.time > bow) {
+    ending.keep_time(edit dance, stomp.time)
+    dance.stomp(stomp)
+    dance.bow(stomp.time)
+  }
+
+  ending.keep_time(edit dance, ending.now + 60_000.0)
+  expect ending.closing_chords == 1
+  ending
+}
+
+// The time of each beat, and then of the closing chord.
+fn Performance.times(self) -> List<F64> {
+  @beats.map(beat => beat.time.round()) + [@chord?.time.round() else panic("the band has ended")]
+}
+
+test "after a bow, the band finishes its bar evenly where it would have stumbled" {
+  ending = after_bow(stomps("HllHlHl".repeat(6) + "H"), 16_900.0)
+  expect ending.times() == List.filled_by(7, i => 17_200.0 + 400.0 * F64(i))
+  expect ending.beats.all(beat => beat.stumble == 0)
+}
+
+test "a bow counts for the next bar only in the last 80 ms before its downbeat" {
+  waltz = stomps("Hll".repeat(15))
+  expect after_bow(waltz, 15_519.0).times() == [15_600.0]
+  expect after_bow(waltz, 15_521.0).times() == [16_000.0, 16_400.0, 16_800.0]
+}
+
+// The bar's last beat is at 22.0 seconds, and the hold begins at 22.2.
+test "in a hold, the chord comes a beat after the bar's last, or just after a later bow" {
+  slip = stomps("HllHlHl".repeat(6) + "HllHlH" + "HllHlHl".repeat(2))
+  for bow in [22_050.0, 22_300.0, 22_399.0] { expect after_bow(slip, bow).times() == [22_400.0] }
+  for bow in [22_401.0, 23_100.0, 24_700.0] { expect after_bow(slip, bow).times() == [bow + 50.0] }
+}
+
+test "there's no bow before the band plays, in a stumble or after the end" {
+  waltz = stomps("Hll".repeat(14))
+  (time, can_bow) =
+    each((2000.0, false), (3600.0, true), (17_900.0, true), (18_200.0, false), (20_000.0, false))
+  var dance = dance_until(waltz, time).0
+  expect dance.can_bow() == can_bow
+  dance.bow(time)
+  expect dance.has_bowed() == can_bow and not dance.can_bow()
+}
+
+test "a dancer who has just rescued a stumble can bow, and the band is steady again" {
+  heard = stomps("Hll".repeat(14)) + [Stomp { time: 18_100.0, foot: :heavy }]
+  ending = after_bow(heard, 18_150.0)
+  expect ending.times() == [18_400.0, 18_800.0, 19_200.0]
+  expect ending.beats.all(beat => beat.stumble == 0)
+}
+
+type Share = Int where 0 <= it <= 40_000
+
+test "wherever a bow falls in a wild dance, the bar is finished in time, whatever is stomped" (
+  period: Period,
+  seed: u16,
+  moment: Share,
+) {
+  beat = F64(period)
+  lost = flailing(60, seed).map(stomp => Stomp { ..stomp, time: stomp.time * beat / 500.0 })
+  heard = stomps(each("Hll", "HllHlHl").repeat(7)[..21], period: beat) + delayed(lost, 21.0 * beat)
+  bow = (16.0 + F64(moment) / 600.0) * beat
+  (dance, before) = dance_until(heard, bow)
+  if not dance.can_bow() { return }
+
+  last = before.beats.last() else panic("the band is playing")
+  ending = after_bow(heard, bow)
+  expect ending.times() == after_bow(heard.filter(stomp => stomp.time <= bow), bow).times()
+  expect ending.beats.size == last.meter.beats - 1 - last.place
+
+  var due = last.time + last.period
+  for next in ending.beats + [ending.chord else panic("the band has ended")] {
+    expect if due >= bow { next.time == due } else { bow <= next.time <= bow + 100.0 }
+    expect (next.meter, next.bar, next.players) == (last.meter, last.bar, last.players)
+    due = next.time + last.period
+  }
+
+  expect ending.beats.all(played => played.stumble == 0)
 }
