@@ -1,4 +1,4 @@
-import ./tape { Tape, Tread, even_tape }
+import ./tape { Bow, Tape, Tread, even_tape, with_bow }
 
 fn bottle_of(tape: Tape, layers: [Layer] = [Layer { meter: :three, bars: 13 }]) -> Wine {
   Wine { layers, first_tempo: 150, last_tempo: 151, music: tape.pack() }
@@ -18,7 +18,7 @@ test "a link gives back its bottle, but not whether it was kept" (
 }
 
 test "a bottle of 3,000 stomps can be sent, and one with no music can't" {
-  wine = bottle_of(even_tape(3000))
+  wine = bottle_of(each(even_tape(3000), with_bow(even_tape(3000), 3000)))
   expect decode(link_to(wine)) == wine
   expect encode(Wine { ..wine, music: none }) is none
 }
@@ -27,7 +27,8 @@ test "a bottle of 3,000 stomps can be sent, and one with no music can't" {
 expect decode("zruZkAGWAZcBASiwCQMAAMAMAMAMAA") == bottle_of(even_tape(3))
 
 test "a link that's cut short anywhere, or has any character changed, is refused" {
-  text = link_to(bottle_of(even_tape(each(3, 4, 5))))
+  tape = even_tape(each(3, 4, 5))
+  text = link_to(bottle_of(each(tape, with_bow(tape, 2))))
   for at in 0..text.size {
     expect decode(text[..at]) is none
     for code in 32..127 {
@@ -63,5 +64,6 @@ test "300 stomps in three minutes take under 2,000 characters" {
   })
 
   layers = List.filled(100, Layer { meter: :seven, bars: 2 })
-  expect link_to(bottle_of(Tape { treads, length: 200_000 }, layers: layers)).size < 2000
+  bow = Bow { after: 300, time: 180_000, committed: 200_000 }
+  expect link_to(bottle_of(Tape { treads, length: 200_000, bow }, layers: layers)).size < 2000
 }

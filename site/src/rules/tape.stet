@@ -17,12 +17,15 @@ pub data Tread {
 
 pub fn Tread.stomp(self) -> Stomp { Stomp { time: F64(@time), foot: @foot } }
 
+// The dancer's bow, which the band heard after this many of the stomps. Its times are as a tread's.
+pub data Bow { after: Int, time: Int, committed: Int } where after >= 1 and committed >= time
+
 // The treads are in the order that the band heard them, which on a busy page isn't always the order
 // that they fell in. `length` is the time of the closing chord.
-pub data Tape { treads: List<Tread>, length: u32 }
+pub data Tape { treads: List<Tread>, length: u32, bow: Bow? = none }
 
 // A tread usually takes three bytes: two for its kind and the gap before it, and one for how far
-// ahead the band was.
+// ahead the band was. Any bow comes last, so a tape with none is as it was before there were bows.
 pub fn Tape.pack(self) -> List<u8> {
   var bytes = List<u8>(), previous = 0
   leb128.put(edit bytes, @length)
@@ -32,6 +35,12 @@ pub fn Tape.pack(self) -> List<u8> {
     leb128.put_signed(edit bytes, 4 * (tread.time - previous) + kind)
     leb128.put(edit bytes, u64(tread.committed - tread.time))
     previous = tread.time
+  }
+
+  if @bow is some(bow) {
+    leb128.put(edit bytes, u64(bow.after))
+    leb128.put_signed(edit bytes, bow.time)
+    leb128.put(edit bytes, u64(bow.committed - bow.time))
   }
 
   bytes
@@ -54,6 +63,14 @@ pub fn unpack(bytes: [u8]) -> Tape? {
     treads.push(Tread { foot, time, committed: time + ahead, is_silent: kind >= 2 })
   }
 
+  bow: Bow? = if at < bytes.size { try read_bow(bytes, edit at, treads.size) } else { none }
   if at != bytes.size or treads.first()?.time != 0 { return none }
-  Tape { treads, length }
+  Tape { treads, length, bow }
+}
+
+fn read_bow(bytes: [u8], edit at: Int, stomp_count: Int) -> Bow? {
+  after = Int(try u32.of(try leb128.read(bytes, edit at)))
+  time = Int(try i32.of(try leb128.read_signed(bytes, edit at)))
+  ahead = try u32.of(try leb128.read(bytes, edit at))
+  if 1 <= after <= stomp_count { Bow { after, time, committed: time + ahead } } else { none }
 }
