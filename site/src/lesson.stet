@@ -19,6 +19,7 @@ var ends_at = 0.0
 
 // If a lesson is going on already, it changes step at the end of its bar.
 pub fn show(chosen: Meter) {
+  if vat.is_last_bar { return }
   @meter = chosen
   @ends_at = vat.clock() + lesson_ms
   cellar.put_back()

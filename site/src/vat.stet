@@ -6,7 +6,7 @@ import ./rules/band { Band, Beat, Cue }
 import ./rules/dance { Dance }
 import ./rules/ear { Percent }
 import ./rules/step { Foot, Stomp }
-import ./rules/tape { Tape, Tread }
+import ./rules/tape { Bow, Tape, Tread }
 import ./rules/trail { Hold, Trail }
 import ./rules/wine
 import ./sound/speaker { Speaker }
@@ -35,8 +35,9 @@ pub var trail = Trail {}
 // whenever it's performed. This is when that clock read 0.
 var origin = 0.0
 
-// The stomps that the band has heard, and how far it has committed to its beats, by that clock.
+// What the band has heard, and how far it has committed to its beats, by that clock.
 var treads = List<Tread>()
+var heard_bow: Bow? = none
 var committed = 0
 
 // What's left of a bottle that's being performed. The stomps are on the page's clock.
@@ -51,6 +52,7 @@ var owner = Stomper.player
 pub var now = 0.0
 
 pub live is_dancing = @dance.is_going_on()
+pub live is_last_bar = @is_dancing and @dance.has_bowed()
 
 // How many neighbors are in the vat. They stay for as long as the closing chord rings.
 pub live players: Int = if @is_dancing and @dance.band is some(band) {
@@ -71,7 +73,7 @@ pub fn stomp(foot: Foot, time: F64, stomper: Stomper) {
   }
 
   claim hear_live.calls.size == 1
-  claim before hear_live(heard, fell) {
+  claim before hear_live(heard, fell, _) {
     heard == foot and identical(fell, time) and Speaker.stomp called
   }
 
@@ -80,23 +82,31 @@ pub fn stomp(foot: Foot, time: F64, stomper: Stomper) {
 
   Speaker.stomp(foot)
   end_performance()
-  hear_live(foot, time)
+  hear_live(foot, time, stomper)
   @now = max(@now, time)
   @trail.stomps.push(Stomp { time, foot })
   if stomper == :player or @dance.band is none { @owner = stomper }
-  if stomper == :player { cellar.put_back() }
+  if stomper == :player and not is_bowing_at(time) { cellar.put_back() }
 }
 
-fn hear_live(foot: Foot, time: F64) {
+fn hear_live(foot: Foot, time: F64, stomper: Stomper) {
   // The band hears it once, at its time on the dance's clock.
   claim Dance.stomp.calls.size == 1
   claim before Dance.stomp(_, heard) {
     last dance_time(time) returned fell and identical(heard, Stomp { time: F64(fell), foot })
   }
 
-  if @dance.is_going_on() { commit_to(dance_time(time)) }
-  if not @dance.is_going_on() { begin(time) }
+  commit_to(dance_time(time))
+  is_stamping = stomper == :player and is_bowing_at(time)
+  if not @dance.is_going_on() and not is_stamping { begin(time) }
   hear(foot, dance_time(time))
+}
+
+fn is_bowing_at(time: F64) -> Bool { @dance.is_bowing_at(F64(dance_time(time))) }
+
+pub fn bow(time: F64) {
+  commit_to(dance_time(time))
+  hear_bow(dance_time(time))
 }
 
 // Treads a bottle's stomps again, and returns when the first one falls.
@@ -172,6 +182,7 @@ fn begin(time: F64) {
   @dance.restart_if_over()
   @origin = time
   @treads.clear()
+  @heard_bow = none
   @committed = 0
 }
 
@@ -186,6 +197,13 @@ fn hear(foot: Foot, time: Int, is_silent: Bool = false) {
   @treads.push(tread)
 
   // The stomp may have brought a beat forward, and a late timer mustn't make that late.
+  commit_to(time + lookahead_ms)
+}
+
+fn hear_bow(time: Int) {
+  if not @dance.can_bow() { return }
+  @dance.bow(F64(time))
+  @heard_bow = Bow { after: @treads.size, time, committed: @committed }
   commit_to(time + lookahead_ms)
 }
 
@@ -295,7 +313,8 @@ fn sound_hold(cues: [Cue], band: Band?, timing: Timing, present: F64) {
 fn finish(chord: Beat) {
   @trail.closing_chord = chord
   if @owner == :player and @dance.band is some(band) {
-    cellar.store(wine.bottle(band, Tape { treads: @treads, length: u32(dance_time(chord.time)) }))
+    tape = Tape { treads: @treads, length: u32(dance_time(chord.time)), bow: @heard_bow }
+    cellar.store(wine.bottle(band, tape))
   }
 }
 

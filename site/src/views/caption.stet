@@ -7,6 +7,7 @@ import ../rules/lineup { Neighbor }
 pub fn caption(dance: Dance, is_uncorked: Bool) -> Text {
   if is_uncorked { return "Uncorked. Stomp to take over." }
   match dance.band {
+    some(band) if dance.is_over and band.has_bowed() => "Bravo! Stomp to start another."
     some(_) if dance.is_over => "And that's the dance. Stomp to start another."
     some(band) => while_playing(band, dance.ear)
     none if dance.stomp_count == 0 => "Stomp a steady beat: heavy, light, heavy, light…"
@@ -19,6 +20,7 @@ pub fn caption(dance: Dance, is_uncorked: Bool) -> Text {
 
 fn while_playing(band: Band, ear: Ear) -> Text {
   (meter, players) = (band.score.meter(), band.latest.players)
+  if band.has_bowed() { return "Last bar…" }
   if band.held_from is not none { return "They're holding it for your downbeat…" }
   if band.latest.stumble > 0 { return "You stopped! The band is stumbling…" }
   if band.score.rival() is some(rival) {

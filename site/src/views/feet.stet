@@ -1,14 +1,22 @@
-// The two feet, as keys and as pads to press.
+// The two feet and the bow, as keys and as pads to press.
 import ../lesson
 import ../replay
 import ../rules/step { Foot }
 import ../sound/speaker { Speaker }
 import ../vat
 
+live can_bow = replay.current is none and vat.dance.can_bow()
+
 fn stomp(foot: Foot, time: F64) {
   vat.stomp(foot, time, :player)
   lesson.stop()
   replay.give_way()
+}
+
+fn bow(time: F64) {
+  if not @can_bow { return }
+  vat.bow(time)
+  lesson.stop()
 }
 
 // What a key says comes before where it is.
@@ -17,6 +25,7 @@ spec fn stomps(event: KeyEvent, foot: Foot) -> Bool {
   key = event.key.lower_ascii()
   if key == "f" or key == "arrowleft" { return foot == :heavy }
   if key == "j" or key == "arrowright" { return foot == :light }
+  if key == "b" { return false }
   event.code == if foot == :heavy { "KeyF" } else { "KeyJ" }
 }
 
@@ -27,15 +36,21 @@ pub fn press_key(event: KeyEvent) {
   claim before Speaker.stomp(foot) { stomps(event, foot) }
 
   if event.ctrl or event.meta or event.alt { return }
-  foot = foot_for(event.key.lower_ascii(), event.code) else return
-  event.prevent_default()
-  if not event.repeat { stomp(foot, event.time_stamp) }
+  key = event.key.lower_ascii()
+  if foot_for(key, event.code) is some(foot) {
+    event.prevent_default()
+    if not event.repeat { stomp(foot, event.time_stamp) }
+  } else if key == "b" or event.code == "KeyB" {
+    event.prevent_default()
+    if not event.repeat { bow(event.time_stamp) }
+  }
 }
 
 // The key's position is for keyboards that have no F or J.
 table foot_for(key: Str, position: Str) -> Foot? {
   "f" or "arrowleft"  | _      => :heavy
   "j" or "arrowright" | _      => :light
+  "b"                 | _      => none
   _                   | "KeyF" => :heavy
   _                   | "KeyJ" => :light
   _                   | _      => none
@@ -45,7 +60,24 @@ pub view Pads() {
   <div class="pads">
     <Pad foot={:heavy} label="Heavy foot" letter="F"/>
     <Pad foot={:light} label="Light foot" letter="J"/>
+    <BowButton/>
   </div>
+}
+
+// A touch makes no click while another finger is on a pad, so this too acts as it goes down. If it
+// were disabled while it had the focus, it would swallow the feet's keys.
+view BowButton() {
+  <button
+    class="plain bow"
+    aria-label="Take a bow"
+    aria-keyshortcuts="B"
+    aria-disabled={not @can_bow}
+    on.pointerdown={if event.button == 0 { bow(event.time_stamp) }}
+    on.click={bow(event.time_stamp)}
+  >
+    <kbd>"B"</kbd>
+    "Take a bow"
+  </button>
 }
 
 // A pad sounds as it goes down. A click comes too late, and only counts if no pointer made it, as

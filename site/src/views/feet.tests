@@ -11,4 +11,5 @@ test foot_for {
 
 test "a key's letter comes before its position" {
   expect foot_for("j", "KeyF") == :light and foot_for("f", "KeyJ") == :heavy
+  expect foot_for("b", each("KeyF", "KeyJ")) is none
 }

@@ -21,8 +21,8 @@ kbd.foot-heavy { width: 1.6rem; height: 1.6rem; font-size: 1rem }
 kbd + kbd.foot-heavy { margin-left: .3rem }
 
 .show-me { flex: none; width: 5.2rem; padding: .25rem 0; border: 1px solid var(--meter); border-radius: 1rem; color: var(--meter); font-size: .85rem; text-align: center }
-.show-me:disabled { opacity: .4; cursor: not-allowed }
-.show-me:enabled:hover, .show-me.showing { background: var(--meter); color: var(--cellar) }
+.show-me:disabled, .show-me[aria-disabled=true] { opacity: .4; cursor: not-allowed }
+.show-me:enabled:not([aria-disabled=true]):hover, .show-me.showing { background: var(--meter); color: var(--cellar) }
 
 .confidence { padding: .25rem 0 1.3rem }
 .gauge { position: relative; height: .7rem; margin-top: .4rem; border-radius: 1rem; background: var(--edge) }

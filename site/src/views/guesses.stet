@@ -98,6 +98,8 @@ view ShowMe(meter: Meter) {
     class.showing={@is_showing}
     aria-label={if @is_showing { "Stop showing {meter.name}" } else { "Show me {meter.name}" }}
     disabled={replay.current is not none}
+    // It may have the focus when the player bows, and mustn't swallow the feet's keys.
+    aria-disabled={vat.is_last_bar}
     on.click={if @is_showing { lesson.stop() } else { lesson.show(meter) }}
   >
     if @is_showing { "Stop" } else { "Show me" }

@@ -1,0 +1,221 @@
+// Taking a bow. The page opens at 0, so times count from the first stomp.
+import test_tabs { BrowserTab, css, open_tab, wait }
+import ./music/arrangement { Voice }
+import ./player { Recorder, says, shelf, tread }
+import ./replay { closing_chords, notes_from }
+import ./sound/speaker { Speaker }
+
+with test_tabs, Speaker = Recorder {}
+
+const bravo = "Bravo! Stomp to start another."
+
+// Dances on a new page, and returns 100 ms after the last stomp.
+pub fn dance(keys: Str) -> BrowserTab {
+  tab = open_tab("/")
+  tab.set_frame_rate(2)
+  tread(tab, keys[..keys.size - 1])
+  tread(tab, keys[keys.size - 1..], period: 100ms)
+  tab
+}
+
+// Each key comes this many milliseconds after the one before.
+pub fn press_after(tab: BrowserTab, keys: [(Int, Str)]) {
+  for (gap, key) in keys {
+    wait(Duration.from_ms(gap))
+    tab.press(key)
+  }
+}
+
+// When the bass played, from this time on.
+fn beats_from(time: F64) -> List<F64> {
+  var times = List<F64>()
+  for note in notes_from(0.0) {
+    if note.voice == :bass and note.time >= time and times.last() != note.time {
+      times.push(note.time)
+    }
+  }
+
+  times
+}
+
+fn voices_from(time: F64) -> List<(Voice, F64)> {
+  notes_from(0.0).filter(note => note.time >= time).map(note => (note.voice, note.time))
+}
+
+fn is_in_tune() -> Bool { Speaker.notes.all(note => note.sag == 0.0) }
+
+fn label(tab: BrowserTab) -> Text { tab.texts(css(".label h2, .label p")).join("; ") }
+
+const waltz_label = "Lively Waltz Noir; 11 bars in three; 150 beats a minute"
+
+test "after a bow the band finishes its bar and strikes one chord, and a second bow does nothing" {
+  set_time_limit(120s)
+  tab = dance("fjj".repeat(13) + "f")
+  expect tab.is_enabled("Take a bow")
+  tab.press("b")
+  expect says(tab) == "Last bar…" and tab.is_disabled("Take a bow")
+  wait(400ms)
+  if each(false, true) { tab.press("b") }
+  always(() => says(tab) == "Last bar…", () => wait(600ms))
+  wait(100ms)
+  expect says(tab) == bravo and label(tab) == waltz_label
+  wait(10s)
+  expect beats_from(15_700.0) == [16_000.0, 16_400.0, 16_800.0] and is_in_tune()
+  expect voices_from(16_700.0)
+    == [Voice.bass, :skin, :jingles, :fiddle, :fiddle].map(voice => (voice, 16_800.0))
+  expect Speaker.stomps.size == 40 and shelf(tab) == "11"
+}
+
+test "the button gets an even last bar of seven, with no more stomps" {
+  set_time_limit(120s)
+  tab = dance("fjjfjfj".repeat(6) + "f")
+  tab.click("Take a bow")
+  wait(10s)
+  expect beats_from(16_900.0) == List.filled_by(7, i => 17_200.0 + 400.0 * F64(i)) and is_in_tune()
+  expect closing_chords(0.0) == [19_600.0] and label(tab).contains("; 5 bars in seven;")
+}
+
+test "until a second after the chord, stomps sound and do nothing else" {
+  set_time_limit(120s)
+  tab = dance("fjj".repeat(13) + "f")
+  press_after(tab, [(0, "b"), (200, "j"), (250, "j"), (650, "f"), (400, "f"), (599, "j")])
+  expect Speaker.stomps.size == 45 and says(tab) == bravo and label(tab) == waltz_label
+  press_after(tab, [(each(2, 201), "f")])
+  expect tab.count(css(".label")) == 0 and says(tab).starts_with("The neighbors are listening.")
+  wait(10s)
+  expect beats_from(15_700.0) == [16_000.0, 16_400.0, 16_800.0] and shelf(tab) == "11"
+}
+
+test "the dance after a bow follows the player, and stumbles to its end as usual" {
+  set_time_limit(120s)
+  tab = dance("fjj".repeat(3) + "fj")
+  tab.press("b")
+  wait(1900ms)
+  tread(tab, "fjj".repeat(6))
+  wait(5s)
+  expect closing_chords(0.0) == [4800.0, 15_800.0] and not is_in_tune()
+  expect says(tab) == "And that's the dance. Stomp to start another." and shelf(tab) == "5 1"
+}
+
+test "a bow in a hold ends it at once" {
+  set_time_limit(120s)
+  tab = dance("fjjfjfj".repeat(6) + "fjjfjf" + "fjjfjfj" + "fjj")
+  press_after(tab, [(200, "b")])
+  wait(10s)
+  expect beats_from(22_000.0) == [22_000.0, 23_150.0] and closing_chords(0.0) == [23_150.0]
+  expect Speaker.held.map(chord => chord.until.round()) == [23_150.0] and Speaker.holding is none
+  expect label(tab).contains("; 6 bars in seven;")
+}
+
+test "a bow forestalls a change of meter" {
+  set_time_limit(120s)
+  tab = dance("fj".repeat(14) + "fjj".repeat(4))
+  tab.press("b")
+  wait(10s)
+  expect beats_from(15_700.0) == [16_000.0] and closing_chords(0.0) == [16_000.0]
+  expect label(tab).starts_with("Lively Polka Rosé; 16 bars in two;")
+}
+
+test "there's no bow before the bass comes in, and then he can take one alone" {
+  tab = dance("fjjfjj")
+  expect tab.is_disabled("Take a bow")
+  press_after(tab, [
+    (0, "b"), (300, "f"), (400, "j"), (400, "j"), (400, "f"), (400, "j"), (100, "b"),
+  ])
+  wait(10s)
+  expect voices_from(4500.0) == [(:bass, 4800.0)] and label(tab).contains("; 1 bar in three;")
+}
+
+test "there's no bow in a stumble" {
+  set_time_limit(120s)
+  tab = dance("fjj".repeat(14))
+  press_after(tab, [(1700, "b")])
+  expect tab.is_disabled("Take a bow") and says(tab) == "You stopped! The band is stumbling…"
+  wait(10s)
+  expect closing_chords(0.0) == [19_400.0] and says(tab).starts_with("And that's the dance.")
+}
+
+test "a bow ends Show me, with no bottle, and another lesson has to wait for the chord" {
+  set_time_limit(120s)
+  tab = open_tab("/")
+  tab.set_frame_rate(2)
+  tab.click("Show me three")
+  press_after(tab, [(1000, "b"), (9000, "b")])
+  stomped = Speaker.stomps.size
+  expect says(tab) == "Last bar…" and tab.is_disabled("Show me three")
+  tab.press("enter")
+  wait(30s)
+  expect Speaker.stomps.size == stomped and closing_chords(0.0).size == 1 and is_in_tune()
+  expect says(tab) == bravo and shelf(tab) == ""
+}
+
+test "Show me starts at once after the chord" {
+  tab = dance("fjj".repeat(3) + "fj")
+  tab.press("b")
+  wait(800ms)
+  tab.click("Show me two")
+  wait(20ms)
+  expect says(tab).starts_with("The neighbors are listening.")
+}
+
+test "B isn't a bow with Ctrl, or if it was held down from before the band came in" {
+  tab = dance("fjj")
+  tab.key_down("b")
+  wait(300ms)
+  tread(tab, "fjj".repeat(3))
+  tab.key_repeat("b")
+  tab.key_up("b")
+  tab.press("ctrl+b")
+  expect tab.is_enabled("Take a bow")
+  tab.press("shift+b")
+  expect says(tab) == "Last bar…"
+}
+
+test "F, J and B work whichever control was used last" {
+  set_time_limit(120s)
+  tab = dance("fjj".repeat(3) + "fj")
+  tab.press_in("Take a bow", "space")
+  expect says(tab) == "Last bar…"
+  wait(2s)
+  control = each(
+    "",
+    "Heavy foot",
+    "Keep",
+    "Copy link",
+    "Uncork",
+    "Put the bottle back",
+    "Lively Waltz Noir",
+    "Show me two",
+  )
+  if control != "" { tab.click(control) }
+  Speaker.stomps.clear()
+  tread(tab, "fjj".repeat(5))
+  expect Speaker.stomps.size == 15
+  tab.press("b")
+  expect says(tab) == "Last bar…"
+}
+
+test "a finger can bow while a thumb is on a pad" {
+  tab = dance("fjj".repeat(3) + "fj")
+  tab.finger_down("Light foot", 30.0, 30.0)
+  tab.finger_down("Take a bow", 20.0, 20.0, finger: 2)
+  expect says(tab) == "Last bar…"
+}
+
+test "on a phone, either way up, the button is in view and covers neither the pads nor a label" {
+  set_time_limit(120s)
+  tab = dance("fjj".repeat(3) + "fj")
+  tab.press("b")
+  wait(2s)
+  for (width, height) in [(320, 568), (390, 800), (480, 320), (568, 320), (844, 390)] {
+    tab.resize(width, height)
+    button = tab.bounding_box("Take a bow")
+    expect button.y + button.height <= F64(height) and button.height >= 44.0
+    for other in [css(".foot-heavy.pad"), css(".foot-light.pad"), css(".stage")] {
+      box = tab.bounding_box(other)
+      expect not button.overlaps(box) and 0.0 <= box.y and box.y + box.height <= F64(height)
+    }
+
+    expect not tab.overflows_horizontally(css("html"))
+  }
+}
