@@ -2,7 +2,7 @@
 import test_tabs { BrowserTab, css, open_tab, wait }
 import ./music/arrangement { Voice }
 import ./player { Recorder, says, shelf, tread }
-import ./replay { closing_chords, notes_from }
+import ./replay { bottle_the_waltz, closing_chords, notes_from, uncork_it }
 import ./sound/speaker { Speaker }
 
 with test_tabs, Speaker = Recorder {}
@@ -218,4 +218,81 @@ test "on a phone, either way up, the button is in view and covers neither the pa
 
     expect not tab.overflows_horizontally(css("html"))
   }
+}
+
+const uncorked = "Uncorked. Stomp to take over."
+
+test "a listener can't bow" {
+  set_time_limit(120s)
+  tab = bottle_the_waltz()
+  start = uncork_it(tab)
+  for gap in [2000, 8000, 8500] {
+    press_after(tab, [(gap, "b")])
+    expect says(tab) == uncorked and tab.is_disabled("Take a bow")
+  }
+
+  wait(5s)
+  expect closing_chords(start) == [19_400.0] and shelf(tab) == "13"
+}
+
+// The bow is at 6.1 seconds, there's a stomp at 6.55, and the chord is at 7.2.
+fn bottle_a_bow() -> BrowserTab {
+  tab = dance("fjj".repeat(5) + "f")
+  press_after(tab, [(0, "b"), (450, "j"), (650, "f")])
+  wait(2s)
+  tab
+}
+
+test "a bottle has its bow, and the stomps of its last bar" {
+  set_time_limit(120s)
+  tab = bottle_a_bow()
+  danced = notes_from(0.0)
+  tab.reload()
+  tab.set_frame_rate(2)
+  tab.click("Lively Waltz Noir")
+  start = uncork_it(tab)
+  always(() => says(tab) == uncorked, () => wait(7100ms))
+  wait(100ms)
+  expect says(tab) == bravo and notes_from(start) == danced and closing_chords(start) == [7200.0]
+  expect Speaker.bottled[15..].map(stomp => (stomp.time - start).round()) == [6000.0, 6550.0]
+  expect shelf(tab) == "3"
+}
+
+test "a stamp on a replay's last chord leaves its label up, and makes no bottle" {
+  set_time_limit(120s)
+  tab = bottle_a_bow()
+  _ = uncork_it(tab)
+  press_after(tab, [(each(7120, 7121, 7200), "f"), (500, "f")])
+  expect says(tab) == bravo and tab.is_enabled("Uncork") and shelf(tab) == "3"
+}
+
+test "Stop or a takeover calls off a bottle's bow, but only if that's still to come" {
+  set_time_limit(120s)
+  tab = bottle_a_bow()
+  start = uncork_it(tab)
+  (key, is_in_time) = (each("enter", "f"), each(true, false))
+  press_after(tab, [(if is_in_time { 6000 } else { 6200 }, key)])
+  if key == "f" { expect (says(tab) == "Last bar…") == not is_in_time }
+  wait(10s)
+  expect closing_chords(start).size == 1 and is_in_tune() == not is_in_time
+  expect (closing_chords(start) == [7200.0]) == not is_in_time
+  expect tab.count(css(".shelf button")) == if key == "f" { 2 } else { 1 }
+
+  danced = notes_from(start)
+  again = uncork_it(tab)
+  wait(12s)
+  if key == "f" { expect notes_from(again) == danced }
+}
+
+test "someone who has taken a replay over can bow, and that bow is the new bottle's" {
+  set_time_limit(120s)
+  tab = bottle_a_bow()
+  start = uncork_it(tab)
+  press_after(tab, [(4800, "f"), (100, "b")])
+  wait(5s)
+  danced = notes_from(start)
+  expect closing_chords(start) == [6000.0]
+  again = uncork_it(tab)
+  wait(10s)
+  expect notes_from(again) == danced and shelf(tab) == "2 3"
 }

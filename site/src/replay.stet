@@ -47,7 +47,7 @@ task play {
   }
 
   replay = @current else return
-  if not replay.is_stopped { @began_at = vat.perform(replay.tape.treads) }
+  if not replay.is_stopped { @began_at = vat.perform(replay.tape) }
   while vat.is_dancing { await sleep(poll) }
   @current = none
   cellar.give(replay.bottle)

@@ -43,6 +43,7 @@ var committed = 0
 // What's left of a bottle that's being performed. The stomps are on the page's clock.
 var is_performing = false
 var unheard = List<Tread>()
+var unheard_bow: Bow? = none
 var unsounded = List<Stomp>()
 
 // A lesson can't take a dance from the player once the band has joined it.
@@ -110,14 +111,15 @@ pub fn bow(time: F64) {
 }
 
 // Treads a bottle's stomps again, and returns when the first one falls.
-pub fn perform(bottled: [Tread]) -> F64 {
+pub fn perform(bottled: Tape) -> F64 {
   if @is_dancing { panic("a bottle is only uncorked between dances") }
 
   begin(clock() + F64(lookahead_ms))
   @owner = :bottle
   @is_performing = true
-  @unheard = bottled
-  @unsounded = bottled
+  @unheard = bottled.treads
+  @unheard_bow = bottled.bow
+  @unsounded = bottled.treads
     .filter(tread => not tread.is_silent)
     .sorted_by(tread => tread.time)
     .map(tread => Stomp { time: @origin + F64(tread.time), foot: tread.foot })
@@ -142,6 +144,7 @@ pub fn end_performance() {
   @trail.coming.clear()
   @now = max(@now, present)
   @unheard.clear()
+  @unheard_bow = none
   @unsounded.clear()
   @is_performing = false
 }
@@ -150,24 +153,32 @@ pub fn end_performance() {
 fn keep_up() {
   present = clock()
   until = dance_time(present) + lookahead_ms
-  sound_bottle(present)
+  sound_bottle(present, until)
   if hear_bottle(until) { commit_to(until) }
 }
 
-fn sound_bottle(present: F64) {
+// This looks just as far ahead as the band does, since the dance may end right after a stomp.
+fn sound_bottle(present: F64, until: Int) {
   @unsounded.remove_range(0, @unsounded.partition_point(stomp => stomp.time < present - stale_ms))
   for _ in 0..batch_size {
-    if @unsounded.first() is not some(next) or next.time > present + F64(lookahead_ms) { return }
+    if @unsounded.first() is not some(next) or next.time > @origin + F64(until) { return }
     stomp = @unsounded.remove(0)
     Speaker.stomp_at(stomp)
     @trail.coming.push(stomp)
   }
 }
 
-// The band hears each stomp at the point in its playing where it did before. Returns whether it has
-// caught up with them, since it mustn't play on until it has.
+// The band hears each stomp, and any bow, at the point in its playing where it did before. Returns
+// whether it has caught up with them, since it mustn't play on until it has.
 fn hear_bottle(until: Int) -> Bool {
   for _ in 0..batch_size {
+    if @unheard_bow is some(due) and due.after == @treads.size {
+      if due.time > until { return true }
+      commit_to(due.committed)
+      hear_bow(due.time)
+      @unheard_bow = none
+    }
+
     if @unheard.first() is not some(next) or next.time > until { return true }
     tread = @unheard.remove(0)
     commit_to(tread.committed)

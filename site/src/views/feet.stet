@@ -10,7 +10,9 @@ live can_bow = replay.current is none and vat.dance.can_bow()
 fn stomp(foot: Foot, time: F64) {
   vat.stomp(foot, time, :player)
   lesson.stop()
-  replay.give_way()
+
+  // A stamp on the chord after a bottle's bow comes too late to take it over.
+  if vat.is_dancing { replay.give_way() }
 }
 
 fn bow(time: F64) {
