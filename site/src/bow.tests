@@ -187,7 +187,7 @@ test "F, J and B work whichever control was used last" {
     "Lively Waltz Noir",
     "Show me two",
   )
-  if control != "" { tab.click(control) }
+  if control != "" { tab.press_in(control, "space") }
   Speaker.stomps.clear()
   tread(tab, "fjj".repeat(5))
   expect Speaker.stomps.size == 15

@@ -4,5 +4,6 @@
 .breeches { stroke: var(--breeches) }
 
 @media (prefers-reduced-motion: reduce) {
-  .body { transform: none }
+  .body, .body > g { transform: none }
+  .head { transform: translateY(-180px) }
 }

@@ -1,11 +1,14 @@
 // The parts that every villager is made of. A figure's origin is between its feet.
-import ./motion { Mood, Pose }
+import ./motion { Pose }
 
 // The children are everything above the legs.
 pub view Figure(pose: Pose, has_boot: Bool = false, children: view()) {
   <Leg side={-1.0} lift={pose.left_lift} dip={pose.dip} has_boot={has_boot}/>
   <Leg side={1.0} lift={pose.right_lift} dip={pose.dip} has_boot={false}/>
-  <g class="body" transform="translate(0 {pose.dip}) rotate({pose.lean} 0 -80)">children()</g>
+  <g class="body" transform="translate(0 {pose.dip}) rotate({pose.lean} 0 -80)">
+    // Seen from the front, a body that bends at the hips gets shorter.
+    <g transform="translate(0 -80) scale(1 {1.0 - 0.3 * pose.bend}) translate(0 80)">children()</g>
+  </g>
 }
 
 view Leg(side: F64, lift: F64, dip: F64, has_boot: Bool) {
@@ -36,8 +39,11 @@ pub view Arm(elbow: (F64, F64), hand: (F64, F64)) {
 }
 
 // The children are hair and hats, which are drawn from the middle of the face.
-pub view Head(mood: Mood, children: view()) {
-  <g class="head mood-{mood.name}" transform="translate(0 -180)">
+pub view Head(pose: Pose, children: view()) {
+  (mood, bend) = (pose.mood, pose.bend)
+
+  // In a bow it hangs in front of the chest, and stays round.
+  <g class="head mood-{mood.name}" transform="translate(0 {28.0 * bend - 180.0}) scale(1 {1.0 / (1.0 - 0.3 * bend)})">
     <rect class="skin" x="-7" y="18" width="14" height="16" rx="6"/>
     <circle class="skin" r="26"/>
     <path d="M-16 8h.1M16 8h.1" stroke="#e2606055" stroke-width="11"/>
@@ -51,6 +57,7 @@ pub view Head(mood: Mood, children: view()) {
           <path d="M-13 1q4-6 8 0M5 1q4-6 8 0"/>
           <path d="M-7 12h14q-1 8-7 8t-7-8" fill="#8c2538" stroke="none"/>
         }
+        :bowing => <path d="M-13 8q4 5 8 0M5 8q4 5 8 0M-4 19q4 3 8 0"/>
         :alarmed => {
           <path d="M-9-1v1M9-1v1" stroke="white" stroke-width="12"/>
           <path d="M-9 0h.1M9 0h.1" stroke-width="4.5"/>

@@ -4,13 +4,15 @@ import random
 import ../rules/step { Stomp }
 import ../rules/trail { Trail }
 
-pub type Mood = calm | glad | alarmed
+pub type Mood = calm | glad | alarmed | bowing
 
 pub data Pose {
   mood: Mood = :calm,
   // How far the body has sunk, and how many degrees it leans.
   dip: F64 = 0.0,
   lean: F64 = 0.0,
+  // How far the body is bent toward the audience, from 0 to 1.
+  bend: F64 = 0.0,
   // How high each foot is raised, from 0 to 1.
   left_lift: F64 = 0.0,
   right_lift: F64 = 0.0,
@@ -18,9 +20,16 @@ pub data Pose {
   stroke: F64 = 0.0,
 }
 
+// She can bow with the band and still stamp.
+pub fn treader_pose(trail: Trail, now: F64) -> Pose {
+  pose = treading(trail, now)
+  if trail.closing_chord is some(chord) and chord.is_after_bow { return bow(pose, now - chord.time) }
+  pose
+}
+
 // The foot that stomped is down at once, and the other rises, ready for the next step. The heavy
 // foot is on the left, like its key.
-pub fn treader_pose(trail: Trail, now: F64) -> Pose {
+fn treading(trail: Trail, now: F64) -> Pose {
   stomp = trail.stomps.last() else return Pose {}
   age = now - stomp.time
   lift = (1.0 - fade(age, 70.0)) * (1.0 - (age - 600.0) / 400.0).clamp(0.0, 1.0)
@@ -33,7 +42,11 @@ pub fn treader_pose(trail: Trail, now: F64) -> Pose {
 
 // Players bounce on each beat, and sway from side to side with each bar.
 pub fn player_pose(trail: Trail, now: F64, seat: Int) -> Pose {
-  if trail.closing_chord is some(chord) { return tumble(now - chord.time, seat) }
+  if trail.closing_chord is some(chord) {
+    age = now - chord.time
+    return if chord.is_after_bow { bow(Pose {}, age) } else { tumble(age, seat) }
+  }
+
   beat = trail.sounding(now) else return Pose {}
   age = now - beat.time
   beats = F64(beat.bar * beat.meter.beats + beat.place) + min(age / beat.period, 1.0)
@@ -49,7 +62,13 @@ pub fn player_pose(trail: Trail, now: F64, seat: Int) -> Pose {
   }
 }
 
-// On the closing chord their legs give way, one after another, and they sit down in the grapes.
+// They all go down together on the chord, and come up smiling as it dies away.
+fn bow(pose: Pose, age: F64) -> Pose {
+  bend = (1.0 - fade(max(age, 0.0), 110.0)) * (1.0 - (age - 1000.0) / 400.0).clamp(0.0, 1.0)
+  Pose { ..pose, mood: if bend > 0.4 { :bowing } else { :glad }, dip: pose.dip + 8.0 * bend, bend }
+}
+
+// At the end of a stumble their legs give way, one after another, and they sit down in the grapes.
 fn tumble(age: F64, seat: Int) -> Pose {
   fallen = 1.0 - fade(max(age - 140.0 * F64(seat), 0.0), 90.0)
   Pose {

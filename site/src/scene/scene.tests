@@ -27,6 +27,21 @@ test "the neighbors climb in one by one, take fright at a stop, fall over and cl
   expect in_the_vat(tab).is_empty() and tab.count(css(".mood-calm")) == 4
 }
 
+test "after a bow, everyone in the vat bows on the chord, and nobody takes fright or falls" {
+  set_time_limit(120s)
+  tab = open_tab("/")
+  tab.set_frame_rate(10)
+  tread(tab, "fjj".repeat(each(4, 8)) + "fb")
+  wait(300ms)
+  expect tab.count(css(".mood-bowing")) == 0
+  bowing = in_the_vat(tab).size + 1
+  always(() => tab.count(css(".mood-alarmed")) == 0, () => wait(600ms))
+  expect tab.count(css(".mood-bowing")) == bowing
+  expect (tab.attribute(css(".bassist .body"), "transform") else "").starts_with("translate(0 7.")
+  wait(1500ms)
+  expect in_the_vat(tab).is_empty() and tab.count(css(".mood-calm")) == 4
+}
+
 test "a stomp raises the other foot, and the heavy one makes the bigger splash" {
   tab = open_tab("/")
   (key, raised, drops) = each(("f", 2, 16), ("j", 1, 7))

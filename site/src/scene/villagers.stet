@@ -23,7 +23,7 @@ pub view Treader(pose: Pose) {
     <rect x="-25" y="-154" width="50" height="36" rx="14" fill="#fff3dc"/>
     <path d="M-24-140q24 10 48 0l-3 32h-42z" fill="#35284d"/>
     <path d="M-5-131l10 8-10 8M5-131l-10 8 10 8" fill="none" stroke="#ffd98a" stroke-width="1.5"/>
-    <Head mood={pose.mood}>
+    <Head pose={pose}>
       <path d="M-27 8q-4-34 27-34t27 34q-6-18-27-23q-21 5-27 23" fill="#4a2a22"/>
       <path d="M-28-6q0-27 28-27t28 27q-28-28-56 0M20-24l20-14-2 16 12 8-24 0z" fill="#d63f45"/>
     </Head>
@@ -34,7 +34,7 @@ pub view Bassist(pose: Pose) {
   <Figure pose={pose}>
     <rect class="shirt" x="-35" y="-156" width="70" height="84" rx="28"/>
     <path d="M-17-152v74M17-152v74" stroke="#6b3a22" stroke-width="6"/>
-    <Head mood={pose.mood}>
+    <Head pose={pose}>
       <path d="M0 6q-12-3-21 8q13 3 21-3q8 6 21 3q-9-11-21-8" fill="#f1ece4"/>
       <path d="M-27-10q0-22 27-22t27 18l10 5z" fill="#4b4458"/>
     </Head>
@@ -52,7 +52,7 @@ pub view Drummer(pose: Pose) {
     <path d="M-38-65q38 12 76 0" fill="none" stroke="#fff3dc" stroke-width="3"/>
     <rect class="shirt" x="-23" y="-154" width="46" height="48" rx="14"/>
     <Arm elbow={(-46.0, -122.0)} hand={(-23.0, -106.0)}/>
-    <Head mood={pose.mood}>
+    <Head pose={pose}>
       <path d="M-27 6q-4-34 27-34t27 34q-4-18-20-22q-26 2-34 22" fill="#241620"/>
       <circle cx="-4" cy="-35" r="13" fill="#241620"/>
       <path d="M-27 13h.1M27 13h.1" stroke="#ffd24d" stroke-width="8"/>
@@ -79,7 +79,7 @@ pub view Fiddler(pose: Pose) {
     <rect class="shirt" x="-24" y="-156" width="48" height="80" rx="15"/>
     <path d="M-24-146l16-9v62h-16zM24-146l-16-9v62h16z" fill="#41682f"/>
     <path d="M-21-85h42" stroke="#d63f45" stroke-width="12"/>
-    <Head mood={pose.mood}>
+    <Head pose={pose}>
       <path d="M-21-16q0-26 21-26t21 26z" fill="#ecc672"/>
       <path d="M-19-21h38" stroke="#8c2538" stroke-width="6"/>
       <path d="M-38-13q38-7 76 0" fill="none" stroke="#ecc672" stroke-width="7"/>
