@@ -13,13 +13,15 @@ import {
 
 const dance = stomps("fjj".repeat(1001), { period: 200, wobble: 20 })
 
-test("a dance of 3,000 stomps can be sent and uncorked", async t => {
-  const site = await openCellar()
-  t.after(() => site.close())
-  const { danced, link } = await danceAndSend(site, dance.slice(0, 3000))
-  assert.equal(danced.stomps.length, 3000)
-  assertSame(await openAndUncork(site, link, 630_000), danced)
-})
+for (const [name, ending] of [["a stumble", []], ["a bow", [["b", 599_850]]]]) {
+  test(`a dance of 3,000 stomps and ${name} can be sent and uncorked`, async t => {
+    const site = await openCellar()
+    t.after(() => site.close())
+    const { danced, link } = await danceAndSend(site, [...dance.slice(0, 3000), ...ending])
+    assert.equal(danced.stomps.length, 3000)
+    assertSame(await openAndUncork(site, link, 630_000), danced)
+  })
+}
 
 test("a dance of 3,001 stomps can only be kept", async t => {
   const site = await openCellar()

@@ -76,6 +76,10 @@ const forgeries = {
   "a gap of days": forge([...repeated(30, waltzing), ["f", 500_000_000]]),
   "a band that's weeks ahead": forge(repeated(3000, i => [...waltzing(i), i < 12 ? 0 : 4e9])),
   "a band that's always a little ahead": forge(repeated(3000, i => [...waltzing(i), 2000])),
+  "a bow with no band": forge(repeated(3000, waltzing), [1], [1, 0, 0]),
+  "a bow from weeks before": forge(repeated(3000, waltzing), [1], [15, -2e9, 0]),
+  "a bow that's weeks away": forge(repeated(3000, waltzing), [1], [15, 2e9, 0]),
+  "a bow to a band that's weeks ahead": forge(repeated(3000, waltzing), [1], [15, 5700, 4e9]),
   "a label with 3,000 vast layers": forge([["f", 0]], repeated(3000, () => 2 ** 32 - 1)),
 }
 

@@ -102,8 +102,8 @@ test "a bow in a hold ends it at once" {
   tab = dance("fjjfjfj".repeat(6) + "fjjfjf" + "fjjfjfj" + "fjj")
   press_after(tab, [(200, "b")])
   wait(10s)
-  expect beats_from(22_000.0) == [22_000.0, 23_150.0] and closing_chords(0.0) == [23_150.0]
-  expect Speaker.held.map(chord => chord.until.round()) == [23_150.0] and Speaker.holding is none
+  expect beats_from(22_000.0) == [22_000.0, 23_120.0] and closing_chords(0.0) == [23_120.0]
+  expect Speaker.held.map(chord => chord.until.round()) == [23_120.0] and Speaker.holding is none
   expect label(tab).contains("; 6 bars in seven;")
 }
 

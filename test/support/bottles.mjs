@@ -63,8 +63,9 @@ function varint(number, isSigned = false) {
 }
 
 // Makes a link's bottle by hand. Each tread is a key, the gap before it and how far the band was
-// ahead, and each layer is a number of bars.
-export function forge(treads, layers = [1]) {
+// ahead, and each layer is a number of bars. A bow is how many treads it follows, its time and how
+// far the band was ahead.
+export function forge(treads, layers = [1], bow = []) {
   const label = [1, 99, 99, layers.length, ...layers.map((bars, i) => 3 * bars + (i % 3))]
   const body = Buffer.from([
     ...[...label, 60_000, treads.length].flatMap(number => varint(number)),
@@ -72,6 +73,7 @@ export function forge(treads, layers = [1]) {
       ...varint(4 * gap + "fj".indexOf(key), true),
       ...varint(ahead),
     ]),
+    ...bow.flatMap((number, i) => varint(number, i === 1)),
   ])
   const checksum = Buffer.alloc(4)
   checksum.writeUInt32LE(crc32(body))

@@ -35,9 +35,8 @@ const catch_up_ms = 100.0
 // after a stomp that comes early, and he can still come in on that one.
 const least_notice_ms = 20.0
 
-// If a bow finds that the band's next beat has gone by, that comes this long after the bow, which
-// leaves the page time to sound it.
-const after_bow_ms = 50.0
+// The page needs this long after a bow to sound a beat on time, as a replay of it will.
+const after_bow_ms = 20.0
 
 pub data Beat {
   time: F64,
@@ -256,10 +255,8 @@ fn Band.hold_for(edit self, next_beat: F64, last_stomp: F64, until: F64) {
   if until >= swell or until >= overdue { @held_from = max(min(swell, overdue), last_stomp) }
 }
 
-fn Band.keep_tempo(self, bow: F64) -> F64 {
-  due = @latest.time + @latest.period
-  if due >= bow { due } else { bow + after_bow_ms }
-}
+// In a hold, the next beat may have gone by before the bow.
+fn Band.keep_tempo(self, bow: F64) -> F64 { max(@latest.time + @latest.period, bow + after_bow_ms) }
 
 fn Band.lurch(self) -> F64 {
   @latest.time + min(@latest.period, 500.0) * lurches[(@latest.stumble - 1) % lurches.size]

@@ -520,8 +520,10 @@ test "a bow counts for the next bar only in the last 80 ms before its downbeat" 
 // The bar's last beat is at 22.0 seconds, and the hold begins at 22.2.
 test "in a hold, the chord comes a beat after the bar's last, or just after a later bow" {
   slip = stomps("HllHlHl".repeat(6) + "HllHlH" + "HllHlHl".repeat(2))
-  for bow in [22_050.0, 22_300.0, 22_399.0] { expect after_bow(slip, bow).times() == [22_400.0] }
-  for bow in [22_401.0, 23_100.0, 24_700.0] { expect after_bow(slip, bow).times() == [bow + 50.0] }
+  for bow in [22_050.0, 22_300.0, 22_379.0] { expect after_bow(slip, bow).times() == [22_400.0] }
+  for bow in [22_395.0, 22_401.0, 23_100.0, 24_700.0] {
+    expect after_bow(slip, bow).times() == [bow + 20.0]
+  }
 }
 
 test "there's no bow before the band plays, in a stumble or after the end" {
@@ -562,7 +564,7 @@ test "wherever a bow falls in a wild dance, the bar is finished in time, whateve
 
   var due = last.time + last.period
   for next in ending.beats + [ending.chord else panic("the band has ended")] {
-    expect if due >= bow { next.time == due } else { bow <= next.time <= bow + 100.0 }
+    expect if due >= bow + 20.0 { next.time == due } else { bow <= next.time <= bow + 20.0 }
     expect (next.meter, next.bar, next.players) == (last.meter, last.bar, last.players)
     due = next.time + last.period
   }

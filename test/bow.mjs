@@ -1,0 +1,106 @@
+#!/usr/bin/env node
+// Listens to bows and their replays, in the way that listen.mjs describes. Times are in
+// milliseconds from the first stomp.
+import assert from "node:assert/strict"
+import { after, test } from "node:test"
+import {
+  assertSame,
+  danceAndSend,
+  openAndUncork,
+  openCellar,
+  random,
+  stomps,
+} from "./support/bottles.mjs"
+
+const site = await openCellar()
+after(() => site.close())
+
+const bravo = "Bravo! Stomp to start another."
+const shows = text => site.evaluate(text => cellar.shows(text), text)
+const timesFrom = (from, score) =>
+  [...new Set(score.notes.map(([, time]) => time))].filter(time => time >= from)
+
+const waltz = stomps("fjj".repeat(13) + "f")
+
+// The band holds a chord after its beat at 22.0 seconds. This stops at 22.8.
+const slip = "fjjfjfj".repeat(6) + "fjjfjf" + "fjjfjfj" + "fjj"
+
+test("in a hold, the chord is heard within 100 ms, and then all dies away", async () => {
+  const steps = async keys => {
+    const start = studio.now()
+    studio.recordOnly(start + 22_000, Infinity)
+    await studio.tread(keys, 400)
+    await studio.press("b")
+    await studio.wait(4000)
+    const spans = [[23_100, 23_200], [23_200, 23_300], [26_000, 27_000]]
+    return studio.peaks(spans.map(span => span.map(time => start + time)))
+  }
+  const [held, struck, later] = await site.record(27, steps, slip)
+  const heard = `the peaks are ${[held, struck, later]}`
+  assert.ok(held > 0.02 && struck > 2 * held && struck < 1 && later < 0.002, heard)
+})
+
+test("a bow comes through a link, in a bar or in a hold", async () => {
+  for (const [dance, chord] of [
+    [[...waltz, ["b", 15_700], ["j", 15_900], ["j", 16_150]], 16_800],
+    [[...stomps(slip), ["b", 23_100]], 23_120],
+  ]) {
+    const { danced, link } = await danceAndSend(site, dance)
+    assert.deepEqual(timesFrom(chord, danced), [chord])
+    assertSame(await openAndUncork(site, link, 30_000), danced)
+    assert.ok(await shows(bravo))
+  }
+})
+
+// The page hears of each bow up to 15 ms late.
+test("a bow in a wild dance is the same again, whenever the timers run", async () => {
+  const steps = async (dance, seed) => {
+    studio.delayTimers(50, seed)
+    const danced = await cellar.dance(dance)
+    studio.delayTimers(50, seed + 1000)
+    return [danced, await cellar.uncork(dance.at(-1)[1] + 15_000)].map(cellar.score)
+  }
+  for (const [seed, period] of [120, 130, 170, 250, 300, 400, 500, 900].entries()) {
+    const [dance, next] = [stomps("fjjfjfj".repeat(3), { period }), random(seed + 1)]
+    while (dance.length < 25 + 3 * seed) {
+      dance.push(["fj"[Math.round(next())], dance.at(-1)[1] + period * 1.8 * next()])
+    }
+    dance.push(["b", dance.at(-1)[1] + period * next(), 15 * next()])
+    const [danced, replay] = await site.run(steps, dance, seed + 1)
+    assertSame(replay, danced)
+    assert.ok(await shows(bravo))
+  }
+})
+
+test("a bow that a frozen page hears of late still counts from when it was pressed", async () => {
+  const [score, label] = await site.run(async dance => {
+    const sounds = await cellar.dance(dance, 50)
+    studio.freeze(1100)
+    sounds.push(...(await studio.press("b", "KeyB", 1050)), ...(await studio.wait(5000)))
+    return [cellar.score(sounds), cellar.label()]
+  }, waltz)
+  // The fiddle's note at 16.6 seconds is just recent enough to be sounded on waking.
+  assert.deepEqual(timesFrom(15_900, score), [16_750, 16_800])
+  assert.match(label, /11 bars in three/)
+})
+
+test("a replay that sleeps through its bow still ends on that chord", async () => {
+  const replay = await site.run(async dance => {
+    await cellar.dance(dance)
+    const sounds = await cellar.uncork(80 + 1000)
+    studio.freeze(15_600)
+    return cellar.score([...sounds, ...(await studio.wait(5000))])
+  }, [...waltz, ["b", 15_700]])
+  assert.deepEqual(timesFrom(16_700, replay), [16_800])
+  assert.ok(await shows(bravo))
+})
+
+test("B works on a Russian or a Dvorak keyboard", async () => {
+  for (const key of [["и", "KeyB"], ["b", "KeyN"]]) {
+    await site.run(async (dance, key) => {
+      await cellar.dance(dance, 100)
+      await studio.press(...key)
+    }, waltz.slice(0, 11), key)
+    assert.ok(await shows("Last bar…"))
+  }
+})
