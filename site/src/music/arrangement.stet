@@ -27,6 +27,11 @@ pub fn notes(cue: Cue) -> List<Note> {
   // No beat is silent, so a bar that's whole in the score is whole to a listener.
   claim result.first() is some(note) and note.voice == :bass and note.loudness >= 0.3
 
+  // After a bow, all of the chord begins at once and in tune, so no tambourine is dropped.
+  claim if cue is :closing_chord(chord) and chord.is_after_bow {
+    every note in result { identical(note.time, chord.time) and note.sag == 0.0 }
+  }
+
   match cue {
     :beat(beat) => players(beat)
       .flat_map(player => part(player, beat).map(note => fumbled(note, player, beat.stumble)))

@@ -100,7 +100,9 @@ pub fn strike_up(ear: Ear, until: F64) -> Band? {
   }
 
   // He comes in alone, and steadily.
-  claim if result is some(band) { band.latest.players == 1 and band.latest.stumble == 0 }
+  claim if result is some(band) {
+    band.latest.players == 1 and band.latest.stumble == 0 and not band.has_bowed()
+  }
 
   guess = try ear.leader()
   if ear.confidence() < Neighbor.bassist.joins_at { return none }
@@ -122,6 +124,14 @@ fn Band.is_stumbling(self, ear: Ear) -> Bool {
 pub fn Band.can_bow(self, ear: Ear) -> Bool { not @has_bowed() and not @is_stumbling(ear) }
 
 pub fn Band.bow(edit self, ear: Ear, time: F64) {
+  // A bow is taken unless the band is stumbling, and a second one does nothing.
+  spec is_steady = old @latest.stumble <= 0 or not ear.has_stopped_by(old @latest.time)
+  claim if old @bowed_at is none and is_steady {
+    identical(self, Band { ..old self, bowed_at: time })
+  } else {
+    identical(self, old self)
+  }
+
   if @can_bow(ear) { @bowed_at = time }
 }
 
@@ -190,6 +200,30 @@ pub fn Band.play_next(edit self, ear: Ear, until: F64) -> Cue? {
   // to warn them.
   claim if result is some(:closing_chord(_)) and not @has_bowed() {
     old @latest.stumble >= 3 and ear.has_stopped_by(old @latest.time)
+  }
+
+  // After a bow, the same neighbors finish their bar at its tempo, and then strike the chord.
+  claim identical(@bowed_at, old @bowed_at)
+  claim if @has_bowed() and result is some(:beat(beat)) {
+    not was_bar_full
+      and beat.stumble == 0
+      and beat.players == old @latest.players
+      and identical(beat.period, old @latest.period)
+  }
+
+  claim if result is some(:closing_chord(chord)) {
+    chord.is_after_bow == @has_bowed() and chord.players == old @latest.players
+  }
+
+  // Each of those is due a beat after the last, or 20 ms after the bow if that's later, and the
+  // band waits no longer, whatever the ear says of the beat.
+  claim if @bowed_at is some(bow) and ear.leader() is not none and ear.last_stomp is not none {
+    due = max(old @latest.time + old @latest.period, bow + 20.0)
+    match result {
+      some(:beat(beat)) => identical(beat.time, due)
+      some(:closing_chord(chord)) => not (chord.time > due)
+      none => not (until >= due)
+    }
   }
 
   // A dancer who keeps to a new step is never left with a band that plays the old one.
@@ -304,7 +338,8 @@ fn Band.is_overdue(self, rival: Meter) -> Bool {
 fn Band.play_beat(edit self, ear: Ear, time: F64, period: F64, wanted: Meter) {
   proved require @held_from is none
 
-  has_stopped = not @has_bowed() and ear.has_stopped_by(time)
+  is_after_bow = @has_bowed()
+  has_stopped = not is_after_bow and ear.has_stopped_by(time)
   @score.play_beat(time, if has_stopped { @score.meter() } else { wanted })
   (meter, place) = (@score.meter(), @score.beats_played() - 1)
 
@@ -323,5 +358,5 @@ fn Band.play_beat(edit self, ear: Ear, time: F64, period: F64, wanted: Meter) {
   }
 
   stumble = if has_stopped { @latest.stumble + 1 } else { 0 }
-  @latest = Beat { time, period, meter, bar, place, players, stumble, is_after_bow: @has_bowed() }
+  @latest = Beat { time, period, meter, bar, place, players, stumble, is_after_bow }
 }

@@ -34,6 +34,13 @@ spec fn Dance.is_dead_at(self, time: F64) -> Bool {
   has_heard and @band is some(band) and band.is_dead_at(time, @ear)
 }
 
+spec fn suits(cue: Cue, has_bowed: Bool) -> Bool {
+  match cue {
+    :beat(beat) => if has_bowed { beat.stumble == 0 and beat.place > 0 }
+    :closing_chord(chord) => chord.is_after_bow == has_bowed
+  }
+}
+
 pub fn Dance.new() -> Dance {
   claim result.played().is_empty()
 
@@ -52,6 +59,9 @@ pub fn Dance.is_bowing_at(self, time: F64) -> Bool {
 }
 
 pub fn Dance.bow(edit self, time: F64) {
+  claim identical(@played(), old @played()) and identical(self, Dance { ..old self, band: @band })
+  claim if old @can_bow() { @has_bowed() } else { identical(self, old self) }
+
   if not @is_over and edit @band is some(band) { band.bow(@ear, time) }
 }
 
@@ -66,6 +76,13 @@ pub fn Dance.stomp(edit self, stomp: Stomp) {
   // Until a bow, the ear is given each stomp, once and as it fell.
   claim Ear.hear.calls.size == if old @has_bowed() { 0 } else { 1 }
   claim before Ear.hear(_, heard) { identical(heard, stomp) }
+
+  // After one, a stomp is only counted.
+  claim if old @has_bowed() {
+    identical(self, Dance { ..old self, stomp_count: @stomp_count })
+  }
+
+  claim @has_bowed() == old @has_bowed()
 
   // The page would never hear of a beat that was played here.
   claim identical(@played(), old @played()) and @is_over == old @is_over
@@ -94,6 +111,11 @@ pub fn Dance.advance(edit self, until: F64) -> List<Cue> {
     @is_over == (result.last() is some(:closing_chord(_)))
       and if @is_over { band.score.is_at_bar_line() }
   }
+
+  // After a bow, the band never stumbles or begins another bar. With none, it never acts as if
+  // there had been one.
+  claim @has_bowed() == old @has_bowed()
+  claim every cue in result { suits(cue, @has_bowed()) }
 
   // Someone who's still dancing isn't forgotten while they wait for the band.
   claim if @is_over and not old @is_over and @band is none { @ear.has_stopped_by(until) }
@@ -144,6 +166,8 @@ fn Dance.next_cue(edit self, until: F64) -> Cue? {
     @band is some(band) and band.score.keeps_leaders_of(earlier.score)
   }
 
+  claim @has_bowed() == old @has_bowed()
+  claim if result is some(cue) { suits(cue, @has_bowed()) }
   claim identical(self, Dance { ..old self, band: @band })
 
   if edit @band is some(band) { return band.play_next(@ear, until) }

@@ -43,7 +43,10 @@ pub view Head(pose: Pose, children: view()) {
   (mood, bend) = (pose.mood, pose.bend)
 
   // In a bow it hangs in front of the chest, and stays round.
-  <g class="head mood-{mood.name}" transform="translate(0 {28.0 * bend - 180.0}) scale(1 {1.0 / (1.0 - 0.3 * bend)})">
+  <g
+    class="head mood-{mood.name}"
+    transform="translate(0 {28.0 * bend - 180.0}) scale(1 {1.0 / (1.0 - 0.3 * bend)})"
+  >
     <rect class="skin" x="-7" y="18" width="14" height="16" rx="6"/>
     <circle class="skin" r="26"/>
     <path d="M-16 8h.1M16 8h.1" stroke="#e2606055" stroke-width="11"/>

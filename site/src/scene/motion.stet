@@ -23,7 +23,10 @@ pub data Pose {
 // She can bow with the band and still stamp.
 pub fn treader_pose(trail: Trail, now: F64) -> Pose {
   pose = treading(trail, now)
-  if trail.closing_chord is some(chord) and chord.is_after_bow { return bow(pose, now - chord.time) }
+  if trail.closing_chord is some(chord) and chord.is_after_bow {
+    return bow(pose, now - chord.time)
+  }
+
   pose
 }
 
