@@ -36,3 +36,25 @@ Each of these five slips was planted in a copy, and `stet prove` passed with all
 - The ear drops its guesses after a minute, which leaves the band with nothing to play or hold.
 - Picking up a bottle lets it go and shelves it again.
 - Keeping a gift throws out the newest bottle, if that isn't kept.
+
+## 2027-01-08, of 5b40199 (a second look at the same code)
+
+**No bug found.** Point 11 comes closest, and is a bug if "within 5 ms" is measured from what the dancer heard. The nine points above are still open, so the new ones are numbered from 10.
+
+### What was tried
+
+- **All the controls together, on a test clock:** 86 random visits that mixed dances, bows, Show me, Uncork, Stop, Keep and links, 32 of them with freezes and a stopped audio clock. Nothing panicked, and no kept bottle was lost. In 315 replays of their bottles, every stomp and pitched note was within 5 ms of one in the dance.
+- **The real audio clock:** nine waltzes compared with their replays, 38 gifts uncorked on a fresh visit, and five minutes of a replay in a hidden tab, in which two of 1,314 stomps were late, by 48 and 80 ms.
+- **The browser:** Back to a cached page and waking a frozen tab, each after the cellar had changed elsewhere. A killed browser, and one with no storage, no clipboard or no Web Audio. Seventeen window sizes, a pen, a long press, and J after a click on a disabled button or a toast.
+- **Links:** 5,798 ways to cut one short, or to change, drop or add a character. All were refused.
+- **The band:** two missed steps in a row in all 24 steps, slowing down, going past 500 beats a minute, changing to one foot, uneven beats, 15 other rhythms, and each lesson after each other one. Also a dance of 12,000 stomps, which didn't slow the page, and two fast, loud dances, which didn't clip.
+
+Nobody listened to it, and no real phone, sound card or other browser was tried.
+
+### For the owner to decide
+
+10. **May a browser's crash lose a kept bottle?** Finish three short dances, keep the third, and kill Chromium 10 or 30 seconds later. When it's opened again, the cellar has only the first, and the page says nothing. After 70 seconds all three survived. README.md doesn't name this gap.
+11. **Does "within 5 ms" cover a live stomp on a real audio clock?** Dance FJJ fourteen times on an idle page, and uncork it. In each of five tries, from 5 to 21 of the 42 stomps sounded more than 5 ms from where they had in the dance, measured against the band. The worst was 16 ms, while the band's notes agreed within 1 ms. The replay is the one that's true to the keys, and point 7 needed a busy page, which this doesn't. The test of a clock that moves in steps has it do so only for the replay. With steps of 10.7 ms in the dance too, the notes differ by 11 ms, counted from the first stomp. Separately, one of the 38 gifts had a stomp 11 ms early, which didn't happen again.
+12. **Should a waltz that lingers on its heavy foot stay a waltz?** Dance FJJ with gaps of 470, 365 and 365 ms, which averages 150 beats a minute. The whole band plays a kalamatianos, and the label says "13 bars in seven", at about 350 beats a minute. Gaps of 480, 400 and 320 ms get seven too. The band does know a step like these, F..J.J.
+13. **Should a gift be so easy to put down?** While its label is up, the line under the vat says "Stomp a steady beat". One F puts the gift away, and no control on the page brings it back. A link that's pasted during a replay gives way to that replay's label when it ends. The gift stays in the address, so a reload shows it again, and someone who then dances and sends their address bar sends the gift, and not their own dance.
+14. **How small a screen matters?** Upright at 320 × 454, Take a bow is below the screen's edge while the line under the vat wraps, and the pads jump 26 pixels when it stops wrapping. At 640 × 280, a label that's opened during a replay pushes Stop out of sight. At 320 × 180, which is a small laptop at 400% zoom, most of the light pad is off the side. From 320 × 568 upright and 667 × 331 sideways, the pads, the bow and the label's controls were all in view.
