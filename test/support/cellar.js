@@ -9,6 +9,8 @@
     has: name => control(name) !== undefined,
     shows: text => document.body.innerText.includes(text),
     label: () => document.querySelector(".label div")?.innerText.replace(/\n+/g, "; "),
+    shelf: () => [...document.querySelectorAll(".shelf .plain")].map(it => it.ariaLabel),
+    takeDown: place => studio.clickWithoutPointer(`.shelf .plain:nth-child(${place + 1})`),
 
     async click(name) {
       control(name).id ||= "clicked"

@@ -21,16 +21,15 @@ async function serve(folder) {
   return server
 }
 
-// `prelude` is a script that runs before the page's own, at each load.
-export async function openSite(folder, prelude) {
-  const server = await serve(folder)
-  const profile = await mkdtemp(join(tmpdir(), "grapes-"))
+// Starts Chromium with one tab. Its processes are a group, so that they can be killed together.
+async function launch(profile, prelude) {
   const flags = ["--headless", "--remote-debugging-pipe", `--user-data-dir=${profile}`]
   flags.push("--disable-background-networking", "--disable-dev-shm-usage")
   if (process.env.STET_NO_BROWSER_SANDBOX === "1") flags.push("--no-sandbox")
   const chromium = spawn(process.env.CHROME_PATH ?? process.env.CHROME ?? "chromium", flags, {
     stdio: ["ignore", "ignore", "ignore", "pipe", "pipe"],
     timeout: timeLimitMs,
+    detached: true,
   })
   const endedEarly = () => {
     throw new Error("Chromium ended before the tests did")
@@ -63,6 +62,26 @@ export async function openSite(folder, prelude) {
   await call("Page.enable", {}, sessionId)
   await call("Page.addScriptToEvaluateOnNewDocument", { source: prelude }, sessionId)
 
+  async function endBy(step) {
+    const ended = once(chromium.off("exit", endedEarly), "exit")
+    step()
+    await ended
+  }
+
+  return {
+    arrival,
+    call: (method, params) => call(method, params, sessionId),
+    close: () => endBy(() => call("Browser.close")),
+    kill: () => endBy(() => process.kill(-chromium.pid, "SIGKILL")),
+  }
+}
+
+// `prelude` is a script that runs before the page's own, at each load.
+export async function openSite(folder, prelude) {
+  const server = await serve(folder)
+  const profile = await mkdtemp(join(tmpdir(), "grapes-"))
+  let browser = await launch(profile, prelude)
+
   // Loads the page afresh, with room to record this many seconds, and runs a function in it. That
   // can use its arguments, but nothing else from this side.
   async function record(seconds, steps, ...args) {
@@ -71,15 +90,15 @@ export async function openSite(folder, prelude) {
   }
 
   async function load(url) {
-    const loaded = arrival("Page.loadEventFired")
-    await call("Page.navigate", { url }, sessionId)
+    const loaded = browser.arrival("Page.loadEventFired")
+    await browser.call("Page.navigate", { url })
     await loaded
   }
 
   async function evaluate(steps, ...args) {
     const expression = `studio.ready().then(() => (${steps})(...${JSON.stringify(args)}))`
     const options = { expression, awaitPromise: true, returnByValue: true }
-    const { result, exceptionDetails } = await call("Runtime.evaluate", options, sessionId)
+    const { result, exceptionDetails } = await browser.call("Runtime.evaluate", options)
     if (exceptionDetails) throw new Error(exceptionDetails.exception.description)
     return result.value
   }
@@ -96,12 +115,16 @@ export async function openSite(folder, prelude) {
     },
 
     // Does what pasting a link to this page into its own tab does.
-    paste: url => call("Page.navigate", { url }, sessionId),
+    paste: url => browser.call("Page.navigate", { url }),
+
+    // Kills the browser with no warning, and starts it again on an empty tab.
+    async crash() {
+      await browser.kill()
+      browser = await launch(profile, prelude)
+    },
 
     async close() {
-      const ended = once(chromium.off("exit", endedEarly), "exit")
-      call("Browser.close")
-      await ended
+      await browser.close()
       server.close()
       await rm(profile, { recursive: true, force: true, maxRetries: 10 })
     },
