@@ -3,7 +3,7 @@
 import assert from "node:assert/strict"
 import { test } from "node:test"
 import { setTimeout as sleep } from "node:timers/promises"
-import { openCellar, stomps } from "./support/bottles.mjs"
+import { forge, openCellar, random, stomps } from "./support/bottles.mjs"
 
 async function visit(t) {
   const site = await openCellar()
@@ -51,4 +51,56 @@ test("three bottles and a mark outlast a crash, and so does turning Keep off", a
 
   await switchKeep(site, 0)
   await crashAndExpect(site, ["Lively Seven-Step Verde", ...older])
+})
+
+// All that a player can learn of each bottle.
+const contents = site =>
+  site.evaluate(async () => {
+    const found = []
+    for (const [place, name] of cellar.shelf().entries()) {
+      await cellar.takeDown(place)
+      found.push([name, cellar.label(), cellar.has("Copy link") && (await cellar.copyLink())])
+    }
+    return found
+  })
+
+// Every way to change the cellar. `draw` gives a number below the one that it's passed.
+const changes = [
+  (site, draw) => finish(site, stomps("fj".repeat(8 + draw(8)))),
+  (site, draw) => {
+    const dance = stomps("fjj".repeat(4 + draw(4)))
+    return finish(site, [...dance, ["b", dance.at(-1)[1] + 100]])
+  },
+  (site, draw) => switchKeep(site, draw(9)),
+  async (site, draw) => {
+    await site.paste(`${await site.evaluate(() => location.href.split("#")[0])}#${gift(draw)}`)
+    await site.evaluate(async () => {
+      while (!cellar.shows("A gift")) await new Promise(resolve => setInterval(resolve, 10))
+      await cellar.click("Keep")
+    })
+  },
+]
+
+const gift = draw => forge([["f", 0]], [1 + draw(1000)])
+
+test("whatever has changed the cellar, a crash two seconds later changes nothing", async t => {
+  const [site, next] = [await visit(t), random(1)]
+  const draw = below => Math.floor(below * next())
+
+  // It begins as the page from before there was Keep left it.
+  await site.evaluate(() => {
+    const bottle = bars => ({ layers: [{ meter: "two", bars }], first_tempo: 99, last_tempo: 99 })
+    localStorage.cellar = JSON.stringify([1, 2, 3, 4, 5, 6, 7, 8, 9].map(bottle))
+  })
+  await site.run(() => {})
+
+  for (const last of changes) {
+    for (let i = draw(3); i > 0; i--) await changes[draw(changes.length)](site, draw)
+    const earlier = await contents(site)
+    await last(site, draw)
+    const bottles = await contents(site)
+    assert.notDeepEqual(bottles, earlier)
+    await crashAndExpect(site, bottles.map(([name]) => name))
+    assert.deepEqual(await contents(site), bottles)
+  }
 })
