@@ -30,5 +30,5 @@ test("a dance of 3,001 stomps can only be kept", async t => {
   assert.match(label, /Bottled without its music/)
   assert.ok(link === null && !canUncork)
   await site.evaluate(() => cellar.click("Keep"))
-  assert.ok(await site.evaluate(() => JSON.parse(localStorage.cellar)[0].is_kept))
+  assert.ok(await site.evaluate(() => JSON.parse(cellar.saved()[0][1])[0].is_kept))
 })

@@ -24,14 +24,15 @@ test("300 uneven stomps make a short link, which breaks if it's damaged", async 
   assert.ok(link.startsWith(page) && link.length <= page.length + 2000, `it's ${link.length} long`)
   assertSame(await openAndUncork(site, link, 200_000), danced)
 
-  const saved = await site.evaluate(() => localStorage.cellar)
+  const saved = await site.evaluate(() => cellar.saved())
+  assert.equal(saved.length, 1)
   const middle = Math.floor((page.length + link.length) / 2)
   const changed = [...link].with(middle, link[middle] === "A" ? "B" : "A").join("")
   for (const damaged of [link.slice(0, -10), changed]) {
     await site.follow(damaged)
     assert.ok(await shows(broken))
     assert.notDeepEqual(await site.evaluate(() => studio.press("f")), [])
-    assert.equal(await site.evaluate(() => localStorage.cellar), saved)
+    assert.deepEqual(await site.evaluate(() => cellar.saved()), saved)
   }
 })
 

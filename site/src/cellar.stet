@@ -3,8 +3,11 @@ import storage
 import ./rules/rack
 import ./rules/wine { Wine }
 
-// The slot's own notice would cover a pad.
-live saved = storage.slot("cellar", List<Wine>(), shows_notice: false)
+// Where earlier pages kept the cellar. It's only read, and stands in until the first change.
+live inherited = storage.slot("cellar", List<Wine>(), shows_notice: false)
+
+// This is the one area that outlasts a crash. The slot's own notice would cover a pad.
+live saved = storage.slot("cellar", @inherited.value, area: :unsent, shows_notice: false)
 
 pub live is_unsaved = @saved.has_failed
 

@@ -1,5 +1,6 @@
-import test_tabs { BrowserTab, css, open_blank_tab, open_tab, wait }
+import test_tabs { BrowserTab, TabStorageArea, css, open_blank_tab, open_tab, wait }
 import ./player { Recorder, open_old_cellar, says, shelf, take_down, tread }
+import ./replay { closing_chords, uncork_it }
 import ./sound/speaker { Speaker }
 
 with test_tabs, Speaker = Recorder {}
@@ -41,6 +42,26 @@ test "a bottle from before there was Uncork says that it has no music, and a new
   tab.click("Mellow Polka Rosé")
   expect tab.texts(css(".label p")) == ["5 bars in two", "99 beats a minute"]
   expect tab.is_visible("Bottled without its music")
+}
+
+test "a cellar from before it could outlast a crash opens as it was, and loses only its oldest" {
+  set_time_limit(120s)
+  bottle = `{"layers":[{"meter":"three","bars":?}],"first_tempo":150,"last_tempo":150,`
+    + `"music":"wCULAADBDFDBDFDADFDBDFDBDFDADFDBDFDBDFDADFDBDFALhCBQ","is_kept":!}`
+  bottles = List.filled_by(10, i => bottle.replace("?", "{30 - i}").replace("!", "{i == 9}"))
+
+  tab = open_blank_tab()
+  tab.store(:local, "cellar", "[{bottles.join(",")}]")
+  tab.visit("/")
+  tab.set_frame_rate(2)
+  expect shelf(tab) == "30 29 28 27 26 25 24 23 22 21*" and tab.stored(:unsent, "cellar") is none
+  start = uncork_it(tab)
+  wait(7s)
+  expect Speaker.bottled.size == 11 and closing_chords(start) == [4800.0]
+
+  finish_a_waltz(tab)
+  tab.reload()
+  expect shelf(tab) == "5 30 29 28 27 26 25 24 23 21*"
 }
 
 test "a bottle that's picked up can be read, on any screen and during a lesson too" {
@@ -183,9 +204,9 @@ test "the page says when the browser won't save" {
 }
 
 test "a cellar that's damaged or full doesn't spoil the dance" {
-  tab = open_blank_tab()
+  tab = open_tab("/")
   if each(true, false) {
-    tab.store(:local, "cellar", "vinegar")
+    tab.store(each(TabStorageArea.local, :unsent), "cellar", "vinegar")
   } else {
     tab.set_storage_full(true)
   }

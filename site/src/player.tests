@@ -62,8 +62,8 @@ pub fn shelf(tab: BrowserTab) -> Text {
 }
 
 // These are as the page saved them before there was Keep.
-pub fn open_old_cellar(bars: [Int]) -> BrowserTab {
-  tab = open_blank_tab()
+pub fn open_old_cellar(bars: [Int], browser: Str = "tab") -> BrowserTab {
+  tab = open_blank_tab(browser: browser)
   label = `{"layers":[{"meter":"two","bars":?}],"first_tempo":99,"last_tempo":99}`
   tab.store(:local, "cellar", "[{bars.map(count => label.replace("?", "{count}")).join(",")}]")
   tab.visit("/")

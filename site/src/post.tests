@@ -33,7 +33,7 @@ test "a link opens as a gift, in silence, plays its dance, and enters the cellar
   expect notes_from(start) == danced and closing_chords(start) == [33_340.0]
   expect Speaker.held.map(chord => ((chord.from - start).round(), (chord.until - start).round()))
     == [(22_200.0, 24_800.0)]
-  expect tab.is_visible("A gift") and tab.stored(:local, "cellar") is none
+  expect tab.is_visible("A gift") and tab.stored(:unsent, "cellar") is none
 
   tab.click("Keep")
   expect shelf(tab) == "9*" and not tab.is_visible("A gift")
@@ -49,7 +49,7 @@ test "a gift is the newest bottle once it's kept, and is refused if nine are" {
   sender = bottle_the_waltz(bars: 6)
   address = copy_link(sender)
   sender.close()
-  tab = open_old_cellar([30, 29, 28, 27, 26, 25, 24, 23, 22, 21])
+  tab = open_old_cellar([30, 29, 28, 27, 26, 25, 24, 23, 22, 21], browser: "friend")
   has_room = each(true, false)
   for place in (if has_room { 2 } else { 1 })..10 {
     take_down(tab, place)
@@ -66,7 +66,7 @@ test "a gift is the newest bottle once it's kept, and is refused if nine are" {
 test "a link that's damaged says so, and the page works as usual" {
   set_time_limit(120s)
   tab = bottle_the_waltz(bars: 6)
-  (address, saved) = (copy_link(tab), tab.stored(:local, "cellar"))
+  (address, saved) = (copy_link(tab), tab.stored(:unsent, "cellar"))
   middle = address.size / 2
   changed = address[..middle] + (if address[middle] == 'A' { "B" } else { "A" })
   for damaged in [address[..address.size - 10], changed + address[middle + 1..], "/#%"] {
@@ -76,7 +76,7 @@ test "a link that's damaged says so, and the page works as usual" {
     friend.press("f")
     expect Speaker.stomps.size == stomps + 1
     expect not friend.is_visible("This bottle broke on the way")
-    expect friend.stored(:local, "cellar") == saved
+    expect friend.stored(:unsent, "cellar") == saved
   }
 }
 

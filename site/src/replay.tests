@@ -105,7 +105,7 @@ test "the scene and the ribbon show a bottle's stomp when it falls, and no soone
 test "Stop ends the bottle's stomps, and the band stumbles to a finish" {
   set_time_limit(120s)
   tab = bottle_the_waltz()
-  saved = tab.stored(:local, "cellar")
+  saved = tab.stored(:unsent, "cellar")
   start = uncork_it(tab)
   wait(11_800ms)
   tab.click("Stop")
@@ -115,13 +115,13 @@ test "Stop ends the bottle's stomps, and the band stumbles to a finish" {
   expect bottled_times(start).last() == 11_600.0
   expect stumble_begins(start) == 13_200.0 and closing_chords(start) == [14_600.0]
   expect Speaker.notes.count(note => note.voice == :bass and note.loudness == 1.0) == 9 + 1
-  expect tab.stored(:local, "cellar") == saved and tab.is_enabled("Uncork")
+  expect tab.stored(:unsent, "cellar") == saved and tab.is_enabled("Uncork")
 }
 
 test "a stomp takes a replay over, and the whole dance fills a new bottle" {
   set_time_limit(120s)
   tab = bottle_the_waltz()
-  saved = tab.stored(:local, "cellar") else panic("the waltz was saved")
+  saved = tab.stored(:unsent, "cellar") else panic("the waltz was saved")
   start = uncork_it(tab)
   wait(11_900ms)
   tab.press("f")
@@ -131,7 +131,7 @@ test "a stomp takes a replay over, and the whole dance fills a new bottle" {
   wait(5s)
   expect bottled_times(start).last() == 11_600.0
   expect tab.texts(css(".label p"))[0] == "17 bars in two, 11 bars in three"
-  expect tab.stored(:local, "cellar")?.ends_with("," + saved[1..]) == true
+  expect tab.stored(:unsent, "cellar")?.ends_with("," + saved[1..]) == true
 
   danced = notes_from(start)
   again = uncork_it(tab)
@@ -193,7 +193,7 @@ test "Uncork is unavailable during a dance or a lesson, and a bottle with no mus
   take_down(tab, 0)
   expect tab.is_disabled("Uncork")
 
-  old_cellar = open_old_cellar([5])
+  old_cellar = open_old_cellar([5], browser: "old")
   take_down(old_cellar, 0)
   expect old_cellar.texts(css(".label footer > *")) == ["Keep"]
 }

@@ -11,6 +11,7 @@
     label: () => document.querySelector(".label div")?.innerText.replace(/\n+/g, "; "),
     shelf: () => [...document.querySelectorAll(".shelf .plain")].map(it => it.ariaLabel),
     takeDown: place => studio.clickWithoutPointer(`.shelf .plain:nth-child(${place + 1})`),
+    saved: () => Object.entries(localStorage).filter(([key]) => key.endsWith("cellar")),
 
     async click(name) {
       control(name).id ||= "clicked"
