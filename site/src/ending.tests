@@ -3,6 +3,7 @@ import test_tabs { BrowserTab, css, open_tab, wait }
 import ./bow { dance, press_after }
 import ./player { Recorder, says, shelf, take_down }
 import ./replay { closing_chords, notes_from, uncork_it }
+import ./rules/step { Foot }
 import ./sound/speaker { Speaker }
 
 with test_tabs, Speaker = Recorder {}
@@ -62,4 +63,59 @@ test "a stomp after bowing out of Show me fills no bottle" {
   wait(10s)
   expect closing_chords(0.0).size == 1 and says(tab) == "Bravo! Stomp to start another."
   expect shelf(tab) == ""
+}
+
+// A time in the short waltz, from its bow until a second after its chord.
+type Ending = Int where 3700 <= it < 5800
+type Stamps = List<(Ending, Foot)> where 1 <= it.size <= 6
+
+// Returns at its bow, which is at 3.7 seconds. The chord is at 4.8.
+fn dance_the_short_waltz() -> BrowserTab {
+  tab = dance("fjj".repeat(3) + "f")
+  tab.press("b")
+  tab
+}
+
+// Begins at the short waltz's bow, and returns a second after its chord.
+fn stamp(tab: BrowserTab, stamps: [(Ending, Foot)]) {
+  var now = 3700
+  for (time, foot) in stamps.sorted_by(it => it.0) {
+    sounded = Speaker.stomps.size
+    press_after(tab, [(time - now, if foot == :heavy { "f" } else { "j" })])
+    expect Speaker.stomps[sounded..] == [foot]
+    now = time
+  }
+
+  wait(Duration.from_ms(5800 - now))
+}
+
+fn bottled_from(start: F64) -> List<(Int, Foot)> {
+  Speaker.bottled.map(stomp => ((stomp.time - start).round().to_int_clamped(), stomp.foot))
+}
+
+test "from a bottle's bow, any stomps only sound" (stamps: Stamps) {
+  set_time_limit(120s)
+  tab = dance_the_short_waltz()
+  stamp(tab, [(4000, :light), (4400, :light)])
+  wait(1s)
+  (danced, saved) = (notes_from(0.0), tab.stored(:unsent, "cellar"))
+  start = uncork_it(tab)
+  wait(3700ms)
+  stamp(tab, stamps)
+  wait(1s)
+  expect notes_from(start) == danced
+    and bottled_from(start)[10..] == [(4000, :light), (4400, :light)]
+  expect tab.stored(:unsent, "cellar") == saved and tab.is_enabled("Uncork")
+}
+
+test "after bowing out of Show me, no stomps make the dance the player's" (stamps: Stamps) {
+  set_time_limit(120s)
+  tab = open_tab("/")
+  tab.set_frame_rate(2)
+  tab.click("Show me three")
+  press_after(tab, [(4700, "b")])
+  expect says(tab) == "Last bar…"
+  stamp(tab, stamps)
+  wait(1s)
+  expect closing_chords(0.0).size == 1 and shelf(tab) == ""
 }
