@@ -95,6 +95,23 @@ test("a replay that sleeps through its bow still ends on that chord", async () =
   assert.ok(await shows(bravo))
 })
 
+test("a stomp as a replay wakes after its bow only sounds, if it's in time to stamp", async () => {
+  const steps = async (dance, time) => {
+    await cellar.dance(dance)
+    const saved = cellar.saved()
+    await cellar.uncork(80 + 1000)
+    studio.freeze(time - 1000)
+    const sounds = await studio.press("f")
+    const isNewDance = cellar.shows("The neighbors are listening.")
+    await studio.wait(10_000)
+    return [sounds.length > 0, isNewDance, `${cellar.saved()}` === `${saved}`]
+  }
+  for (const time of [15_700, 17_700, 17_900]) {
+    const outcome = await site.run(steps, [...waltz, ["b", 15_700]], time)
+    assert.deepEqual(outcome, [true, time > 17_800, true])
+  }
+})
+
 test("B works on a Russian or a Dvorak keyboard", async () => {
   for (const key of [["и", "KeyB"], ["b", "KeyN"]]) {
     await site.run(async (dance, key) => {

@@ -45,7 +45,7 @@ view Page() {
       }
     </div>
     <div class="controls">
-      <p class="caption" role="status">{caption(vat.dance, replay.current is not none)}</p>
+      <p class="caption" role="status">{caption(vat.dance, replay.can_take_over)}</p>
       <Ribbon/>
       <feet.Pads/>
     </div>

@@ -251,7 +251,9 @@ test "a bottle has its bow, and the stomps of its last bar" {
   tab.set_frame_rate(2)
   tab.click("Lively Waltz Noir")
   start = uncork_it(tab)
-  always(() => says(tab) == uncorked, () => wait(7100ms))
+  always(() => says(tab) == uncorked, () => wait(6000ms))
+  wait(100ms)
+  always(() => says(tab) == "Last bar…", () => wait(1000ms))
   wait(100ms)
   expect says(tab) == bravo and notes_from(start) == danced and closing_chords(start) == [7200.0]
   expect Speaker.bottled[15..].map(stomp => (stomp.time - start).round()) == [6000.0, 6550.0]
@@ -266,7 +268,7 @@ test "a stamp on a replay's last chord leaves its label up, and makes no bottle"
   expect says(tab) == bravo and tab.is_enabled("Uncork") and shelf(tab) == "3"
 }
 
-test "Stop or a takeover calls off a bottle's bow, but only if that's still to come" {
+test "Stop or a stomp calls off a bottle's bow, but only if that's still to come" {
   set_time_limit(120s)
   tab = bottle_a_bow()
   start = uncork_it(tab)
@@ -276,7 +278,7 @@ test "Stop or a takeover calls off a bottle's bow, but only if that's still to c
   wait(10s)
   expect closing_chords(start).size == 1 and is_in_tune() == not is_in_time
   expect (closing_chords(start) == [7200.0]) == not is_in_time
-  expect tab.count(css(".shelf button")) == if key == "f" { 2 } else { 1 }
+  expect tab.count(css(".shelf button")) == if key == "f" and is_in_time { 2 } else { 1 }
 
   danced = notes_from(start)
   again = uncork_it(tab)

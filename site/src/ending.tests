@@ -1,4 +1,5 @@
 // What happens from a bow until its label is up. Times count from a dance's first stomp.
+import random
 import test_tabs { BrowserTab, css, open_tab, wait }
 import ./bow { dance, press_after }
 import ./player { Recorder, says, shelf, take_down }
@@ -65,10 +66,6 @@ test "a stomp after bowing out of Show me fills no bottle" {
   expect shelf(tab) == ""
 }
 
-// A time in the short waltz, from its bow until a second after its chord.
-type Ending = Int where 3700 <= it < 5800
-type Stamps = List<(Ending, Foot)> where 1 <= it.size <= 6
-
 // Returns at its bow, which is at 3.7 seconds. The chord is at 4.8.
 fn dance_the_short_waltz() -> BrowserTab {
   tab = dance("fjj".repeat(3) + "f")
@@ -76,10 +73,22 @@ fn dance_the_short_waltz() -> BrowserTab {
   tab
 }
 
+// Some stomps from that bow until a second after its chord, with one at a moment that matters.
+// Each run of a page is slow, so there are fewer draws than a test's parameters would get.
+fn some_stamps() -> List<(Int, Foot)> {
+  moment = each(3700, 3710, 4700, 4719, 4720, 4721, 4740, 4799, 4800, 4801, 5200, 5799)
+  var rng = random.new(moment), stamps: List<(Int, Foot)> = [(moment, :heavy)]
+  for _ in 0..rng.below(6) {
+    stamps.push((3700 + rng.below(2100), Foot.all[rng.below(2)]))
+  }
+
+  stamps.sorted_by(it => it.0)
+}
+
 // Begins at the short waltz's bow, and returns a second after its chord.
-fn stamp(tab: BrowserTab, stamps: [(Ending, Foot)]) {
+fn stamp(tab: BrowserTab, stamps: [(Int, Foot)]) {
   var now = 3700
-  for (time, foot) in stamps.sorted_by(it => it.0) {
+  for (time, foot) in stamps {
     sounded = Speaker.stomps.size
     press_after(tab, [(time - now, if foot == :heavy { "f" } else { "j" })])
     expect Speaker.stomps[sounded..] == [foot]
@@ -93,7 +102,7 @@ fn bottled_from(start: F64) -> List<(Int, Foot)> {
   Speaker.bottled.map(stomp => ((stomp.time - start).round().to_int_clamped(), stomp.foot))
 }
 
-test "from a bottle's bow, any stomps only sound" (stamps: Stamps) {
+test "from a bottle's bow, any stomps only sound" {
   set_time_limit(120s)
   tab = dance_the_short_waltz()
   stamp(tab, [(4000, :light), (4400, :light)])
@@ -101,21 +110,21 @@ test "from a bottle's bow, any stomps only sound" (stamps: Stamps) {
   (danced, saved) = (notes_from(0.0), tab.stored(:unsent, "cellar"))
   start = uncork_it(tab)
   wait(3700ms)
-  stamp(tab, stamps)
+  stamp(tab, some_stamps())
   wait(1s)
   expect notes_from(start) == danced
     and bottled_from(start)[10..] == [(4000, :light), (4400, :light)]
   expect tab.stored(:unsent, "cellar") == saved and tab.is_enabled("Uncork")
 }
 
-test "after bowing out of Show me, no stomps make the dance the player's" (stamps: Stamps) {
+test "after bowing out of Show me, no stomps make the dance the player's" {
   set_time_limit(120s)
   tab = open_tab("/")
   tab.set_frame_rate(2)
   tab.click("Show me three")
   press_after(tab, [(4700, "b")])
   expect says(tab) == "Last bar…"
-  stamp(tab, stamps)
+  stamp(tab, some_stamps())
   wait(1s)
   expect closing_chords(0.0).size == 1 and shelf(tab) == ""
 }

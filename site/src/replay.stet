@@ -18,6 +18,9 @@ var began_at: F64? = none
 
 pub live can_uncork = @current is none and not vat.is_dancing
 
+pub live can_take_over =
+  @current is not none and (@began_at is none or (vat.is_dancing and not vat.is_last_bar))
+
 pub live whole_time = F64(@current?.tape.length else 0)
 pub live time_gone = (vat.now - (@began_at else vat.now)).clamp(0.0, @whole_time)
 
@@ -32,7 +35,7 @@ pub fn uncork(bottle: InHand) {
 
 pub fn stop() {
   if edit @current is some(replay) { replay.is_stopped = true }
-  vat.end_performance()
+  vat.end_performance(vat.clock())
 }
 
 pub fn give_way() { @current = none }

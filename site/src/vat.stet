@@ -82,24 +82,31 @@ pub fn stomp(foot: Foot, time: F64, stomper: Stomper) {
   claim Dance.new never called
 
   Speaker.stomp(foot)
-  end_performance()
-  hear_live(foot, time, stomper)
+
+  // The page may have been frozen, and have a bottle's bow or a closing chord to catch up with.
+  present = clock()
+  catch_up(present)
+  commit_to(dance_time(time))
+
+  // After a bow, the player can stamp along without taking anything over.
+  is_stamp = stomper == :player and is_bowing_at(time)
+  if not is_stamp { end_performance(present) }
+  hear_live(foot, time, is_stamp)
   @now = max(@now, time)
   @trail.stomps.push(Stomp { time, foot })
+  if is_stamp { return }
   if stomper == :player or @dance.band is none { @owner = stomper }
-  if stomper == :player and not is_bowing_at(time) { cellar.put_back() }
+  if stomper == :player { cellar.put_back() }
 }
 
-fn hear_live(foot: Foot, time: F64, stomper: Stomper) {
+fn hear_live(foot: Foot, time: F64, is_stamp: Bool) {
   // The band hears it once, at its time on the dance's clock.
   claim Dance.stomp.calls.size == 1
   claim before Dance.stomp(_, heard) {
     last dance_time(time) returned fell and identical(heard, Stomp { time: F64(fell), foot })
   }
 
-  commit_to(dance_time(time))
-  is_stamping = stomper == :player and is_bowing_at(time)
-  if not @dance.is_going_on() and not is_stamping { begin(time) }
+  if not @dance.is_going_on() and not is_stamp { begin(time) }
   hear(foot, dance_time(time))
 }
 
@@ -129,13 +136,10 @@ pub fn perform(bottled: Tape) -> F64 {
 
 // No more of the bottle's stomps are sounded, even those that have been asked for. The band can't
 // forget one that it has heard ahead, so the tape keeps that, in silence.
-pub fn end_performance() {
+pub fn end_performance(present: F64) {
   if not @is_performing { return }
-  present = clock()
   Speaker.take_back(present)
-
-  // The page may have been frozen, so the band first hears what it missed.
-  while not hear_bottle(dance_time(present) + lookahead_ms) {}
+  catch_up(present)
   for edit tread in @treads {
     if @origin + F64(tread.time) > present { tread.is_silent = true }
   }
@@ -147,6 +151,11 @@ pub fn end_performance() {
   @unheard_bow = none
   @unsounded.clear()
   @is_performing = false
+}
+
+// Has the band hear all that it has missed of a bottle, however long that takes.
+fn catch_up(present: F64) {
+  while not hear_bottle(dance_time(present) + lookahead_ms) {}
 }
 
 // Like the band's notes, a bottle's stomps are asked for ahead of their time.

@@ -4,8 +4,8 @@ import ../rules/dance { Dance }
 import ../rules/ear { Ear }
 import ../rules/lineup { Neighbor }
 
-pub fn caption(dance: Dance, is_uncorked: Bool) -> Text {
-  if is_uncorked { return "Uncorked. Stomp to take over." }
+pub fn caption(dance: Dance, can_take_over: Bool) -> Text {
+  if can_take_over { return "Uncorked. Stomp to take over." }
   match dance.band {
     some(band) if dance.is_over and band.has_bowed() => "Bravo! Stomp to start another."
     some(_) if dance.is_over => "And that's the dance. Stomp to start another."

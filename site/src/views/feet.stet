@@ -11,8 +11,8 @@ fn stomp(foot: Foot, time: F64) {
   vat.stomp(foot, time, :player)
   lesson.stop()
 
-  // A stamp on the chord after a bottle's bow comes too late to take it over.
-  if vat.is_dancing { replay.give_way() }
+  // After a bottle's bow, it's too late to take it over.
+  if vat.is_dancing and not vat.is_last_bar { replay.give_way() }
 }
 
 fn bow(time: F64) {
