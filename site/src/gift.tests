@@ -1,6 +1,7 @@
 // A gift stays within reach for the whole visit.
+import random
 import test_tabs { BrowserTab, css, open_tab, wait }
-import ./player { Recorder, says, shelf, tread }
+import ./player { Recorder, says, shelf, take_down, tread }
 import ./replay { closing_chords, uncork_it }
 import ./sound/speaker { Speaker }
 
@@ -12,6 +13,9 @@ const bowed_waltz =
     + "DFDBDFDBDFDADFDBDFDBDFDADFDBDFDBDFDADFDBDFDBDFDADFDBDFDBDFDADFDBDFDBDFDADFDBDFDBDFDADFDBDFDBDFD"
     + "ADFAo1PoAUA"
 
+const short_waltz = "/#UtJ1XwGWAZYBAQTAJQsAAMEMUMEMUMAMUMEMUMEMUMAMUMEMUMEMUMAMUMEMUAuEIFA"
+
+const short_label = "A gift; Lively Waltz Noir; 1 bar in three; 150 beats a minute"
 const waltz_label = "A gift; Lively Waltz Noir; 11 bars in three; 150 beats a minute"
 const invitation = "A gift! Uncork it to hear the dance."
 
@@ -63,4 +67,56 @@ test "a gift that's pasted during a replay is still up when that ends" {
   expect tab.is_visible("Stop") and says(tab) == "Uncorked. Stomp to take over."
   wait(10s)
   expect label(tab) == waltz_label and says(tab) == invitation
+}
+
+// All that can put a label away, or put another in its place.
+type Doing = stomp | dance | close | take_down | uncork | stop | lesson | paste | paste_broken
+
+fn click_if_there(tab: BrowserTab, control: Str) {
+  if tab.is_visible(control) and tab.is_enabled(control) { tab.click(control) }
+}
+
+test "whatever is done on a visit, its latest gift can be opened again, and isn't shelved" {
+  set_time_limit(120s)
+  var rng = random.new(each(1..=6)), doings: List<Doing> = Doing.all, latest = waltz_label
+  rng.shuffle(edit doings)
+  tab = open(bowed_waltz)
+  for doing in doings {
+    match doing {
+      :stomp => tab.press("j")
+      :dance => finish_a_polka(tab)
+      :close => click_if_there(tab, "Put the bottle back")
+      :take_down => if tab.count(css(".shelf .plain")) > 0 { take_down(tab, 0) }
+      :uncork => click_if_there(tab, "Uncork")
+      :stop => click_if_there(tab, "Stop")
+      :lesson => click_if_there(tab, "Show me two")
+      :paste => {
+        tab.visit(short_waltz)
+        latest = short_label
+      }
+      :paste_broken => tab.visit("/#vinegar")
+    }
+
+    wait(Duration.from_ms(rng.below(3000)))
+    saved = tab.stored(:unsent, "cellar")
+    tab.click("Open the gift")
+    expect label(tab) == latest and tab.stored(:unsent, "cellar") == saved
+    expect (says(tab) == invitation) == tab.is_enabled("Uncork")
+  }
+}
+
+test "however a replay ends, it leaves a gift's label up" {
+  set_time_limit(120s)
+  tab = open(short_waltz)
+  if each(false, true) { finish_a_polka(tab) }
+  _ = uncork_it(tab)
+  wait(each(1s, 4500ms))
+  if each(false, true) { tab.click("Stop") }
+  tab.visit(bowed_waltz)
+  always(() => label(tab) == waltz_label, () => wait(10s))
+  expect tab.is_enabled("Uncork")
+}
+
+test "there's no gift to open on a visit that had none, or only a broken one" {
+  expect not open(each("/", "/#vinegar")).is_visible("Open the gift")
 }
