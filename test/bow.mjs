@@ -48,6 +48,8 @@ test("a bow comes through a link, in a bar or in a hold", async () => {
     const { danced, link } = await danceAndSend(site, dance)
     assert.deepEqual(timesFrom(chord, danced), [chord])
     assertSame(await openAndUncork(site, link, 30_000), danced)
+    assert.ok(await shows("A gift! Uncork it to hear the dance."))
+    await site.evaluate(() => studio.clickWithoutPointer(".close"))
     assert.ok(await shows(bravo))
   }
 })

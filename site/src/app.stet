@@ -6,7 +6,7 @@ import ./rules/dance { Dance }
 import ./scene/scene { Scene }
 import ./sound/speaker { Speaker, WebSpeaker }
 import ./vat
-import ./views/bottles { Hand, Shelf }
+import ./views/bottles { Hand, OpenGift, Shelf }
 import ./views/caption { caption }
 import ./views/feet
 import ./views/guesses { Guesses }
@@ -45,11 +45,11 @@ view Page() {
       }
     </div>
     <div class="controls">
-      <p class="caption" role="status">{caption(vat.dance, replay.can_take_over)}</p>
+      <p class="caption" role="status">{caption(vat.dance, replay.can_take_over, cellar.is_gift_up)}</p>
       <Ribbon/>
       <feet.Pads/>
     </div>
-    <aside><Guesses/><Shelf/></aside>
+    <aside><Guesses/><div><OpenGift/><Shelf/></div></aside>
     <toasts.ToastList/>
   </main>
 }

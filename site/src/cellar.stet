@@ -20,6 +20,8 @@ pub data InHand { wine: Wine, place: Int = 0, is_gift: Bool = false }
 // The bottle whose label is being read.
 pub var in_hand: InHand? = none
 
+pub live is_gift_up = @in_hand is some(bottle) and bottle.is_gift
+
 // Whether there's a link that couldn't be read, in the label's place.
 pub var is_broken = false
 

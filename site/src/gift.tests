@@ -1,7 +1,7 @@
 // A gift stays within reach for the whole visit.
 import random
 import test_tabs { BrowserTab, css, open_tab, wait }
-import ./player { Recorder, says, shelf, take_down, tread }
+import ./player { Recorder, open_old_cellar, says, shelf, take_down, tread }
 import ./replay { closing_chords, uncork_it }
 import ./sound/speaker { Speaker }
 
@@ -86,7 +86,7 @@ test "whatever is done on a visit, its latest gift can be opened again, and isn'
       :stomp => tab.press("j")
       :dance => finish_a_polka(tab)
       :close => click_if_there(tab, "Put the bottle back")
-      :take_down => if tab.count(css(".shelf .plain")) > 0 { take_down(tab, 0) }
+      :take_down => if tab.count(css(".shelf button")) > 0 { take_down(tab, 0) }
       :uncork => click_if_there(tab, "Uncork")
       :stop => click_if_there(tab, "Stop")
       :lesson => click_if_there(tab, "Show me two")
@@ -119,4 +119,16 @@ test "however a replay ends, it leaves a gift's label up" {
 
 test "there's no gift to open on a visit that had none, or only a broken one" {
   expect not open(each("/", "/#vinegar")).is_visible("Open the gift")
+}
+
+test "the button for a gift moves nothing and covers no bottle, on any screen" {
+  set_time_limit(120s)
+  tab = open_old_cellar([30, 29, 28, 27, 26, 25, 24, 23, 22, 21])
+  (width, height) = each((1280, 800), (340, 640))
+  tab.resize(width, height)
+  bottles = tab.bounding_boxes(css(".shelf button"))
+  tab.visit(short_waltz)
+  button = tab.bounding_box("Open the gift")
+  expect tab.bounding_boxes(css(".shelf button")) == bottles
+  expect not bottles.any(bottle => bottle.overlaps(button))
 }

@@ -4,6 +4,13 @@ import ./cellar { InHand }
 import ./rules/link
 import ./rules/wine { Wine }
 
+// The latest one of this visit.
+pub var gift: Wine? = none
+
+pub fn open_gift() {
+  if @gift is some(wine) { cellar.pick_up(InHand { wine, is_gift: true }) }
+}
+
 pub fn address_of(wine: Wine) -> Text? {
   "{window.location.href.cut('#').0}#{try link.encode(wine)}"
 }
@@ -13,9 +20,11 @@ pub fn address_of(wine: Wine) -> Text? {
 task receive {
   loop {
     if window.location.href.cut('#').1 is some(text) {
-      match link.decode(text) {
-        some(wine) => cellar.pick_up(InHand { wine, is_gift: true })
-        none => cellar.report_breakage()
+      if link.decode(text) is some(wine) {
+        @gift = wine
+        open_gift()
+      } else {
+        cellar.report_breakage()
       }
     }
 

@@ -53,5 +53,5 @@ task play {
   if not replay.is_stopped { @began_at = vat.perform(replay.tape) }
   while vat.is_dancing { await sleep(poll) }
   @current = none
-  cellar.give(replay.bottle)
+  if not cellar.is_gift_up { cellar.give(replay.bottle) }
 }

@@ -6,6 +6,10 @@
 .shelf button:hover { translate: 0 -3px }
 .shelf button > svg { display: block; height: 4.5rem; margin-inline: auto }
 
+/* It takes no height from the cellar's heading beside it, so the shelf stays put when a gift comes. */
+.open-gift { position: relative; float: right; gap: .4em; min-height: 2rem; margin-block: -.5rem; padding: 0 .9em; border: 0; border-radius: 1rem; background: var(--gold); color: var(--cellar); font: bold .9rem var(--font-heading) }
+.open-gift:hover { filter: brightness(1.1) }
+
 /* A kept bottle has a gold seal on its shoulder. */
 .kept { position: absolute; inset: 1.2rem 0 auto; display: grid; place-items: center; width: 1.15rem; height: 1.15rem; margin-inline: auto; border-radius: 50%; background: var(--gold); box-shadow: 0 1px 3px #22101fb0; color: #7d1f5c; font-size: .7rem }
 .kept :global(svg) { fill: currentColor }

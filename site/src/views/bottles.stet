@@ -35,6 +35,21 @@ pub view Shelf() {
   </section>
 }
 
+pub view OpenGift() {
+  if post.gift is not none {
+    <button
+      class="open-gift"
+      on.click={
+        post.open_gift()
+        Window.focus("hand")
+      }
+    >
+      <Icon name={icons.gift}/>
+      "Open the gift"
+    </button>
+  }
+}
+
 // This keeps the focus when a control inside it goes away, so Tab leads to whatever took its place.
 pub view Hand() {
   <div class="hand" id="hand" tabindex="-1">

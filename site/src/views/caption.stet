@@ -4,8 +4,11 @@ import ../rules/dance { Dance }
 import ../rules/ear { Ear }
 import ../rules/lineup { Neighbor }
 
-pub fn caption(dance: Dance, can_take_over: Bool) -> Text {
+pub fn caption(dance: Dance, can_take_over: Bool, is_gift_up: Bool) -> Text {
   if can_take_over { return "Uncorked. Stomp to take over." }
+
+  // Between dances, any other line would ask for a stomp, and that puts the gift away.
+  if is_gift_up and not dance.is_going_on() { return "A gift! Uncork it to hear the dance." }
   match dance.band {
     some(band) if dance.is_over and band.has_bowed() => "Bravo! Stomp to start another."
     some(_) if dance.is_over => "And that's the dance. Stomp to start another."
