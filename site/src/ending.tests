@@ -2,6 +2,7 @@
 import random
 import test_tabs { BrowserTab, css, open_tab, wait }
 import ./bow { dance, press_after }
+import ./gift { bowed_waltz, short_waltz }
 import ./player { Recorder, says, shelf, take_down }
 import ./replay { closing_chords, notes_from, uncork_it }
 import ./rules/step { Foot }
@@ -127,4 +128,42 @@ test "after bowing out of Show me, no stomps make the dance the player's" {
   stamp(tab, some_stamps())
   wait(1s)
   expect closing_chords(0.0).size == 1 and shelf(tab) == ""
+}
+
+fn label(tab: BrowserTab) -> Text { tab.texts(css(".label h2, .label p")).join("; ") }
+
+const waltz_label = "Lively Waltz Noir; 11 bars in three; 150 beats a minute"
+
+type Occasion = danced | replayed | sent
+
+// Returns at the bow of a waltz, which is at this time.
+fn reach_the_bow(occasion: Occasion, keys: Str, address: Str, bow: Duration) -> BrowserTab {
+  tab = if occasion == :sent { open_tab(address) } else { dance(keys) }
+  tab.set_frame_rate(2)
+  if occasion != :sent { tab.press("b") }
+  if occasion != :danced {
+    wait(4s)
+    _ = uncork_it(tab)
+    wait(bow)
+  }
+
+  tab
+}
+
+test "on a phone, the label waits until everyone has been seen to bow" {
+  set_time_limit(180s)
+  tab = reach_the_bow(each(Occasion.all), "fjj".repeat(13) + "f", bowed_waltz, 15_700ms)
+  (width, height) = each((390, 664), (844, 340))
+  tab.resize(width, height)
+  tab.set_frame_rate(20)
+  wait(1600ms)
+  expect tab.count(css(".mood-bowing")) == 4 and tab.count(css(".hand > *")) == 0
+  for figure in tab.bounding_boxes(css(".mood-bowing")) {
+    expect figure.y >= 0.0 and figure.y + figure.height <= F64(height)
+  }
+
+  wait(800ms)
+  expect label(tab) == ""
+  wait(500ms)
+  expect label(tab) == waltz_label
 }

@@ -8,12 +8,12 @@ import ./sound/speaker { Speaker }
 with test_tabs, Speaker = Recorder {}
 
 // An earlier page made this link, of a waltz that has a bow at 15.7 seconds and its chord at 16.8.
-const bowed_waltz =
+pub const bowed_waltz =
   "/#xGE6dQGWAZYBASKggwEoAADBDFDBDFDADFDBDFDBDFDADFDBDFDBDFDADFDBDFDBDFDADFDBDFDBDFDA"
     + "DFDBDFDBDFDADFDBDFDBDFDADFDBDFDBDFDADFDBDFDBDFDADFDBDFDBDFDADFDBDFDBDFDADFDBDFDBDFDADFDBDFDBDFD"
     + "ADFAo1PoAUA"
 
-const short_waltz = "/#UtJ1XwGWAZYBAQTAJQsAAMEMUMEMUMAMUMEMUMEMUMAMUMEMUMEMUMAMUMEMUAuEIFA"
+pub const short_waltz = "/#UtJ1XwGWAZYBAQTAJQsAAMEMUMEMUMAMUMEMUMEMUMAMUMEMUMEMUMAMUMEMUAuEIFA"
 
 const short_label = "A gift; Lively Waltz Noir; 1 bar in three; 150 beats a minute"
 const waltz_label = "A gift; Lively Waltz Noir; 11 bars in three; 150 beats a minute"
