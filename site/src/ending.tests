@@ -3,7 +3,7 @@ import random
 import test_tabs { BrowserTab, css, open_tab, wait }
 import ./bow { dance, press_after }
 import ./gift { bowed_waltz, short_waltz }
-import ./player { Recorder, says, shelf, take_down }
+import ./player { Recorder, open_old_cellar, says, shelf, take_down }
 import ./replay { closing_chords, notes_from, uncork_it }
 import ./rules/step { Foot }
 import ./sound/speaker { Speaker }
@@ -166,4 +166,71 @@ test "on a phone, the label waits until everyone has been seen to bow" {
   expect label(tab) == ""
   wait(500ms)
   expect label(tab) == waltz_label
+}
+
+// Returns at the short waltz's bow. On the shelf there's also a polka, which has no music.
+fn reach_the_short_bow(occasion: Occasion) -> BrowserTab {
+  open_old_cellar([5]).close()
+  reach_the_bow(occasion, "fjj".repeat(3) + "f", short_waltz, 3700ms)
+}
+
+test "after any bow, the label comes from 1.4 to 1.8 seconds after the chord, and hides nobody" {
+  set_time_limit(120s)
+  tab = reach_the_short_bow(each(Occasion.all))
+  tab.set_frame_rate(20)
+  stamps: List<(Int, Foot)> = each([], [(4800, :heavy), (5799, :light)])
+  always(
+    () => label(tab) == "",
+    () => {
+      stamp(tab, stamps)
+      wait(399ms)
+    },
+  )
+
+  wait(401ms)
+  expect label(tab).contains("1 bar in three") and tab.count(css(".mood-bowing")) == 0
+}
+
+// All that can be started or opened while a label is on its way.
+type Interruption = dance | lesson | replay | label | label_put_back | gift | broken_link
+
+// Begins at the short waltz's chord, and takes 1.2 seconds.
+fn interrupt(tab: BrowserTab, interruption: Interruption) {
+  early = if interruption == :dance { 1200ms } else { each(0ms, 600ms, 1200ms) }
+  wait(early)
+  match interruption {
+    :dance => tab.press("f")
+    :lesson => tab.click("Show me two")
+    :label | :label_put_back => tab.click("Mellow Polka Rosé")
+    :gift | :replay => tab.visit(bowed_waltz)
+    :broken_link => tab.visit("/#vinegar")
+  }
+
+  if interruption == :label_put_back { tab.click("Put the bottle back") }
+  if interruption == :replay { tab.click("Uncork") }
+  wait(1200ms - early)
+}
+
+test "a bow's label stays down if anything else has been started or opened" {
+  set_time_limit(120s)
+  tab = reach_the_short_bow(each(Occasion.danced, :sent))
+  wait(1100ms)
+  interrupt(tab, each(Interruption.all))
+  shown = tab.texts(css(".label"))
+  expect not label(tab).contains("1 bar in three")
+  always(() => tab.texts(css(".label")) == shown, () => wait(2s))
+}
+
+test "a label that's opened before the chord keeps a bow's down, unless it's gone by the bow" {
+  set_time_limit(120s)
+  open_old_cellar([5]).close()
+  tab = open_tab(short_waltz)
+  tab.set_frame_rate(2)
+  _ = uncork_it(tab)
+  (time, is_put_back) = each((1s, true), (1s, false), (4500ms, false))
+  wait(time)
+  tab.click("Mellow Polka Rosé")
+  if is_put_back { tab.click("Put the bottle back") }
+  wait(10s)
+  expect label(tab).contains(if is_put_back { "1 bar in three" } else { "5 bars in two" })
 }
