@@ -58,8 +58,9 @@ test "after a bow the band finishes its bar and strikes one chord, and a second 
   if each(false, true) { tab.press("b") }
   always(() => says(tab) == "Last bar…", () => wait(600ms))
   wait(100ms)
-  expect says(tab) == bravo and label(tab) == waltz_label
+  expect says(tab) == bravo
   wait(10s)
+  expect label(tab) == waltz_label
   expect beats_from(15_700.0) == [16_000.0, 16_400.0, 16_800.0] and is_in_tune()
   expect voices_from(16_700.0)
     == [Voice.bass, :skin, :jingles, :fiddle, :fiddle].map(voice => (voice, 16_800.0))
@@ -79,10 +80,10 @@ test "until a second after the chord, stomps sound and do nothing else" {
   set_time_limit(120s)
   tab = dance("fjj".repeat(13) + "f")
   press_after(tab, [(0, "b"), (200, "j"), (250, "j"), (650, "f"), (400, "f"), (599, "j")])
-  expect Speaker.stomps.size == 45 and says(tab) == bravo and label(tab) == waltz_label
+  expect Speaker.stomps.size == 45 and says(tab) == bravo
   press_after(tab, [(each(2, 201), "f")])
-  expect tab.count(css(".label")) == 0 and says(tab).starts_with("The neighbors are listening.")
-  wait(10s)
+  expect says(tab).starts_with("The neighbors are listening.")
+  always(() => label(tab) == "", () => wait(10s))
   expect beats_from(15_700.0) == [16_000.0, 16_400.0, 16_800.0] and shelf(tab) == "11"
 }
 
@@ -176,7 +177,7 @@ test "F, J and B work whichever control was used last" {
   tab = dance("fjj".repeat(3) + "fj")
   tab.press_in("Take a bow", "space")
   expect says(tab) == "Last bar…"
-  wait(2s)
+  wait(3s)
   control = each(
     "",
     "Heavy foot",
@@ -206,7 +207,7 @@ test "on a phone, either way up, the button is in view and covers neither the pa
   set_time_limit(120s)
   tab = dance("fjj".repeat(3) + "fj")
   tab.press("b")
-  wait(2s)
+  wait(3s)
   for (width, height) in [(320, 568), (390, 800), (480, 320), (568, 320), (844, 390)] {
     tab.resize(width, height)
     button = tab.bounding_box("Take a bow")
@@ -260,11 +261,12 @@ test "a bottle has its bow, and the stomps of its last bar" {
   expect shelf(tab) == "3"
 }
 
-test "a stamp on a replay's last chord leaves its label up, and makes no bottle" {
+test "a stamp on a replay's last chord doesn't keep its label down, and makes no bottle" {
   set_time_limit(120s)
   tab = bottle_a_bow()
   _ = uncork_it(tab)
   press_after(tab, [(each(7120, 7121, 7200), "f"), (500, "f")])
+  wait(1200ms)
   expect says(tab) == bravo and tab.is_enabled("Uncork") and shelf(tab) == "3"
 }
 

@@ -25,12 +25,12 @@ pub live is_gift_up = @in_hand is some(bottle) and bottle.is_gift
 // Whether there's a link that couldn't be read, in the label's place.
 pub var is_broken = false
 
+// From a bow, the label's place is reserved for that dance, until anything else is done with it.
+var is_reserved = false
+
 var unshelved: Wine? = none
 
-pub fn store(wine: Wine) {
-  give(InHand { wine })
-  @unshelved = wine
-}
+pub fn store(wine: Wine) { @unshelved = wine }
 
 // Saving can be slow and can run other code, so it's kept out of the way of a stomp.
 task shelve {
@@ -53,8 +53,20 @@ pub fn let_go(bottle: InHand) {
 }
 
 pub fn give(bottle: InHand) {
+  put_back()
   @in_hand = bottle
-  @is_broken = false
+}
+
+pub fn reserve() {
+  give_later.stop()
+  @is_reserved = @in_hand is none and not @is_broken
+}
+
+pub action give_later(bottle: InHand, delay: Duration) {
+  restart if running
+
+  await sleep(delay)
+  if @is_reserved { give(bottle) }
 }
 
 // The label is shown over the vat, which on a small screen is far above the shelf.
@@ -66,10 +78,11 @@ pub fn pick_up(bottle: InHand) {
 pub fn put_back() {
   @in_hand = none
   @is_broken = false
+  @is_reserved = false
 }
 
 pub fn report_breakage() {
-  @in_hand = none
+  put_back()
   @is_broken = true
   Window.scroll_into_view("stage")
 }

@@ -53,5 +53,6 @@ task play {
   if not replay.is_stopped { @began_at = vat.perform(replay.tape) }
   while vat.is_dancing { await sleep(poll) }
   @current = none
-  if not cellar.is_gift_up { cellar.give(replay.bottle) }
+  if cellar.is_gift_up { return }
+  if @began_at is none { cellar.give(replay.bottle) } else { vat.show_label(replay.bottle) }
 }

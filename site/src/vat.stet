@@ -1,6 +1,6 @@
 // The page's state: the dance that's going on, and the clock that drives it.
 import browser
-import ./cellar
+import ./cellar { InHand }
 import ./music/arrangement { Note }
 import ./rules/band { Band, Beat, Cue }
 import ./rules/dance { Dance }
@@ -25,6 +25,9 @@ const hold_ahead_ms = 500.0
 // A bottle's stomps are dealt with this many to a tick, so that neither a long freeze nor a link
 // that was made by hand can hang the page.
 const batch_size = 32
+
+// A label would hide a bow, so it comes this long after the chord, when everyone is up again.
+const bowing_ms = 1500.0
 
 pub type Stomper = player | lesson | bottle
 
@@ -224,6 +227,7 @@ fn hear_bow(time: Int) {
   if not @dance.can_bow() { return }
   @dance.bow(F64(time))
   @heard_bow = Bow { after: @treads.size, time, committed: @committed }
+  cellar.reserve()
   commit_to(time + lookahead_ms)
 }
 
@@ -334,8 +338,24 @@ fn finish(chord: Beat) {
   @trail.closing_chord = chord
   if @owner == :player and @dance.band is some(band) {
     tape = Tape { treads: @treads, length: u32(dance_time(chord.time)), bow: @heard_bow }
-    cellar.store(wine.bottle(band, tape))
+    filled = wine.bottle(band, tape)
+    cellar.store(filled)
+    show_label(InHand { wine: filled })
   }
+}
+
+// Puts up the label of the dance that has just ended.
+pub fn show_label(bottle: InHand) {
+  if @dance.has_bowed() {
+    cellar.give_later(bottle, time_left_after_chord(bowing_ms))
+  } else {
+    cellar.give(bottle)
+  }
+}
+
+fn time_left_after_chord(ms: F64) -> Duration {
+  chord = @dance.closed_at else panic("the band has ended on its chord")
+  Duration.from_ms(max(@origin + chord + ms - clock(), 0.0).ceil().to_int_clamped())
 }
 
 task keep_time {

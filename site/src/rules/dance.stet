@@ -17,7 +17,7 @@ pub type Dance {
   pub readonly stomp_count: Int = 0,
   pub readonly is_over: Bool = false,
   // The time of the closing chord, once the band has committed to it.
-  closed_at: F64? = none,
+  pub readonly closed_at: F64? = none,
 }
   // The score always knows which guess leads.
   claim if @band is some(band) and @ear.leader() is some(leader) {
