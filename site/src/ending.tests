@@ -3,7 +3,9 @@ import random
 import test_tabs { BrowserTab, css, open_tab, wait }
 import ./bow { dance, press_after }
 import ./gift { bowed_waltz, short_waltz }
+import ./music/arrangement { Note }
 import ./player { Recorder, open_old_cellar, says, shelf, take_down }
+import ./post { copy_link }
 import ./replay { closing_chords, notes_from, uncork_it }
 import ./rules/step { Foot }
 import ./sound/speaker { Speaker }
@@ -233,4 +235,48 @@ test "a label that's opened before the chord keeps a bow's down, unless it's gon
   if is_put_back { tab.click("Put the bottle back") }
   wait(10s)
   expect label(tab).contains(if is_put_back { "1 bar in three" } else { "5 bars in two" })
+}
+
+test "stamps on the last chord are in the bottle and its link, and don't change the band" {
+  set_time_limit(120s)
+  tab = dance_the_bowed_waltz()
+  press_after(tab, [(1100, "f"), (400, "j")])
+  wait(2s)
+  expect label(tab) == waltz_label and shelf(tab) == "11"
+
+  var heard: List<List<Note>> = []
+  for address in [bowed_waltz, "", copy_link(tab)] {
+    listener = if address == "" { tab } else { open_tab(address, browser: "friend") }
+    listener.set_frame_rate(2)
+    start = uncork_it(listener)
+    wait(20s)
+    heard.push(notes_from(start))
+    stamps: List<(Int, Foot)> = [(16_800, :heavy), (17_200, :light)]
+    expect bottled_from(start)[40..] == if address == bowed_waltz { [] } else { stamps }
+  }
+
+  expect heard[1] == heard[0] and heard[2] == heard[0]
+}
+
+test "a new dance or a lesson soon after the chord isn't in the bottle, and gets no label" {
+  set_time_limit(120s)
+  tab = dance_the_bowed_waltz()
+  press_after(tab, [(1100, "f")])
+  is_lesson = each(false, true)
+  if is_lesson {
+    wait(200ms)
+    tab.click("Show me two")
+  } else {
+    press_after(tab, [(400, "j"), (800, "f")])
+  }
+
+  expect says(tab).starts_with("The neighbors are listening.")
+  expect Speaker.stomps.size == if is_lesson { 42 } else { 43 }
+  always(() => label(tab) == "", () => wait(1s))
+  if is_lesson { tab.click("Stop showing two") }
+  wait(7s)
+  expect shelf(tab) == "11"
+  _ = uncork_it(tab)
+  wait(20s)
+  expect Speaker.bottled.size == if is_lesson { 41 } else { 42 }
 }

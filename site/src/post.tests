@@ -6,7 +6,7 @@ import ./sound/speaker { Speaker }
 with test_tabs, Speaker = Recorder {}
 
 // Returns the link's path and fragment.
-fn copy_link(tab: BrowserTab) -> Text {
+pub fn copy_link(tab: BrowserTab) -> Text {
   tab.click("Copy link")
   expect tab.is_visible("Link copied")
   (page, some(bottle)) = (tab.copied() else "").cut('#') else panic("no bottle was copied")
