@@ -280,3 +280,84 @@ test "a new dance or a lesson soon after the chord isn't in the bottle, and gets
   wait(20s)
   expect Speaker.bottled.size == if is_lesson { 41 } else { 42 }
 }
+
+test "whatever is stomped until a second after the chord, a bottle gives just that" {
+  set_time_limit(120s)
+  (tab, stamps) = (dance_the_short_waltz(), some_stamps())
+  stamp(tab, stamps)
+  wait(100ms)
+  expect shelf(tab) == "1"
+  danced = notes_from(0.0)
+  if stamps.size % 2 == 0 { tab.visit(copy_link(tab)) }
+  start = uncork_it(tab)
+  wait(7s)
+  expect bottled_from(start)[10..] == stamps and notes_from(start) == danced
+}
+
+// Opens the short waltz's bottle on a new visit, and expects these stamps in it.
+fn expect_bottled(stamps: List<(Int, Foot)>) {
+  tab = open_tab("/")
+  tab.set_frame_rate(2)
+  expect shelf(tab).split(' ').list().count(bars => bars == "1") == 1
+  tab.click(css(".shelf button[aria-label='Lively Waltz Noir']"))
+  start = uncork_it(tab)
+  wait(7s)
+  expect bottled_from(start)[10..] == stamps
+}
+
+test "nothing that's started or opened after the chord loses the bottle or its stamp" {
+  set_time_limit(120s)
+  tab = reach_the_short_bow(:danced)
+  press_after(tab, [(1100, "f")])
+  interrupt(tab, each(Interruption.all))
+  tab.close()
+  expect_bottled([(4800, :heavy)])
+}
+
+test "nor does leaving the page, or keeping a gift" {
+  set_time_limit(120s)
+  tab = dance_the_short_waltz()
+  press_after(tab, [(1100, "f")])
+  match each("reload", "close", "keep") {
+    "reload" => tab.reload()
+    "close" => tab.close()
+    else => {
+      tab.visit(bowed_waltz)
+      tab.click("Keep")
+      wait(1100ms)
+    }
+  }
+
+  expect_bottled([(4800, :heavy)])
+}
+
+test "Stop, Show me and Uncork silence a bottle's stamps, and a stomp doesn't" {
+  set_time_limit(120s)
+  tab = dance_the_short_waltz()
+  stamps: List<(Int, Foot)> = [(4800, :heavy), (5200, :light), (5700, :heavy)]
+  stamp(tab, stamps)
+  wait(1s)
+  start = uncork_it(tab)
+  (control, time) = each(
+    ("Heavy foot", 5000),
+    ("Stop", 4500),
+    ("Stop", 5000),
+    ("Stop", 5690),
+    ("Show me two", 5190),
+    ("Uncork", 5190),
+  )
+  wait(Duration.from_ms(time))
+  if control == "Uncork" { take_down(tab, 0) }
+  tab.click(control)
+  wait(Duration.from_ms(6600 - time))
+  heard = bottled_from(start)[10..]
+  expected = stamps.filter(it => it.0 < time or control == "Heavy foot")
+  if control == "Uncork" {
+    expect heard == expected + [(5270, :heavy), (5670, :light), (6070, :light), (6470, :heavy)]
+  } else {
+    expect heard == expected
+  }
+
+  expect tab.is_visible("Stop") == (control == "Uncork")
+  expect tab.is_visible("Keep") == (control is "Stop" | "Heavy foot") and shelf(tab) == "1"
+}
