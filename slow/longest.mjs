@@ -13,11 +13,17 @@ import {
 
 const dance = stomps("fjj".repeat(1001), { period: 200, wobble: 20 })
 
-for (const [name, ending] of [["a stumble", []], ["a bow", [["b", 599_850]]]]) {
-  test(`a dance of 3,000 stomps and ${name} can be sent and uncorked`, async t => {
+const dances = {
+  "a stumble": dance.slice(0, 3000),
+  "a bow": [...dance.slice(0, 3000), ["b", 599_850]],
+  "a stamp": [...dance.slice(0, 2999), ["b", 599_650], ["f", 600_500]],
+}
+
+for (const [name, whole] of Object.entries(dances)) {
+  test(`a dance of 3,000 stomps that ends with ${name} can be sent and uncorked`, async t => {
     const site = await openCellar()
     t.after(() => site.close())
-    const { danced, link } = await danceAndSend(site, [...dance.slice(0, 3000), ...ending])
+    const { danced, link } = await danceAndSend(site, whole)
     assert.equal(danced.stomps.length, 3000)
     assertSame(await openAndUncork(site, link, 630_000), danced)
   })

@@ -54,6 +54,26 @@ test("a bow comes through a link, in a bar or in a hold", async () => {
   }
 })
 
+// The page hears of the last one after its second is up.
+test("stamps come through a link, up to the last moment", async () => {
+  const stamps = [["f", 16_800], ["j", 17_200], ["f", 17_790]]
+  const dance = [...waltz, ["b", 15_700], ...stamps.with(2, [...stamps[2], 40])]
+  const { danced, link } = await danceAndSend(site, dance)
+  const replay = await openAndUncork(site, link, 30_000)
+  assertSame(replay, { stomps: [...waltz, ...stamps], notes: danced.notes })
+})
+
+test("a bottle that's waiting for stamps isn't lost by leaving the page", async () => {
+  const polka = stomps("fj".repeat(6) + "f")
+  const dance = [...polka, ["b", 4900], ["f", 5600]]
+  await site.run(dance => cellar.dance(dance, 100), dance)
+  const replay = await site.run(async () => {
+    await cellar.takeDown(0)
+    return cellar.score(await cellar.uncork(10_000))
+  })
+  assert.deepEqual(replay.stomps, [...polka, ["f", 5600]])
+})
+
 // The page hears of each bow up to 15 ms late.
 test("a bow in a wild dance is the same again, whenever the timers run", async () => {
   const steps = async (dance, seed) => {

@@ -69,6 +69,7 @@ test("if the browser won't copy, the link is shown ready to copy, and F still st
 
 const repeated = (count, tread) => Array.from({ length: count }, (_, i) => tread(i))
 const waltzing = i => ["fjj"[i % 3], i && 400]
+const stamping = i => (i < 20 ? waltzing(i) : ["f", 0])
 
 const forgeries = {
   "every stomp at once": forge(repeated(3000, () => ["f", 0])),
@@ -81,6 +82,8 @@ const forgeries = {
   "a bow from weeks before": forge(repeated(3000, waltzing), [1], [15, -2e9, 0]),
   "a bow that's weeks away": forge(repeated(3000, waltzing), [1], [15, 2e9, 0]),
   "a bow to a band that's weeks ahead": forge(repeated(3000, waltzing), [1], [15, 5700, 4e9]),
+  "thousands of stamps at once": forge(repeated(3000, stamping), [1], [16, 6100, 0]),
+  "stamps that go on for minutes": forge(repeated(3000, waltzing), [1], [15, 5700, 0]),
   "a label with 3,000 vast layers": forge([["f", 0]], repeated(3000, () => 2 ** 32 - 1)),
 }
 

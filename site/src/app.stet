@@ -32,7 +32,7 @@ claim never uses Speaker.stomp_at except [vat.sound_bottle]
 
 // Only a dance's end and the Keep switch change the cellar.
 claim never uses Storage.set except [cellar.shelve, cellar.keep, cellar.let_go]
-claim never uses cellar.store except [vat.finish]
+claim never uses cellar.store except [vat.fill_bottle]
 
 view Page() {
   <main class="dark" on.keydown={feet.press_key(event)}>
@@ -45,7 +45,9 @@ view Page() {
       }
     </div>
     <div class="controls">
-      <p class="caption" role="status">{caption(vat.dance, replay.can_take_over, cellar.is_gift_up)}</p>
+      <p class="caption" role="status">
+        {caption(vat.dance, replay.can_take_over, cellar.is_gift_up)}
+      </p>
       <Ribbon/>
       <feet.Pads/>
     </div>

@@ -236,7 +236,7 @@ test "a listener can't bow" {
   expect closing_chords(start) == [19_400.0] and shelf(tab) == "13"
 }
 
-// The bow is at 6.1 seconds, there's a stomp at 6.55, and the chord is at 7.2.
+// The bow is at 6.1 seconds, there's a stomp at 6.55, and a stamp on the chord at 7.2.
 fn bottle_a_bow() -> BrowserTab {
   tab = dance("fjj".repeat(5) + "f")
   press_after(tab, [(0, "b"), (450, "j"), (650, "f")])
@@ -257,7 +257,8 @@ test "a bottle has its bow, and the stomps of its last bar" {
   always(() => says(tab) == "Last bar…", () => wait(1000ms))
   wait(100ms)
   expect says(tab) == bravo and notes_from(start) == danced and closing_chords(start) == [7200.0]
-  expect Speaker.bottled[15..].map(stomp => (stomp.time - start).round()) == [6000.0, 6550.0]
+  expect Speaker.bottled[15..].map(stomp => (stomp.time - start).round())
+    == [6000.0, 6550.0, 7200.0]
   expect shelf(tab) == "3"
 }
 

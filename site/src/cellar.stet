@@ -26,7 +26,9 @@ pub live is_gift_up = @in_hand is some(bottle) and bottle.is_gift
 pub var is_broken = false
 
 // From a bow, the label's place is reserved for that dance, until anything else is done with it.
-var is_reserved = false
+type Reservation = free | held | due(bottle: InHand, delay: Duration)
+
+var reservation = Reservation.free
 
 var unshelved: Wine? = none
 
@@ -58,15 +60,19 @@ pub fn give(bottle: InHand) {
 }
 
 pub fn reserve() {
-  give_later.stop()
-  @is_reserved = @in_hand is none and not @is_broken
+  if @in_hand is none and not @is_broken { @reservation = :held }
 }
 
-pub action give_later(bottle: InHand, delay: Duration) {
-  restart if running
+pub fn give_later(bottle: InHand, delay: Duration) {
+  if @reservation is :held { @reservation = :due(bottle, delay) }
+}
 
+task give_when_due {
+  run while @reservation is :due(_, _)
+
+  :due(bottle, delay) = @reservation else return
   await sleep(delay)
-  if @is_reserved { give(bottle) }
+  give(bottle)
 }
 
 // The label is shown over the vat, which on a small screen is far above the shelf.
@@ -78,7 +84,7 @@ pub fn pick_up(bottle: InHand) {
 pub fn put_back() {
   @in_hand = none
   @is_broken = false
-  @is_reserved = false
+  @reservation = :free
 }
 
 pub fn report_breakage() {

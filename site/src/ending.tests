@@ -358,6 +358,6 @@ test "Stop, Show me and Uncork silence a bottle's stamps, and a stomp doesn't" {
     expect heard == expected
   }
 
-  expect tab.is_visible("Stop") == (control == "Uncork")
-  expect tab.is_visible("Keep") == (control is "Stop" | "Heavy foot") and shelf(tab) == "1"
+  expect tab.is_visible(css(".playing-bottle")) == (control == "Uncork")
+  expect tab.is_visible(css(".label")) == (control is "Stop" | "Heavy foot") and shelf(tab) == "1"
 }

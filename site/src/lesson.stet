@@ -1,6 +1,7 @@
 // "Show me": the page treads the grapes itself. The band isn't told the meter, and has to work it
 // out from the stomps, as it does for anyone.
 import ./cellar
+import ./replay
 import ./rules/meter { Meter }
 import ./rules/step { usual_step }
 import ./vat
@@ -22,6 +23,7 @@ pub fn show(chosen: Meter) {
   if vat.is_last_bar { return }
   @meter = chosen
   @ends_at = vat.clock() + lesson_ms
+  replay.give_way()
   cellar.put_back()
   Window.scroll_into_view("stage")
 }

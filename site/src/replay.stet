@@ -11,15 +11,19 @@ const most_polls = 50
 
 pub data Replay { bottle: InHand, tape: Tape, is_stopped: Bool = false }
 
-// It lasts until the closing chord, unless the player takes over.
+// It lasts until the closing chord and any stamps after it, unless the player takes over.
 pub var current: Replay? = none
 
 var began_at: F64? = none
 
-pub live can_uncork = @current is none and not vat.is_dancing
+// One replay can follow another with no gap, if that still had stamps to come.
+var corks_pulled = 0
 
-pub live can_take_over =
-  @current is not none and (@began_at is none or (vat.is_dancing and not vat.is_last_bar))
+// Something else can begin once the chord has come, without waiting for the stamps.
+pub live is_before_chord = @current is not none and (@began_at is none or vat.is_dancing)
+
+pub live can_uncork = not @is_before_chord and not vat.is_dancing
+pub live can_take_over = @is_before_chord and not vat.is_last_bar
 
 pub live whole_time = F64(@current?.tape.length else 0)
 pub live time_gone = (vat.now - (@began_at else vat.now)).clamp(0.0, @whole_time)
@@ -27,8 +31,10 @@ pub live time_gone = (vat.now - (@began_at else vat.now)).clamp(0.0, @whole_time
 pub fn uncork(bottle: InHand) {
   if not @can_uncork { return }
   tape = bottle.wine.tape() else return
+  stop()
   @current = Replay { bottle, tape }
   @began_at = none
+  @corks_pulled += 1
   cellar.put_back()
   Speaker.wake()
 }
@@ -42,6 +48,7 @@ pub fn give_way() { @current = none }
 
 task play {
   run while @current is not none
+  restart on @corks_pulled
 
   // The audio clock may take a moment to start, and the first stomp would be lost or late.
   for _ in 0..most_polls {
@@ -51,7 +58,7 @@ task play {
 
   replay = @current else return
   if not replay.is_stopped { @began_at = vat.perform(replay.tape) }
-  while vat.is_dancing { await sleep(poll) }
+  while vat.is_dancing or vat.has_stamps_to_come() { await sleep(poll) }
   @current = none
   if cellar.is_gift_up { return }
   if @began_at is none { cellar.give(replay.bottle) } else { vat.show_label(replay.bottle) }

@@ -3,7 +3,7 @@ import browser
 import ./cellar { InHand }
 import ./music/arrangement { Note }
 import ./rules/band { Band, Beat, Cue }
-import ./rules/dance { Dance }
+import ./rules/dance { Dance, stamping_ms }
 import ./rules/ear { Percent }
 import ./rules/step { Foot, Stomp }
 import ./rules/tape { Bow, Tape, Tread }
@@ -29,6 +29,9 @@ const batch_size = 32
 // A label would hide a bow, so it comes this long after the chord, when everyone is up again.
 const bowing_ms = 1500.0
 
+// A busy page may hear of the last stamp late, so a bottle waits this much longer for it.
+const late_key_ms = 50.0
+
 pub type Stomper = player | lesson | bottle
 
 pub var dance = Dance()
@@ -52,11 +55,17 @@ var unsounded = List<Stomp>()
 // A lesson can't take a dance from the player once the band has joined it.
 var owner = Stomper.player
 
+// The closing chord of a dance of the player's that hasn't been bottled yet.
+var unbottled: Beat? = none
+
 // The time of the frame that's being drawn.
 pub var now = 0.0
 
 pub live is_dancing = @dance.is_going_on()
 pub live is_last_bar = @is_dancing and @dance.has_bowed()
+
+// A bottle's stamps outlast its dance.
+live has_unsounded_stamps = @unsounded.first() is some(next) and is_bowing_at(next.time)
 
 // How many neighbors are in the vat. They stay for as long as the closing chord rings.
 pub live players: Int = if @is_dancing and @dance.band is some(band) {
@@ -137,6 +146,12 @@ pub fn perform(bottled: Tape) -> F64 {
   @origin
 }
 
+// Whether any of a bottle's stamps has yet to fall.
+pub fn has_stamps_to_come() -> Bool {
+  present = clock()
+  @has_unsounded_stamps or @trail.coming.any(stomp => stomp.time > present)
+}
+
 // No more of the bottle's stomps are sounded, even those that have been asked for. The band can't
 // forget one that it has heard ahead, so the tape keeps that, in silence.
 pub fn end_performance(present: F64) {
@@ -202,6 +217,7 @@ fn hear_bottle(until: Int) -> Bool {
 }
 
 fn begin(time: F64) {
+  fill_bottle()
   @dance.restart_if_over()
   @origin = time
   @treads.clear()
@@ -336,12 +352,32 @@ fn sound_hold(cues: [Cue], band: Band?, timing: Timing, present: F64) {
 
 fn finish(chord: Beat) {
   @trail.closing_chord = chord
-  if @owner == :player and @dance.band is some(band) {
-    tape = Tape { treads: @treads, length: u32(dance_time(chord.time)), bow: @heard_bow }
-    filled = wine.bottle(band, tape)
-    cellar.store(filled)
-    show_label(InHand { wine: filled })
-  }
+  if @owner == :player { @unbottled = chord }
+  if not chord.is_after_bow { fill_bottle() }
+}
+
+fn fill_bottle() {
+  chord = @unbottled.take() else return
+  band = @dance.band else panic("only a band has a closing chord")
+  tape = Tape { treads: @treads, length: u32(dance_time(chord.time)), bow: @heard_bow }
+  filled = wine.bottle(band, tape)
+  cellar.store(filled)
+  show_label(InHand { wine: filled })
+}
+
+task wait_for_stamps {
+  run while @unbottled is not none
+
+  await sleep(time_left_after_chord(stamping_ms + late_key_ms))
+  fill_bottle()
+}
+
+// A page that's closed or put out of sight may never run again, so it can't wait.
+task fill_on_leaving {
+  run while @unbottled is not none
+
+  await Window.wait_for(["pagehide", "visibilitychange"])
+  fill_bottle()
 }
 
 // Puts up the label of the dance that has just ended.
@@ -359,7 +395,7 @@ fn time_left_after_chord(ms: F64) -> Duration {
 }
 
 task keep_time {
-  run while @is_dancing
+  run while @is_dancing or @has_unsounded_stamps
 
   loop {
     await sleep(tick)

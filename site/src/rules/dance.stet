@@ -9,7 +9,7 @@ import ./step { Stomp }
 const forgotten_after_ms = 5000.0
 
 // After a bow, the dancer has this long to stamp on the closing chord.
-const stamping_ms = 1000.0
+pub const stamping_ms = 1000.0
 
 pub type Dance {
   pub readonly ear: Ear = Ear(),

@@ -97,7 +97,7 @@ view ShowMe(meter: Meter) {
     class="plain show-me"
     class.showing={@is_showing}
     aria-label={if @is_showing { "Stop showing {meter.name}" } else { "Show me {meter.name}" }}
-    disabled={replay.current is not none}
+    disabled={replay.is_before_chord}
     // It may have the focus when the player bows, and mustn't swallow the feet's keys.
     aria-disabled={vat.is_last_bar}
     on.click={if @is_showing { lesson.stop() } else { lesson.show(meter) }}
