@@ -53,6 +53,15 @@ test("three bottles and a mark outlast a crash, and so does turning Keep off", a
   await crashAndExpect(site, ["Lively Seven-Step Verde", ...older])
 })
 
+test("a bottle that was filled as the page was reloaded outlasts a crash too", async t => {
+  const site = await visit(t)
+  const dance = [...stomps("fj".repeat(6) + "f"), ["b", 4900], ["f", 5600]]
+  await site.evaluate(dance => cellar.dance(dance, 100), dance)
+  await site.run(() => {})
+  await crashAndExpect(site, ["Lively Polka Rosé"])
+  await crashAndExpect(site, ["Lively Polka Rosé"])
+})
+
 // All that a player can learn of each bottle.
 const contents = site =>
   site.evaluate(async () => {
