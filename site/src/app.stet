@@ -30,8 +30,8 @@ claim never uses vat.hear_live except [vat.stomp]
 claim never uses Speaker.stomp except [vat.stomp]
 claim never uses Speaker.stomp_at except [vat.sound_bottle]
 
-// Only a dance's end and the Keep switch change the cellar.
-claim never uses Storage.set except [cellar.shelve, cellar.keep, cellar.let_go]
+// Only a dance's end and the Keep switch change the cellar. Securing it writes another key.
+claim never uses Storage.set except [cellar.shelve, cellar.keep, cellar.let_go, cellar.secure]
 claim never uses cellar.store except [vat.fill_bottle]
 
 view Page() {

@@ -42,6 +42,19 @@ task shelve {
   @saved.change(shelf => rack.add(edit shelf, wine))
 }
 
+// A save that was made as the last page closed may not be safe from a crash yet. Any write to its
+// area makes it so. This first gives the browser time to put back what a crash has taken.
+task secure_last_save {
+  await sleep(1s)
+  if @saved.found is not none { secure() }
+}
+
+fn secure() {
+  claim before Storage.set(_, key, _) { key != "cellar" }
+
+  _ = Storage.set(:unsent, "secured at", "{Clock.now()}")
+}
+
 pub fn is_kept(bottle: InHand) -> Bool {
   rack.find(@wines, bottle.wine, bottle.place) is some(place) and @wines[place].is_kept
 }

@@ -372,11 +372,12 @@ task wait_for_stamps {
   fill_bottle()
 }
 
-// A page that's closed or put out of sight may never run again, so it can't wait.
+// A page that's closed or put out of sight may never run again, so it can't wait. The first of
+// these events leaves the most time to save, but a phone may send only the last.
 task fill_on_leaving {
   run while @unbottled is not none
 
-  await Window.wait_for(["pagehide", "visibilitychange"])
+  await Window.wait_for(["beforeunload", "pagehide", "visibilitychange"])
   fill_bottle()
 }
 
