@@ -1,6 +1,7 @@
 import test_tabs { BrowserTab, css, open_tab, wait }
 import ./music/arrangement { Note }
-import ./player { Recorder, says, tread }
+import ./support/listener { Recorder }
+import ./support/player { lower_frame_rate, open_page, says, tread }
 
 with test_tabs, Speaker = Recorder {}
 
@@ -81,8 +82,7 @@ test "a dance runs from the first stomp to the closing chord, and then another c
 }
 
 test "stomping during a stumble rescues the dance, with the whole band" {
-  tab = open_tab("/")
-  tab.set_frame_rate(2)
+  tab = open_page()
   tread(tab, "fjj".repeat(9) + "...")
   expect says(tab) == "You stopped! The band is stumbling…"
   tread(tab, "fjj".repeat(2))
@@ -99,8 +99,7 @@ test "the bass that's heard keeps the player's time" {
 }
 
 test "a beat that an early stomp brings forward doesn't wait for the next timer" {
-  tab = open_tab("/")
-  tab.set_frame_rate(2)
+  tab = open_page()
   tread(tab, "fjj".repeat(4) + "fj")
   tread(tab, "j", period: 305ms)
   played = Speaker.notes.size
@@ -126,8 +125,7 @@ fn bass_line(notes: [Note]) -> Map<Int, Text> {
 
 test "a listener hears every beat of every bar, once and on the player's stomp" {
   (keys, bar) = each(("fj", "Op"), ("fjj", "Opp"), ("fjjfjfj", "OppOpOp"))
-  tab = open_tab("/")
-  tab.set_frame_rate(2)
+  tab = open_page()
   tread(tab, keys.repeat(42 / keys.size))
   wait(10s)
 
@@ -138,8 +136,7 @@ test "a listener hears every beat of every bar, once and on the player's stomp" 
 }
 
 test "a listener hears whole bars even when the player loses the beat" {
-  tab = open_tab("/")
-  tab.set_frame_rate(2)
+  tab = open_page()
   tread(tab, "fj".repeat(5) + "f", period: 800ms)
   for i, gap in [300ms, 1s, 1100ms, 500ms, 1100ms, 200ms, 15s] {
     tread(tab, "jfjjfjf"[i..i + 1], period: gap)
@@ -151,7 +148,7 @@ test "a listener hears whole bars even when the player loses the beat" {
 
 // One beat is dropped, so the band waits from 22.0 to 24.8 seconds. This stops at 22.8.
 fn slip_in_seven(tab: BrowserTab) {
-  tab.set_frame_rate(2)
+  lower_frame_rate(tab)
   tread(tab, "fjjfjfj".repeat(6) + "fjjfjf" + "fjjfjfj" + "fj")
 }
 
@@ -203,8 +200,7 @@ test "someone who gives up, flails or hops on one foot is told what to try" {
 }
 
 test "someone who limps on one foot isn't told to use both" {
-  tab = open_tab("/")
-  tab.set_frame_rate(2)
+  tab = open_page()
   (keys, dance) = each(("f..f.f.", "kalamatianos"), ("j.j", "waltz"))
   tread(tab, keys.repeat(63 / keys.size), period: 200ms)
   expect says(tab) == "The whole band is playing a {dance}. Rush it, or change your step!"
@@ -215,7 +211,7 @@ test "the page fits a phone either way up, and the pads don't move as the captio
   tab = open_tab("/")
   (width, height) = each((340, 640), (844, 390))
   tab.resize(width, height)
-  tab.set_frame_rate(2)
+  lower_frame_rate(tab)
   pad = tab.bounding_box("Light foot")
   expect pad.y + pad.height <= F64(height)
   tread(tab, "fj".repeat(13))

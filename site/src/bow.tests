@@ -1,30 +1,17 @@
-// Taking a bow. The page opens at 0, so times count from the first stomp.
-import test_tabs { BrowserTab, css, open_tab, wait }
+// Taking a bow. Times count from a dance's first stomp.
+import test_tabs { BrowserTab, css, wait }
 import ./music/arrangement { Voice }
-import ./player { Recorder, says, shelf, tread }
-import ./replay { bottle_the_waltz, closing_chords, notes_from, uncork_it }
 import ./sound/speaker { Speaker }
+import ./support/listener { Recorder, closing_chords, notes_from }
+import ./support/player {
+  bottle, dance, label_text, lower_frame_rate, open_page, press_after, says, shelf, tread,
+  uncork_it,
+}
+import ./support/samples { bowed_waltz_label, thirteen_bar_waltz }
 
 with test_tabs, Speaker = Recorder {}
 
 const bravo = "Bravo! Stomp to start another."
-
-// Dances on a new page, and returns 100 ms after the last stomp.
-pub fn dance(keys: Str) -> BrowserTab {
-  tab = open_tab("/")
-  tab.set_frame_rate(2)
-  tread(tab, keys[..keys.size - 1])
-  tread(tab, keys[keys.size - 1..], period: 100ms)
-  tab
-}
-
-// Each key comes this many milliseconds after the one before.
-pub fn press_after(tab: BrowserTab, keys: [(Int, Str)]) {
-  for (gap, key) in keys {
-    wait(Duration.from_ms(gap))
-    tab.press(key)
-  }
-}
 
 // When the bass played, from this time on.
 fn beats_from(time: F64) -> List<F64> {
@@ -44,10 +31,6 @@ fn voices_from(time: F64) -> List<(Voice, F64)> {
 
 fn is_in_tune() -> Bool { Speaker.notes.all(note => note.sag == 0.0) }
 
-fn label(tab: BrowserTab) -> Text { tab.texts(css(".label h2, .label p")).join("; ") }
-
-const waltz_label = "Lively Waltz Noir; 11 bars in three; 150 beats a minute"
-
 test "after a bow the band finishes its bar and strikes one chord, and a second bow does nothing" {
   set_time_limit(120s)
   tab = dance("fjj".repeat(13) + "f")
@@ -60,7 +43,7 @@ test "after a bow the band finishes its bar and strikes one chord, and a second 
   wait(100ms)
   expect says(tab) == bravo
   wait(10s)
-  expect label(tab) == waltz_label
+  expect label_text(tab) == bowed_waltz_label
   expect beats_from(15_700.0) == [16_000.0, 16_400.0, 16_800.0] and is_in_tune()
   expect voices_from(16_700.0)
     == [Voice.bass, :skin, :jingles, :fiddle, :fiddle].map(voice => (voice, 16_800.0))
@@ -73,7 +56,7 @@ test "the button gets an even last bar of seven, with no more stomps" {
   tab.click("Take a bow")
   wait(10s)
   expect beats_from(16_900.0) == List.filled_by(7, i => 17_200.0 + 400.0 * F64(i)) and is_in_tune()
-  expect closing_chords(0.0) == [19_600.0] and label(tab).contains("; 5 bars in seven;")
+  expect closing_chords(0.0) == [19_600.0] and label_text(tab).contains("; 5 bars in seven;")
 }
 
 test "until a second after the chord, stomps sound and do nothing else" {
@@ -83,7 +66,7 @@ test "until a second after the chord, stomps sound and do nothing else" {
   expect Speaker.stomps.size == 45 and says(tab) == bravo
   press_after(tab, [(each(2, 201), "f")])
   expect says(tab).starts_with("The neighbors are listening.")
-  always(() => label(tab) == "", () => wait(10s))
+  always(() => label_text(tab) == "", () => wait(10s))
   expect beats_from(15_700.0) == [16_000.0, 16_400.0, 16_800.0] and shelf(tab) == "11"
 }
 
@@ -105,7 +88,7 @@ test "a bow in a hold ends it at once" {
   wait(10s)
   expect beats_from(22_000.0) == [22_000.0, 23_120.0] and closing_chords(0.0) == [23_120.0]
   expect Speaker.held.map(chord => chord.until.round()) == [23_120.0] and Speaker.holding is none
-  expect label(tab).contains("; 6 bars in seven;")
+  expect label_text(tab).contains("; 6 bars in seven;")
 }
 
 test "a bow forestalls a change of meter" {
@@ -114,7 +97,7 @@ test "a bow forestalls a change of meter" {
   tab.press("b")
   wait(10s)
   expect beats_from(15_700.0) == [16_000.0] and closing_chords(0.0) == [16_000.0]
-  expect label(tab).starts_with("Lively Polka Rosé; 16 bars in two;")
+  expect label_text(tab).starts_with("Lively Polka Rosé; 16 bars in two;")
 }
 
 test "there's no bow before the bass comes in, and then he can take one alone" {
@@ -124,7 +107,7 @@ test "there's no bow before the bass comes in, and then he can take one alone" {
     (0, "b"), (300, "f"), (400, "j"), (400, "j"), (400, "f"), (400, "j"), (100, "b"),
   ])
   wait(10s)
-  expect voices_from(4500.0) == [(:bass, 4800.0)] and label(tab).contains("; 1 bar in three;")
+  expect voices_from(4500.0) == [(:bass, 4800.0)] and label_text(tab).contains("; 1 bar in three;")
 }
 
 test "there's no bow in a stumble" {
@@ -138,8 +121,7 @@ test "there's no bow in a stumble" {
 
 test "a bow ends Show me, with no bottle, and another lesson has to wait for the chord" {
   set_time_limit(120s)
-  tab = open_tab("/")
-  tab.set_frame_rate(2)
+  tab = open_page()
   tab.click("Show me three")
   press_after(tab, [(1000, "b"), (9000, "b")])
   stomped = Speaker.stomps.size
@@ -225,7 +207,7 @@ const uncorked = "Uncorked. Stomp to take over."
 
 test "a listener can't bow" {
   set_time_limit(120s)
-  tab = bottle_the_waltz()
+  tab = bottle(thirteen_bar_waltz)
   start = uncork_it(tab)
   for gap in [2000, 8000, 8500] {
     press_after(tab, [(gap, "b")])
@@ -249,7 +231,7 @@ test "a bottle has its bow, and the stomps of its last bar" {
   tab = bottle_a_bow()
   danced = notes_from(0.0)
   tab.reload()
-  tab.set_frame_rate(2)
+  lower_frame_rate(tab)
   tab.click("Lively Waltz Noir")
   start = uncork_it(tab)
   always(() => says(tab) == uncorked, () => wait(6000ms))

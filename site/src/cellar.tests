@@ -1,28 +1,15 @@
-import test_tabs { BrowserTab, TabStorageArea, css, open_blank_tab, open_tab, wait }
-import ./player { Recorder, open_old_cellar, says, shelf, take_down, tread }
-import ./replay { closing_chords, uncork_it }
+import test_tabs { TabStorageArea, css, open_tab, wait }
 import ./sound/speaker { Speaker }
+import ./support/listener { Recorder, closing_chords }
+import ./support/player {
+  bottle, finish, lower_frame_rate, open_page, says, shelf, take_down, tread, uncork_it,
+}
+import ./support/samples { five_bar_waltz, open_cellar_of, open_old_cellar, saved_bottle }
 
 with test_tabs, Speaker = Recorder {}
 
-// The bass comes in after three of these six bars, and plays two more once they stop.
-fn finish_a_waltz(tab: BrowserTab, period: Duration = 400ms) {
-  tab.set_frame_rate(2)
-  tread(tab, "fjj".repeat(6), period: period)
-  wait(5s)
-}
-
-fn open_cellar() -> BrowserTab {
-  tab = open_blank_tab()
-  polka = `{"layers":[{"meter":"two","bars":5}],"first_tempo":99,"last_tempo":99}`
-  tab.store(:local, "cellar", "[{polka}]")
-  tab.visit("/")
-  tab
-}
-
 test "a finished dance is bottled, and is still in the cellar after a reload" {
-  tab = open_tab("/")
-  finish_a_waltz(tab)
+  tab = bottle(five_bar_waltz)
   label: List<Text> = ["Lively Waltz Noir", "5 bars in three", "150 beats a minute"]
   expect tab.texts(css(".label h2, .label p")) == label
   tab.reload()
@@ -34,8 +21,8 @@ test "a finished dance is bottled, and is still in the cellar after a reload" {
 }
 
 test "a bottle from before there was Uncork says that it has no music, and a new one doesn't" {
-  tab = open_cellar()
-  finish_a_waltz(tab)
+  tab = open_old_cellar([5])
+  finish(tab, five_bar_waltz)
   tab.reload()
   tab.click("Lively Waltz Noir")
   expect not tab.is_visible("Bottled without its music")
@@ -46,30 +33,29 @@ test "a bottle from before there was Uncork says that it has no music, and a new
 
 test "a cellar from before it could outlast a crash opens as it was, and loses only its oldest" {
   set_time_limit(120s)
-  bottle = `{"layers":[{"meter":"three","bars":?}],"first_tempo":150,"last_tempo":150,`
-    + `"music":"wCULAADBDFDBDFDADFDBDFDBDFDADFDBDFDBDFDADFDBDFALhCBQ","is_kept":!}`
-  bottles = List.filled_by(10, i => bottle.replace("?", "{30 - i}").replace("!", "{i == 9}"))
+  music = `,"music":"wCULAADBDFDBDFDADFDBDFDBDFDADFDBDFDBDFDADFDBDFALhCBQ"`
+  bottles = List.filled_by(10, i => {
+    saved_bottle([("three", 30 - i)], tempo: 150, more_fields: "{music},\"is_kept\":{i == 9}")
+  })
 
-  tab = open_blank_tab()
-  tab.store(:local, "cellar", "[{bottles.join(",")}]")
-  tab.visit("/")
-  tab.set_frame_rate(2)
+  tab = open_cellar_of(bottles)
+  lower_frame_rate(tab)
   expect shelf(tab) == "30 29 28 27 26 25 24 23 22 21*" and tab.stored(:unsent, "cellar") is none
   start = uncork_it(tab)
   wait(7s)
   expect Speaker.bottled.size == 11 and closing_chords(start) == [4800.0]
 
-  finish_a_waltz(tab)
+  finish(tab, five_bar_waltz)
   tab.reload()
   expect shelf(tab) == "5 30 29 28 27 26 25 24 23 21*"
 }
 
 test "a bottle that's picked up can be read, on any screen and during a lesson too" {
   set_time_limit(120s)
-  tab = open_cellar()
+  tab = open_old_cellar([5])
   (width, height) = each((1280, 800), (390, 700), (844, 390))
   tab.resize(width, height)
-  tab.set_frame_rate(2)
+  lower_frame_rate(tab)
   if each(false, true) { tab.click("Show me two") }
   tab.click("Mellow Polka Rosé")
   wait(2s)
@@ -81,26 +67,22 @@ test "a bottle that's picked up can be read, on any screen and during a lesson t
 }
 
 test "asking for a lesson puts a label away" {
-  tab = open_cellar()
+  tab = open_old_cellar([5])
   tab.click("Mellow Polka Rosé")
   tab.click("Show me two")
   expect tab.texts(css(".stage p")) == ["She's showing you. Stomp to take over."]
 }
 
 test "a stomp sounds while a label is up, and puts it away" {
-  tab = open_tab("/")
-  finish_a_waltz(tab)
+  tab = bottle(five_bar_waltz)
   tab.press_in("Put the bottle back", "f")
   tab.press("j")
   expect Speaker.stomps.size == 20 and tab.count(css(".label")) == 0
 }
 
 test "the shelf keeps the ten newest, and draws each layer as deep as its beats" {
-  tab = open_blank_tab()
-  blend = `{"layers":[{"meter":"two","bars":5},{"meter":"three","bars":10}],"first_tempo":99,"last_tempo":99}`
-  tab.store(:local, "cellar", "[{List.filled(10, blend).join(",")}]")
-  tab.visit("/")
-  finish_a_waltz(tab, period: 250ms)
+  tab = open_cellar_of(List.filled(10, saved_bottle([("two", 5), ("three", 10)])))
+  finish(tab, five_bar_waltz, period: 250ms)
   expect tab.count(css(".shelf button")) == 10
   expect tab.name_of(css(".shelf button:first-child")) == "Sparkling Waltz Noir"
   for (meter, top, depth) in [("two", "96", "15"), ("three", "51", "45")] {
@@ -110,9 +92,8 @@ test "the shelf keeps the ten newest, and draws each layer as deep as its beats"
 }
 
 test "two tabs that finish a dance together both keep their bottles" {
-  tabs = [open_tab("/"), open_tab("/")]
-  for tab in tabs { tab.set_frame_rate(2) }
-  for key in "fjj".repeat(6).chars {
+  tabs = [open_page(), open_page()]
+  for key in five_bar_waltz.chars {
     for tab in tabs { tab.press("{key}") }
     wait(400ms)
   }
@@ -129,9 +110,9 @@ test "kept bottles outlast newer ones and a reload, and a tenth is refused" {
     tab.click("Keep")
   }
 
-  finish_a_waltz(tab)
+  finish(tab, five_bar_waltz)
   expect shelf(tab) == "5 30 29 28 27 26 25 24 23* 21*"
-  finish_a_waltz(tab)
+  finish(tab, five_bar_waltz)
   expect shelf(tab) == "5 5 30 29 28 27 26 25 23* 21*"
   for place in 1..=7 {
     take_down(tab, place)
@@ -143,8 +124,7 @@ test "kept bottles outlast newer ones and a reload, and a tenth is refused" {
   tab.click("Keep")
   expect tab.is_visible("You can keep nine. Let one go first.") and not tab.is_checked("Keep")
 
-  tread(tab, "fjj".repeat(7))
-  wait(5s)
+  finish(tab, "fjj".repeat(7))
   tab.reload()
   expect shelf(tab) == "6 5* 30* 29* 28* 27* 26* 25* 23* 21*"
   expect tab.name_of(css(".shelf button:last-child")) == "Mellow Polka Rosé, kept"
@@ -162,7 +142,7 @@ test "a bottle that one tab keeps is safe from another's dance, and the limit is
   take_down(first, 9)
   take_down(second, 8)
   first.click("Keep")
-  finish_a_waltz(first)
+  finish(first, five_bar_waltz)
   second.click("Keep")
   expect shelf(first) == "22* 5 30 29 28 27 26 25 24 21*"
 
@@ -177,7 +157,7 @@ test "a bottle that one tab keeps is safe from another's dance, and the limit is
 }
 
 test "Keep works from the keyboard, and so do the feet afterwards" {
-  tab = open_cellar()
+  tab = open_old_cellar([5])
   tab.press_in("Mellow Polka Rosé", "enter")
   for key in ["tab", "space"] { tab.press(key) }
   expect tab.is_checked("Keep")
@@ -186,10 +166,10 @@ test "Keep works from the keyboard, and so do the feet afterwards" {
 }
 
 test "the page says when the browser won't save" {
-  tab = open_cellar()
+  tab = open_old_cellar([5])
   tab.click("Mellow Polka Rosé")
   tab.set_storage_full(true)
-  if each(true, false) { tab.click("Keep") } else { finish_a_waltz(tab) }
+  if each(true, false) { tab.click("Keep") } else { finish(tab, five_bar_waltz) }
   expect tab.is_visible("This browser won't save your cellar.")
   tab.click("Put the bottle back")
   expect tab.is_visible("Not saved. Any changes last only until you leave.")
@@ -212,13 +192,12 @@ test "a cellar that's damaged or full doesn't spoil the dance" {
   }
 
   tab.visit("/")
-  finish_a_waltz(tab)
+  finish(tab, five_bar_waltz)
   expect tab.texts(css(".label h2")) == ["Lively Waltz Noir"]
 }
 
 test "a lesson isn't bottled, and nor is a dance that nobody joined" {
-  tab = open_tab("/")
-  tab.set_frame_rate(2)
+  tab = open_page()
   tab.click("Show me two")
   wait(35s)
   tread(tab, "fjf")
@@ -228,8 +207,7 @@ test "a lesson isn't bottled, and nor is a dance that nobody joined" {
 
 test "a dance that the band played for the player is bottled once, whoever else trod it" {
   set_time_limit(120s)
-  tab = open_tab("/")
-  tab.set_frame_rate(2)
+  tab = open_page()
 
   // These few stomps bring nobody, so they don't make the dance the player's.
   tread(tab, each("", "fjj"))
@@ -251,16 +229,14 @@ test "a dance that the band played for the player is bottled once, whoever else 
 }
 
 test "a lesson that follows a finished dance adds no bottle" {
-  tab = open_tab("/")
-  finish_a_waltz(tab)
+  tab = bottle(five_bar_waltz)
   tab.click("Show me two")
   wait(35s)
   expect tab.count(css(".shelf button")) == 1
 }
 
 test "a dance is bottled even if the player asks for a lesson while the band stumbles" {
-  tab = open_tab("/")
-  tab.set_frame_rate(2)
+  tab = open_page()
   tread(tab, "fjj".repeat(9) + "...")
   expect says(tab) == "You stopped! The band is stumbling…"
   tab.click("Show me two")

@@ -1,14 +1,17 @@
 // What happens from a bow until its label is up. Times count from a dance's first stomp.
 import random
-import test_tabs { BrowserTab, css, open_tab, wait }
-import ./bow { dance, press_after }
-import ./gift { bowed_waltz, short_waltz }
+import test_tabs { BrowserTab, css, wait }
 import ./music/arrangement { Note }
-import ./player { Recorder, open_old_cellar, says, shelf, take_down }
-import ./post { copy_link }
-import ./replay { closing_chords, notes_from, uncork_it }
 import ./rules/step { Foot }
 import ./sound/speaker { Speaker }
+import ./support/listener { Recorder, bottled_from, closing_chords, notes_from }
+import ./support/player {
+  copy_link, dance, label_text, open_page, press_after, says, shelf, take_down, uncork_it,
+}
+import ./support/samples {
+  as_gift, bowed_waltz_label, bowed_waltz_link, broken_link, one_bar_waltz_link, open_old_cellar,
+  saved_bottle,
+}
 
 with test_tabs, Speaker = Recorder {}
 
@@ -24,7 +27,7 @@ fn fill_the_cellar() -> BrowserTab {
   tab = dance_the_bowed_waltz()
   wait(4s)
   saved = tab.stored(:unsent, "cellar") else panic("the waltz was saved")
-  polka = `{"layers":[{"meter":"two","bars":5}],"first_tempo":99,"last_tempo":99},`
+  polka = saved_bottle([("two", 5)]) + ","
   tab.store(:unsent, "cellar", "[" + polka.repeat(9) + saved[1..])
   take_down(tab, 9)
   tab
@@ -57,8 +60,7 @@ test "a stomp before a replay's bow still takes over" {
 
 test "a stomp after bowing out of Show me fills no bottle" {
   set_time_limit(120s)
-  tab = open_tab("/")
-  tab.set_frame_rate(2)
+  tab = open_page()
   tab.click("Show me three")
   press_after(tab, [(10_000, "b")])
   stomped = Speaker.stomps.size
@@ -101,10 +103,6 @@ fn stamp(tab: BrowserTab, stamps: [(Int, Foot)]) {
   wait(Duration.from_ms(5800 - now))
 }
 
-fn bottled_from(start: F64) -> List<(Int, Foot)> {
-  Speaker.bottled.map(stomp => ((stomp.time - start).round().to_int_clamped(), stomp.foot))
-}
-
 test "from a bottle's bow, any stomps only sound" {
   set_time_limit(120s)
   tab = dance_the_short_waltz()
@@ -122,8 +120,7 @@ test "from a bottle's bow, any stomps only sound" {
 
 test "after bowing out of Show me, no stomps make the dance the player's" {
   set_time_limit(120s)
-  tab = open_tab("/")
-  tab.set_frame_rate(2)
+  tab = open_page()
   tab.click("Show me three")
   press_after(tab, [(4700, "b")])
   expect says(tab) == "Last bar…"
@@ -132,16 +129,11 @@ test "after bowing out of Show me, no stomps make the dance the player's" {
   expect closing_chords(0.0).size == 1 and shelf(tab) == ""
 }
 
-fn label(tab: BrowserTab) -> Text { tab.texts(css(".label h2, .label p")).join("; ") }
-
-const waltz_label = "Lively Waltz Noir; 11 bars in three; 150 beats a minute"
-
 type Occasion = danced | replayed | sent
 
 // Returns at the bow of a waltz, which is at this time.
 fn reach_the_bow(occasion: Occasion, keys: Str, address: Str, bow: Duration) -> BrowserTab {
-  tab = if occasion == :sent { open_tab(address) } else { dance(keys) }
-  tab.set_frame_rate(2)
+  tab = if occasion == :sent { open_page(address) } else { dance(keys) }
   if occasion != :sent { tab.press("b") }
   if occasion != :danced {
     wait(4s)
@@ -154,7 +146,8 @@ fn reach_the_bow(occasion: Occasion, keys: Str, address: Str, bow: Duration) -> 
 
 test "on a phone, the label waits until everyone has been seen to bow" {
   set_time_limit(180s)
-  tab = reach_the_bow(each(Occasion.all), "fjj".repeat(13) + "f", bowed_waltz, 15_700ms)
+  occasion = each(Occasion.all)
+  tab = reach_the_bow(occasion, "fjj".repeat(13) + "f", bowed_waltz_link, 15_700ms)
   (width, height) = each((390, 664), (844, 340))
   tab.resize(width, height)
   tab.set_frame_rate(20)
@@ -165,15 +158,16 @@ test "on a phone, the label waits until everyone has been seen to bow" {
   }
 
   wait(800ms)
-  expect label(tab) == ""
+  expect label_text(tab) == ""
   wait(500ms)
-  expect label(tab) == waltz_label
+  expect label_text(tab)
+    == if occasion == :sent { as_gift(bowed_waltz_label) } else { bowed_waltz_label }
 }
 
 // Returns at the short waltz's bow. On the shelf there's also a polka, which has no music.
 fn reach_the_short_bow(occasion: Occasion) -> BrowserTab {
   open_old_cellar([5]).close()
-  reach_the_bow(occasion, "fjj".repeat(3) + "f", short_waltz, 3700ms)
+  reach_the_bow(occasion, "fjj".repeat(3) + "f", one_bar_waltz_link, 3700ms)
 }
 
 test "after any bow, the label comes from 1.4 to 1.8 seconds after the chord, and hides nobody" {
@@ -182,7 +176,7 @@ test "after any bow, the label comes from 1.4 to 1.8 seconds after the chord, an
   tab.set_frame_rate(20)
   stamps: List<(Int, Foot)> = each([], [(4800, :heavy), (5799, :light)])
   always(
-    () => label(tab) == "",
+    () => label_text(tab) == "",
     () => {
       stamp(tab, stamps)
       wait(399ms)
@@ -190,7 +184,7 @@ test "after any bow, the label comes from 1.4 to 1.8 seconds after the chord, an
   )
 
   wait(401ms)
-  expect label(tab).contains("1 bar in three") and tab.count(css(".mood-bowing")) == 0
+  expect label_text(tab).contains("1 bar in three") and tab.count(css(".mood-bowing")) == 0
 }
 
 // All that can be started or opened while a label is on its way.
@@ -204,8 +198,8 @@ fn interrupt(tab: BrowserTab, interruption: Interruption) {
     :dance => tab.press("f")
     :lesson => tab.click("Show me two")
     :label | :label_put_back => tab.click("Mellow Polka Rosé")
-    :gift | :replay => tab.visit(bowed_waltz)
-    :broken_link => tab.visit("/#vinegar")
+    :gift | :replay => tab.visit(bowed_waltz_link)
+    :broken_link => tab.visit(broken_link)
   }
 
   if interruption == :label_put_back { tab.click("Put the bottle back") }
@@ -219,22 +213,21 @@ test "a bow's label stays down if anything else has been started or opened" {
   wait(1100ms)
   interrupt(tab, each(Interruption.all))
   shown = tab.texts(css(".label"))
-  expect not label(tab).contains("1 bar in three")
+  expect not label_text(tab).contains("1 bar in three")
   always(() => tab.texts(css(".label")) == shown, () => wait(2s))
 }
 
 test "a label that's opened before the chord keeps a bow's down, unless it's gone by the bow" {
   set_time_limit(120s)
   open_old_cellar([5]).close()
-  tab = open_tab(short_waltz)
-  tab.set_frame_rate(2)
+  tab = open_page(one_bar_waltz_link)
   _ = uncork_it(tab)
   (time, is_put_back) = each((1s, true), (1s, false), (4500ms, false))
   wait(time)
   tab.click("Mellow Polka Rosé")
   if is_put_back { tab.click("Put the bottle back") }
   wait(10s)
-  expect label(tab).contains(if is_put_back { "1 bar in three" } else { "5 bars in two" })
+  expect label_text(tab).contains(if is_put_back { "1 bar in three" } else { "5 bars in two" })
 }
 
 test "stamps on the last chord are in the bottle and its link, and don't change the band" {
@@ -242,17 +235,16 @@ test "stamps on the last chord are in the bottle and its link, and don't change 
   tab = dance_the_bowed_waltz()
   press_after(tab, [(1100, "f"), (400, "j")])
   wait(2s)
-  expect label(tab) == waltz_label and shelf(tab) == "11"
+  expect label_text(tab) == bowed_waltz_label and shelf(tab) == "11"
 
   var heard: List<List<Note>> = []
-  for address in [bowed_waltz, "", copy_link(tab)] {
-    listener = if address == "" { tab } else { open_tab(address, browser: "friend") }
-    listener.set_frame_rate(2)
+  for address in [bowed_waltz_link, "", copy_link(tab)] {
+    listener = if address == "" { tab } else { open_page(address, browser: "friend") }
     start = uncork_it(listener)
     wait(20s)
     heard.push(notes_from(start))
     stamps: List<(Int, Foot)> = [(16_800, :heavy), (17_200, :light)]
-    expect bottled_from(start)[40..] == if address == bowed_waltz { [] } else { stamps }
+    expect bottled_from(start)[40..] == if address == bowed_waltz_link { [] } else { stamps }
   }
 
   expect heard[1] == heard[0] and heard[2] == heard[0]
@@ -272,7 +264,7 @@ test "a new dance or a lesson soon after the chord isn't in the bottle, and gets
 
   expect says(tab).starts_with("The neighbors are listening.")
   expect Speaker.stomps.size == if is_lesson { 42 } else { 43 }
-  always(() => label(tab) == "", () => wait(1s))
+  always(() => label_text(tab) == "", () => wait(1s))
   if is_lesson { tab.click("Stop showing two") }
   wait(7s)
   expect shelf(tab) == "11"
@@ -296,8 +288,7 @@ test "whatever is stomped until a second after the chord, a bottle gives just th
 
 // Opens the short waltz's bottle on a new visit, and expects these stamps in it.
 fn expect_bottled(stamps: List<(Int, Foot)>) {
-  tab = open_tab("/")
-  tab.set_frame_rate(2)
+  tab = open_page()
   expect shelf(tab).split(' ').list().count(bars => bars == "1") == 1
   tab.click(css(".shelf button[aria-label='Lively Waltz Noir']"))
   start = uncork_it(tab)
@@ -322,7 +313,7 @@ test "nor does leaving the page, or keeping a gift" {
     "reload" => tab.reload()
     "close" => tab.close()
     else => {
-      tab.visit(bowed_waltz)
+      tab.visit(bowed_waltz_link)
       tab.click("Keep")
       wait(1100ms)
     }

@@ -1,49 +1,29 @@
 // A gift stays within reach for the whole visit.
 import random
-import test_tabs { BrowserTab, css, open_tab, wait }
-import ./player { Recorder, open_old_cellar, says, shelf, take_down, tread }
-import ./replay { closing_chords, uncork_it }
+import test_tabs { BrowserTab, css, wait }
 import ./sound/speaker { Speaker }
+import ./support/listener { Recorder, closing_chords }
+import ./support/player { finish, label_text, open_page, says, shelf, take_down, uncork_it }
+import ./support/samples {
+  as_gift, bowed_waltz_label, bowed_waltz_link, broken_link, one_bar_waltz_label,
+  one_bar_waltz_link, open_old_cellar,
+}
 
 with test_tabs, Speaker = Recorder {}
 
-// An earlier page made this link, of a waltz that has a bow at 15.7 seconds and its chord at 16.8.
-pub const bowed_waltz =
-  "/#xGE6dQGWAZYBASKggwEoAADBDFDBDFDADFDBDFDBDFDADFDBDFDBDFDADFDBDFDBDFDADFDBDFDBDFDA"
-    + "DFDBDFDBDFDADFDBDFDBDFDADFDBDFDBDFDADFDBDFDBDFDADFDBDFDBDFDADFDBDFDBDFDADFDBDFDBDFDADFDBDFDBDFD"
-    + "ADFAo1PoAUA"
-
-pub const short_waltz = "/#UtJ1XwGWAZYBAQTAJQsAAMEMUMEMUMAMUMEMUMEMUMAMUMEMUMEMUMAMUMEMUAuEIFA"
-
-const short_label = "A gift; Lively Waltz Noir; 1 bar in three; 150 beats a minute"
-const waltz_label = "A gift; Lively Waltz Noir; 11 bars in three; 150 beats a minute"
+const six_bar_polka = "fj".repeat(7)
 const invitation = "A gift! Uncork it to hear the dance."
-
-fn label(tab: BrowserTab) -> Text {
-  tab.texts(css(".label .gift, .label h2, .label p")).join("; ")
-}
-
-fn open(address: Str) -> BrowserTab {
-  tab = open_tab(address)
-  tab.set_frame_rate(2)
-  tab
-}
-
-fn finish_a_polka(tab: BrowserTab) {
-  tread(tab, "fj".repeat(7))
-  wait(5s)
-}
 
 test "a gift asks to be uncorked, and can be opened again after a stomp has put it away" {
   set_time_limit(120s)
-  tab = open(bowed_waltz)
-  expect says(tab) == invitation and label(tab) == waltz_label
+  tab = open_page(bowed_waltz_link)
+  expect says(tab) == invitation and label_text(tab) == as_gift(bowed_waltz_label)
   tab.press("f")
-  expect label(tab) == "" and says(tab).starts_with("The neighbors are listening.")
+  expect label_text(tab) == "" and says(tab).starts_with("The neighbors are listening.")
   wait(6s)
-  finish_a_polka(tab)
+  finish(tab, six_bar_polka)
   tab.click("Open the gift")
-  expect label(tab) == waltz_label and says(tab) == invitation
+  expect label_text(tab) == as_gift(bowed_waltz_label) and says(tab) == invitation
 
   start = uncork_it(tab)
   wait(20s)
@@ -59,14 +39,14 @@ test "a gift asks to be uncorked, and can be opened again after a stomp has put 
 
 test "a gift that's pasted during a replay is still up when that ends" {
   set_time_limit(120s)
-  tab = open("/")
-  finish_a_polka(tab)
+  tab = open_page()
+  finish(tab, six_bar_polka)
   _ = uncork_it(tab)
   wait(2s)
-  tab.visit(bowed_waltz)
+  tab.visit(bowed_waltz_link)
   expect tab.is_visible("Stop") and says(tab) == "Uncorked. Stomp to take over."
   wait(10s)
-  expect label(tab) == waltz_label and says(tab) == invitation
+  expect label_text(tab) == as_gift(bowed_waltz_label) and says(tab) == invitation
 }
 
 // All that can put a label away, or put another in its place.
@@ -78,47 +58,49 @@ fn click_if_there(tab: BrowserTab, control: Str) {
 
 test "whatever is done on a visit, its latest gift can be opened again, and isn't shelved" {
   set_time_limit(120s)
-  var rng = random.new(each(1..=6)), doings: List<Doing> = Doing.all, latest = waltz_label
+  var rng = random.new(each(1..=6))
+  var doings: List<Doing> = Doing.all
+  var latest = as_gift(bowed_waltz_label)
   rng.shuffle(edit doings)
-  tab = open(bowed_waltz)
+  tab = open_page(bowed_waltz_link)
   for doing in doings {
     match doing {
       :stomp => tab.press("j")
-      :dance => finish_a_polka(tab)
+      :dance => finish(tab, six_bar_polka)
       :close => click_if_there(tab, "Put the bottle back")
       :take_down => if tab.count(css(".shelf button")) > 0 { take_down(tab, 0) }
       :uncork => click_if_there(tab, "Uncork")
       :stop => click_if_there(tab, "Stop")
       :lesson => click_if_there(tab, "Show me two")
       :paste => {
-        tab.visit(short_waltz)
-        latest = short_label
+        tab.visit(one_bar_waltz_link)
+        latest = as_gift(one_bar_waltz_label)
       }
-      :paste_broken => tab.visit("/#vinegar")
+      :paste_broken => tab.visit(broken_link)
     }
 
     wait(Duration.from_ms(rng.below(3000)))
     saved = tab.stored(:unsent, "cellar")
     tab.click("Open the gift")
-    expect label(tab) == latest and tab.stored(:unsent, "cellar") == saved
+    expect label_text(tab) == latest and tab.stored(:unsent, "cellar") == saved
     expect (says(tab) == invitation) == tab.is_enabled("Uncork")
   }
 }
 
 test "however a replay ends, it leaves a gift's label up" {
   set_time_limit(120s)
-  tab = open(short_waltz)
-  if each(false, true) { finish_a_polka(tab) }
+  tab = open_page(one_bar_waltz_link)
+  if each(false, true) { finish(tab, six_bar_polka) }
   _ = uncork_it(tab)
   wait(each(1s, 4500ms))
   if each(false, true) { tab.click("Stop") }
-  tab.visit(bowed_waltz)
-  always(() => label(tab) == waltz_label, () => wait(10s))
+  tab.visit(bowed_waltz_link)
+  always(() => label_text(tab) == as_gift(bowed_waltz_label), () => wait(10s))
   expect tab.is_enabled("Uncork")
 }
 
 test "there's no gift to open on a visit that had none, or only a broken one" {
-  expect not open(each("/", "/#vinegar")).is_visible("Open the gift")
+  expect not open_page(each("/", broken_link)).is_visible("Open the gift")
 }
 
 test "the button for a gift moves nothing and covers no bottle, on any screen" {
@@ -127,7 +109,7 @@ test "the button for a gift moves nothing and covers no bottle, on any screen" {
   (width, height) = each((1280, 800), (340, 640))
   tab.resize(width, height)
   bottles = tab.bounding_boxes(css(".shelf button"))
-  tab.visit(short_waltz)
+  tab.visit(one_bar_waltz_link)
   button = tab.bounding_box("Open the gift")
   expect tab.bounding_boxes(css(".shelf button")) == bottles
   expect not bottles.any(bottle => bottle.overlaps(button))

@@ -1,6 +1,7 @@
 import test_tabs { becomes_true, css, open_tab, wait }
-import ./player { Recorder, says }
 import ./sound/speaker { Speaker }
+import ./support/listener { Recorder }
+import ./support/player { says }
 
 with test_tabs, Speaker = Recorder {}
 

@@ -1,29 +1,18 @@
-import test_tabs { BrowserTab, css, open_tab, wait }
-import ./player { Recorder, open_old_cellar, shelf, take_down, tread }
-import ./replay { bottle_the_waltz, closing_chords, notes_from, uncork_it }
+import test_tabs { css, open_tab, wait }
 import ./sound/speaker { Speaker }
+import ./support/listener { Recorder, closing_chords, notes_from }
+import ./support/player { bottle, copy_link, finish, open_page, shelf, take_down, uncork_it }
+import ./support/samples { five_bar_waltz, open_old_cellar }
 
 with test_tabs, Speaker = Recorder {}
 
-// Returns the link's path and fragment.
-pub fn copy_link(tab: BrowserTab) -> Text {
-  tab.click("Copy link")
-  expect tab.is_visible("Link copied")
-  (page, some(bottle)) = (tab.copied() else "").cut('#') else panic("no bottle was copied")
-  expect page.starts_with("http") and page.ends_with("/")
-  "/#{bottle}"
-}
-
 test "a link opens as a gift, in silence, plays its dance, and enters the cellar only by Keep" {
   set_time_limit(180s)
-  sender = open_tab("/", browser: "sender")
-  sender.set_frame_rate(2)
-  tread(sender, "fjjfjfj".repeat(6) + "fjjfjf" + "fjjfjfj".repeat(4))
-  wait(5s)
+  sender = open_page(browser: "sender")
+  finish(sender, "fjjfjfj".repeat(6) + "fjjfjf" + "fjjfjfj".repeat(4))
   (address, danced) = (copy_link(sender), notes_from(0.0))
 
-  tab = open_tab(address)
-  tab.set_frame_rate(2)
+  tab = open_page(address)
   wait(5s)
   expect tab.is_visible("A gift") and tab.texts(css(".label p"))[0] == "9 bars in seven"
   expect notes_from(0.0) == danced and Speaker.stomps.size == 76 and Speaker.bottled.is_empty()
@@ -46,7 +35,7 @@ test "a link opens as a gift, in silence, plays its dance, and enters the cellar
 
 test "a gift is the newest bottle once it's kept, and is refused if nine are" {
   set_time_limit(120s)
-  sender = bottle_the_waltz(bars: 6)
+  sender = bottle(five_bar_waltz)
   address = copy_link(sender)
   sender.close()
   tab = open_old_cellar([30, 29, 28, 27, 26, 25, 24, 23, 22, 21], browser: "friend")
@@ -65,7 +54,7 @@ test "a gift is the newest bottle once it's kept, and is refused if nine are" {
 
 test "a link that's damaged says so, and the page works as usual" {
   set_time_limit(120s)
-  tab = bottle_the_waltz(bars: 6)
+  tab = bottle(five_bar_waltz)
   (address, saved) = (copy_link(tab), tab.stored(:unsent, "cellar"))
   middle = address.size / 2
   changed = address[..middle] + (if address[middle] == 'A' { "B" } else { "A" })
@@ -82,7 +71,7 @@ test "a link that's damaged says so, and the page works as usual" {
 
 test "a label's controls and a replay's fit on the stage of a phone, either way up" {
   set_time_limit(120s)
-  tab = bottle_the_waltz(bars: 6)
+  tab = bottle(five_bar_waltz)
   (width, height) = each((340, 640), (844, 390))
   tab.resize(width, height)
   tab.visit(copy_link(tab))

@@ -1,32 +1,13 @@
-import test_tabs { BrowserTab, css, open_tab, role, wait }
-import ./music/arrangement { Note, Voice }
-import ./player { Recorder, open_old_cellar, says, shelf, take_down, tread }
+import test_tabs { css, role, wait }
+import ./music/arrangement { Voice }
 import ./rules/step { Foot }
+import ./support/listener { Recorder, closing_chords, notes_from }
+import ./support/player {
+  bottle, finish, lower_frame_rate, open_page, says, shelf, take_down, tread, uncork_it,
+}
+import ./support/samples { five_bar_waltz, open_old_cellar, thirteen_bar_waltz }
 
 with test_tabs, Speaker = Recorder {}
-
-// This is how long the first stomp comes after Uncork.
-const lead_in = 80ms
-
-// The page opens at 0, so this dance's notes are timed from its first stomp.
-pub fn bottle_the_waltz(bars: Int = 14) -> BrowserTab {
-  tab = open_tab("/")
-  tab.set_frame_rate(2)
-  tread(tab, "fjj".repeat(bars))
-  wait(5s)
-  tab
-}
-
-// Returns as the first stomp falls, with the time of that and with the speaker's past forgotten.
-pub fn uncork_it(tab: BrowserTab) -> F64 {
-  Speaker.stomps.clear()
-  Speaker.bottled.clear()
-  Speaker.notes.clear()
-  Speaker.held.clear()
-  tab.click("Uncork")
-  wait(lead_in)
-  Speaker.bottled[0].time
-}
 
 fn keys(feet: [Foot]) -> Text {
   feet.map(foot => if foot == :heavy { "f" } else { "j" }).join("")
@@ -36,25 +17,16 @@ fn bottled_times(start: F64) -> List<F64> {
   Speaker.bottled.map(stomp => (stomp.time - start).round())
 }
 
-pub fn notes_from(start: F64) -> List<Note> {
-  Speaker.notes.map(note => Note { ..note, time: (note.time - start + 0.001).round() })
-}
-
-// The closing chord's bass note is the only one of this length.
-pub fn closing_chords(start: F64) -> List<F64> {
-  notes_from(start).filter(it => it.voice == :bass and it.length == 1400.0).map(it => it.time)
-}
-
 fn stumble_begins(start: F64) -> F64? {
   notes_from(start).first_where(note => note.sag > 0.0)?.time
 }
 
 test "an uncorked waltz is danced as it was, and then its label is back" {
   set_time_limit(120s)
-  tab = bottle_the_waltz()
+  tab = bottle(thirteen_bar_waltz)
   danced = notes_from(0.0)
   tab.reload()
-  tab.set_frame_rate(2)
+  lower_frame_rate(tab)
   tab.click("Lively Waltz Noir")
   start = uncork_it(tab)
   wait(12_600ms)
@@ -84,7 +56,7 @@ test "an uncorked waltz is danced as it was, and then its label is back" {
 
 test "a listener is told only that they can take over, until the replay ends" {
   set_time_limit(120s)
-  tab = bottle_the_waltz()
+  tab = bottle(thirteen_bar_waltz)
   _ = uncork_it(tab)
   always(() => says(tab) == "Uncorked. Stomp to take over.", () => wait(19_300ms))
   wait(100ms)
@@ -92,7 +64,7 @@ test "a listener is told only that they can take over, until the replay ends" {
 }
 
 test "the scene and the ribbon show a bottle's stomp when it falls, and no sooner" {
-  tab = bottle_the_waltz(bars: 6)
+  tab = bottle(five_bar_waltz)
   wait(6s)
   tab.set_frame_rate(50)
   _ = uncork_it(tab)
@@ -104,7 +76,7 @@ test "the scene and the ribbon show a bottle's stomp when it falls, and no soone
 
 test "Stop ends the bottle's stomps, and the band stumbles to a finish" {
   set_time_limit(120s)
-  tab = bottle_the_waltz()
+  tab = bottle(thirteen_bar_waltz)
   saved = tab.stored(:unsent, "cellar")
   start = uncork_it(tab)
   wait(11_800ms)
@@ -120,7 +92,7 @@ test "Stop ends the bottle's stomps, and the band stumbles to a finish" {
 
 test "a stomp takes a replay over, and the whole dance fills a new bottle" {
   set_time_limit(120s)
-  tab = bottle_the_waltz()
+  tab = bottle(thirteen_bar_waltz)
   saved = tab.stored(:unsent, "cellar") else panic("the waltz was saved")
   start = uncork_it(tab)
   wait(11_900ms)
@@ -143,7 +115,7 @@ test "a stomp takes a replay over, and the whole dance fills a new bottle" {
 
 test "a bottle's stomp that's about to fall is called off, and stays silent in the new bottle" {
   set_time_limit(120s)
-  tab = bottle_the_waltz(bars: 6)
+  tab = bottle(five_bar_waltz)
   start = uncork_it(tab)
   early = each(1, 30, 79)
   wait(Duration.from_ms(4800 - early))
@@ -161,7 +133,7 @@ test "a bottle's stomp that's about to fall is called off, and stays silent in t
 
 test "a stomp rescues a replay that was stopped, and that's a takeover too" {
   set_time_limit(120s)
-  tab = bottle_the_waltz()
+  tab = bottle(thirteen_bar_waltz)
   _ = uncork_it(tab)
   wait(8200ms)
   tab.press("enter")
@@ -175,8 +147,7 @@ test "a stomp rescues a replay that was stopped, and that's a takeover too" {
 
 test "the stomps that Show me made are in the bottle" {
   set_time_limit(120s)
-  tab = open_tab("/")
-  tab.set_frame_rate(2)
+  tab = open_page()
   tab.click("Show me three")
   wait(4750ms)
   tread(tab, "fjj".repeat(2))
@@ -188,7 +159,7 @@ test "the stomps that Show me made are in the bottle" {
 }
 
 test "Uncork is unavailable during a dance or a lesson, and a bottle with no music has none" {
-  tab = bottle_the_waltz(bars: 6)
+  tab = bottle(five_bar_waltz)
   if each(true, false) { tab.press("f") } else { tab.click("Show me two") }
   take_down(tab, 0)
   expect tab.is_disabled("Uncork")
@@ -200,18 +171,16 @@ test "Uncork is unavailable during a dance or a lesson, and a bottle with no mus
 
 test "a bottle that the browser wouldn't save can still be uncorked" {
   set_time_limit(120s)
-  tab = open_tab("/")
-  tab.set_frame_rate(2)
+  tab = open_page()
   tab.set_storage_full(true)
-  tread(tab, "fjj".repeat(6))
-  wait(5s)
+  finish(tab, five_bar_waltz)
   _ = uncork_it(tab)
   wait(12s)
   expect Speaker.bottled.size == 18 and tab.is_enabled("Uncork")
 }
 
 test "a replay waits a second at most for the audio clock, and can be ended meanwhile" {
-  tab = bottle_the_waltz(bars: 6)
+  tab = bottle(five_bar_waltz)
   Speaker.is_asleep = true
   tab.click("Uncork")
   wait(500ms)
@@ -224,7 +193,7 @@ test "a replay waits a second at most for the audio clock, and can be ended mean
 }
 
 test "a replay works from the keyboard, and the feet work at every point" {
-  tab = bottle_the_waltz(bars: 6)
+  tab = bottle(five_bar_waltz)
   tab.press_in("Lively Waltz Noir", "enter")
   for key in ["tab", "enter"] { tab.press(key) }
   expect tab.is_focused("Stop")

@@ -1,4 +1,4 @@
-import ./player { Recorder }
+import ./support/listener { Recorder }
 
 with Speaker = Recorder {}
 

@@ -1,6 +1,7 @@
 import test_tabs { BrowserTab, css, open_tab, wait }
-import ../player { Recorder, tread }
 import ../sound/speaker { Speaker }
+import ../support/listener { Recorder }
+import ../support/player { tread }
 
 with test_tabs, Speaker = Recorder {}
 

@@ -1,5 +1,5 @@
 import test_tabs { open_tab, wait }
-import ../player { says }
+import ../support/player { says }
 
 expect start_time(5125.0, 5000.0, 2.0) == 2.125
 expect start_time(5000.0, 5000.0, 2.0) == 2.0
