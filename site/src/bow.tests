@@ -1,13 +1,16 @@
-// Taking a bow. Times count from a dance's first stomp.
+// Taking a bow and stamping on its chord, in a dance and in a replay. Times count from a dance's
+// first stomp.
 import test_tabs { BrowserTab, css, wait }
 import ./music/arrangement { Voice }
+import ./rules/step { Foot }
 import ./sound/speaker { Speaker }
-import ./support/listener { Recorder, closing_chords, notes_from }
+import ./support/bows { dance_the_bowed_waltz, dance_the_one_bar_waltz, some_stamps, stamp }
+import ./support/listener { Recorder, bottled_from, closing_chords, notes_from }
 import ./support/player {
-  bottle, dance, label_text, lower_frame_rate, open_page, press_after, says, shelf, tread,
-  uncork_it,
+  bottle, dance, label_text, lower_frame_rate, open_page, press_after, says, shelf, take_down,
+  tread, uncork_it,
 }
-import ./support/samples { bowed_waltz_label, thirteen_bar_waltz }
+import ./support/samples { bowed_waltz_label, saved_bottle, thirteen_bar_waltz }
 
 with test_tabs, Speaker = Recorder {}
 
@@ -282,4 +285,86 @@ test "someone who has taken a replay over can bow, and that bow is the new bottl
   again = uncork_it(tab)
   wait(10s)
   expect notes_from(again) == danced and shelf(tab) == "2 3"
+}
+
+// The bowed waltz is the oldest of ten, and its label is up.
+fn fill_the_cellar() -> BrowserTab {
+  tab = dance_the_bowed_waltz()
+  wait(4s)
+  saved = tab.stored(:unsent, "cellar") else panic("the waltz was saved")
+  polka = saved_bottle([("two", 5)]) + ","
+  tab.store(:unsent, "cellar", "[" + polka.repeat(9) + saved[1..])
+  take_down(tab, 9)
+  tab
+}
+
+test "stamping along with a replay's last bar costs no bottle" {
+  set_time_limit(120s)
+  tab = fill_the_cellar()
+  start = uncork_it(tab)
+  press_after(tab, [(15_900, "f")])
+  wait(100ms)
+  expect Speaker.stomps.size == 1 and says(tab) == "Last bar…"
+  press_after(tab, [(700, "f")])
+  expect Speaker.stomps.size == 2
+  press_after(tab, [(800, "f")])
+  expect Speaker.stomps.size == 3
+  wait(10s)
+  expect closing_chords(start) == [16_800.0] and shelf(tab) == "5 5 5 5 5 5 5 5 5 11"
+}
+
+test "a stomp before a replay's bow still takes over" {
+  set_time_limit(120s)
+  tab = fill_the_cellar()
+  _ = uncork_it(tab)
+  press_after(tab, [(15_000, "f")])
+  expect not tab.is_visible("Stop")
+  wait(10s)
+  expect says(tab).starts_with("And that's the dance.") and shelf(tab) == "12 5 5 5 5 5 5 5 5 5"
+}
+
+test "from a bottle's bow, any stomps only sound" {
+  set_time_limit(120s)
+  tab = dance_the_one_bar_waltz()
+  stamp(tab, [(4000, :light), (4400, :light)])
+  wait(1s)
+  (danced, saved) = (notes_from(0.0), tab.stored(:unsent, "cellar"))
+  start = uncork_it(tab)
+  wait(3700ms)
+  stamp(tab, some_stamps())
+  wait(1s)
+  expect notes_from(start) == danced
+    and bottled_from(start)[10..] == [(4000, :light), (4400, :light)]
+  expect tab.stored(:unsent, "cellar") == saved and tab.is_enabled("Uncork")
+}
+
+test "Stop, Show me and Uncork silence a bottle's stamps, and a stomp doesn't" {
+  set_time_limit(120s)
+  tab = dance_the_one_bar_waltz()
+  stamps: List<(Int, Foot)> = [(4800, :heavy), (5200, :light), (5700, :heavy)]
+  stamp(tab, stamps)
+  wait(1s)
+  start = uncork_it(tab)
+  (control, time) = each(
+    ("Heavy foot", 5000),
+    ("Stop", 4500),
+    ("Stop", 5000),
+    ("Stop", 5690),
+    ("Show me two", 5190),
+    ("Uncork", 5190),
+  )
+  wait(Duration.from_ms(time))
+  if control == "Uncork" { take_down(tab, 0) }
+  tab.click(control)
+  wait(Duration.from_ms(6600 - time))
+  heard = bottled_from(start)[10..]
+  expected = stamps.filter(it => it.0 < time or control == "Heavy foot")
+  if control == "Uncork" {
+    expect heard == expected + [(5270, :heavy), (5670, :light), (6070, :light), (6470, :heavy)]
+  } else {
+    expect heard == expected
+  }
+
+  expect tab.is_visible(css(".playing-bottle")) == (control == "Uncork")
+  expect tab.is_visible(css(".label")) == (control is "Stop" | "Heavy foot") and shelf(tab) == "1"
 }

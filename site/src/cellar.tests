@@ -1,9 +1,8 @@
+// The shelf, Keep, and what the browser saves.
 import test_tabs { TabStorageArea, css, open_tab, wait }
 import ./sound/speaker { Speaker }
 import ./support/listener { Recorder, closing_chords }
-import ./support/player {
-  bottle, finish, lower_frame_rate, open_page, says, shelf, take_down, tread, uncork_it,
-}
+import ./support/player { bottle, finish, lower_frame_rate, open_page, shelf, take_down, uncork_it }
 import ./support/samples { five_bar_waltz, open_cellar_of, open_old_cellar, saved_bottle }
 
 with test_tabs, Speaker = Recorder {}
@@ -48,36 +47,6 @@ test "a cellar from before it could outlast a crash opens as it was, and loses o
   finish(tab, five_bar_waltz)
   tab.reload()
   expect shelf(tab) == "5 30 29 28 27 26 25 24 23 21*"
-}
-
-test "a bottle that's picked up can be read, on any screen and during a lesson too" {
-  set_time_limit(120s)
-  tab = open_old_cellar([5])
-  (width, height) = each((1280, 800), (390, 700), (844, 390))
-  tab.resize(width, height)
-  lower_frame_rate(tab)
-  if each(false, true) { tab.click("Show me two") }
-  tab.click("Mellow Polka Rosé")
-  wait(2s)
-
-  // A lesson's notice would cover the label's last line.
-  expect tab.texts(css(".stage p")) == ["5 bars in two", "99 beats a minute"]
-  words = tab.bounding_box(css(".label div"))
-  expect words.y >= 0.0 and words.y + words.height <= F64(height)
-}
-
-test "asking for a lesson puts a label away" {
-  tab = open_old_cellar([5])
-  tab.click("Mellow Polka Rosé")
-  tab.click("Show me two")
-  expect tab.texts(css(".stage p")) == ["She's showing you. Stomp to take over."]
-}
-
-test "a stomp sounds while a label is up, and puts it away" {
-  tab = bottle(five_bar_waltz)
-  tab.press_in("Put the bottle back", "f")
-  tab.press("j")
-  expect Speaker.stomps.size == 20 and tab.count(css(".label")) == 0
 }
 
 test "the shelf keeps the ten newest, and draws each layer as deep as its beats" {
@@ -194,52 +163,4 @@ test "a cellar that's damaged or full doesn't spoil the dance" {
   tab.visit("/")
   finish(tab, five_bar_waltz)
   expect tab.texts(css(".label h2")) == ["Lively Waltz Noir"]
-}
-
-test "a lesson isn't bottled, and nor is a dance that nobody joined" {
-  tab = open_page()
-  tab.click("Show me two")
-  wait(35s)
-  tread(tab, "fjf")
-  wait(6s)
-  expect tab.is_visible("Each dance that you finish is bottled here.")
-}
-
-test "a dance that the band played for the player is bottled once, whoever else trod it" {
-  set_time_limit(120s)
-  tab = open_page()
-
-  // These few stomps bring nobody, so they don't make the dance the player's.
-  tread(tab, each("", "fjj"))
-  var has_danced = false
-  for _ in 0..3 {
-    if each(true, false) {
-      tread(tab, "fjj".repeat(4))
-      has_danced = true
-    } else {
-      tab.click("Show me three")
-      wait(4750ms)
-      tab.click("Stop showing three")
-    }
-  }
-
-  wait(8s)
-  expect says(tab) == "And that's the dance. Stomp to start another."
-  expect tab.count(css(".shelf button")) == if has_danced { 1 } else { 0 }
-}
-
-test "a lesson that follows a finished dance adds no bottle" {
-  tab = bottle(five_bar_waltz)
-  tab.click("Show me two")
-  wait(35s)
-  expect tab.count(css(".shelf button")) == 1
-}
-
-test "a dance is bottled even if the player asks for a lesson while the band stumbles" {
-  tab = open_page()
-  tread(tab, "fjj".repeat(9) + "...")
-  expect says(tab) == "You stopped! The band is stumbling…"
-  tab.click("Show me two")
-  wait(35s)
-  expect tab.count(css(".shelf button")) == 1
 }

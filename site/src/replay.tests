@@ -1,3 +1,4 @@
+// Uncork, Stop and taking over. Times count from a dance's first stomp.
 import test_tabs { css, role, wait }
 import ./music/arrangement { Voice }
 import ./rules/step { Foot }
@@ -143,19 +144,6 @@ test "a stomp rescues a replay that was stopped, and that's a takeover too" {
   expect says(tab).starts_with("The whole band is playing a waltz.")
   wait(5s)
   expect shelf(tab) == "9 13"
-}
-
-test "the stomps that Show me made are in the bottle" {
-  set_time_limit(120s)
-  tab = open_page()
-  tab.click("Show me three")
-  wait(4750ms)
-  tread(tab, "fjj".repeat(2))
-  wait(5s)
-  (feet, danced) = (copy Speaker.stomps, notes_from(0.0))
-  start = uncork_it(tab)
-  wait(15s)
-  expect Speaker.bottled.map(stomp => stomp.foot) == feet and notes_from(start) == danced
 }
 
 test "Uncork is unavailable during a dance or a lesson, and a bottle with no music has none" {

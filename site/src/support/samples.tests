@@ -9,6 +9,8 @@ pub const five_bar_waltz = "fjj".repeat(6)
 // Left to stumble, this has its chord at 19.4 seconds.
 pub const thirteen_bar_waltz = "fjj".repeat(14)
 
+pub const six_bar_polka = "fj".repeat(7)
+
 // FJJ thirteen times and an F, with a bow at 15.7 seconds and its chord at 16.8.
 pub const bowed_waltz_link =
   "/#xGE6dQGWAZYBASKggwEoAADBDFDBDFDADFDBDFDBDFDADFDBDFDBDFDADFDBDFDBDFDADFDBDFDBDFDA"
@@ -24,6 +26,9 @@ pub const one_bar_waltz_link =
 pub const one_bar_waltz_label = "Lively Waltz Noir; 1 bar in three; 150 beats a minute"
 
 pub const broken_link = "/#vinegar"
+
+// The line under the vat while a gift's label is up.
+pub const invitation = "A gift! Uncork it to hear the dance."
 
 pub fn as_gift(label: Str) -> Text { "A gift; {label}" }
 
