@@ -1,5 +1,5 @@
 // Which dances fill a bottle, and what goes into it. Times count from a dance's first stomp.
-import test_tabs { css, wait }
+import test_tabs { BrowserTab, css, wait }
 import ./music/arrangement { Note }
 import ./rules/step { Foot }
 import ./sound/speaker { Speaker }
@@ -8,9 +8,13 @@ import ./support/bows {
 }
 import ./support/listener { Recorder, bottled_from, closing_chords, notes_from }
 import ./support/player {
-  bottle, copy_link, label_text, open_page, press_after, says, shelf, tread, uncork_it,
+  bottle, copy_link, dance, label_text, open_page, press_after, says, shelf, take_down, tread,
+  uncork_it,
 }
-import ./support/samples { bowed_waltz_label, bowed_waltz_link, five_bar_waltz, open_old_cellar }
+import ./support/samples {
+  bowed_waltz_label, bowed_waltz_link, five_bar_waltz, open_old_cellar, seven_bar_polka,
+  seven_bar_polka_label, thirteen_bar_waltz,
+}
 
 with test_tabs, Speaker = Recorder {}
 
@@ -190,4 +194,78 @@ test "nor does leaving the page, or keeping a gift" {
   }
 
   expect_bottled([(4800, :heavy)])
+}
+
+fn bottle_count(tab: BrowserTab) -> Int { tab.count(css(".shelf button")) }
+
+// Uncorks the bottle at this place on the shelf, and lets it play.
+fn count_stomps(tab: BrowserTab, place: Int) -> Int {
+  take_down(tab, place)
+  _ = uncork_it(tab)
+  wait(25s)
+  Speaker.bottled.size
+}
+
+test "uncorking another bottle after the chord shelves the dance at once, with no label" {
+  set_time_limit(120s)
+  bottle(seven_bar_polka).close()
+  tab = dance_the_bowed_waltz()
+  press_after(tab, [(1100, "f")])
+  wait(200ms)
+  expect shelf(tab) == "7"
+  _ = uncork_it(tab)
+  expect bottle_count(tab) == 2
+  always(() => not label_text(tab).contains("Waltz"), () => wait(12s))
+  expect Speaker.bottled.size == 16 and label_text(tab) == seven_bar_polka_label
+  tab.click("Keep")
+  expect shelf(tab) == "11 7*" and count_stomps(tab, 0) == 41
+}
+
+test "hiding the page after the chord shelves the dance at once, and only once" {
+  set_time_limit(120s)
+  tab = dance_the_bowed_waltz()
+  press_after(tab, [(1100, "f")])
+  wait(200ms)
+  expect bottle_count(tab) == 0
+  tab.hide()
+  expect bottle_count(tab) == 1
+  wait(5s)
+  tab.show()
+  wait(5s)
+  expect shelf(tab) == "11" and count_stomps(tab, 0) == 41
+}
+
+test "a dance that Show me goes on with is one bottle, with the stomps of both and the bow" {
+  set_time_limit(120s)
+  tab = open_page()
+  tread(tab, "fjj".repeat(10))
+  tab.click("Show me three")
+  press_after(tab, [(8000, "b")])
+  wait(5s)
+  (feet, danced, chords) = (copy Speaker.stomps, notes_from(0.0), closing_chords(0.0))
+  expect feet.size > 45 and chords.size == 1 and bottle_count(tab) == 1
+  start = uncork_it(tab)
+  wait(25s)
+  expect Speaker.bottled.map(stomp => stomp.foot) == feet and notes_from(start) == danced
+  expect closing_chords(start) == chords and says(tab) == "Bravo! Stomp to start another."
+}
+
+// The stumble's chord is due at 19.4 seconds, and the band commits to it at 19.32.
+test "a stomp just before a stumble's chord rescues the dance, which fills one bottle" {
+  set_time_limit(120s)
+  tab = dance(thirteen_bar_waltz)
+  press_after(tab, [(2800, "f")])
+  wait(10s)
+  expect closing_chords(0.0).map(time => time > 19_400.0) == [true]
+  expect shelf(tab) == "16" and count_stomps(tab, 0) == 43
+}
+
+test "a stomp that's too late for that starts a new dance, and isn't in the bottle" {
+  set_time_limit(120s)
+  tab = dance(thirteen_bar_waltz)
+  press_after(tab, [(2850, "f")])
+  expect says(tab) == "The neighbors are listening. Keep it steady…"
+  always(() => label_text(tab) == "", () => wait(10s))
+  expect closing_chords(0.0) == [19_400.0]
+  expect shelf(tab) == "13" and count_stomps(tab, 0) == 42
 }

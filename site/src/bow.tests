@@ -10,7 +10,9 @@ import ./support/player {
   bottle, dance, label_text, lower_frame_rate, open_page, press_after, says, shelf, take_down,
   tread, uncork_it,
 }
-import ./support/samples { bowed_waltz_label, saved_bottle, thirteen_bar_waltz }
+import ./support/samples {
+  bowed_waltz_label, saved_bottle, thirteen_bar_waltz, waltz_to_a_downbeat,
+}
 
 with test_tabs, Speaker = Recorder {}
 
@@ -36,7 +38,7 @@ fn is_in_tune() -> Bool { Speaker.notes.all(note => note.sag == 0.0) }
 
 test "after a bow the band finishes its bar and strikes one chord, and a second bow does nothing" {
   set_time_limit(120s)
-  tab = dance("fjj".repeat(13) + "f")
+  tab = dance(waltz_to_a_downbeat)
   expect tab.is_enabled("Take a bow")
   tab.press("b")
   expect says(tab) == "Last bar…" and tab.is_disabled("Take a bow")
@@ -64,7 +66,7 @@ test "the button gets an even last bar of seven, with no more stomps" {
 
 test "until a second after the chord, stomps sound and do nothing else" {
   set_time_limit(120s)
-  tab = dance("fjj".repeat(13) + "f")
+  tab = dance(waltz_to_a_downbeat)
   press_after(tab, [(0, "b"), (200, "j"), (250, "j"), (650, "f"), (400, "f"), (599, "j")])
   expect Speaker.stomps.size == 45 and says(tab) == bravo
   press_after(tab, [(each(2, 201), "f")])

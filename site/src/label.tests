@@ -2,14 +2,16 @@
 import test_tabs { BrowserTab, css, wait }
 import ./rules/step { Foot }
 import ./sound/speaker { Speaker }
-import ./support/bows { Interruption, interrupt, stamp }
+import ./support/bows { Interruption, dance_the_bowed_waltz, interrupt, stamp }
 import ./support/listener { Recorder }
 import ./support/player {
-  bottle, dance, finish, label_text, lower_frame_rate, open_page, says, uncork_it,
+  bottle, dance, finish, label_text, lower_frame_rate, open_page, press_after, says, shelf,
+  take_down, tread, uncork_it,
 }
 import ./support/samples {
-  as_gift, bowed_waltz_label, bowed_waltz_link, five_bar_waltz, invitation, one_bar_waltz_link,
-  open_old_cellar, six_bar_polka,
+  as_gift, bowed_waltz_label, bowed_waltz_link, broken_link, five_bar_waltz, invitation,
+  one_bar_waltz_link, open_old_cellar, seven_bar_polka, seven_bar_polka_label, seven_bar_polka_link,
+  six_bar_polka, waltz_to_a_downbeat,
 }
 
 with test_tabs, Speaker = Recorder {}
@@ -62,7 +64,7 @@ fn reach_the_bow(occasion: Occasion, keys: Str, address: Str, bow: Duration) -> 
 test "on a phone, the label waits until everyone has been seen to bow" {
   set_time_limit(180s)
   occasion = each(Occasion.all)
-  tab = reach_the_bow(occasion, "fjj".repeat(13) + "f", bowed_waltz_link, 15_700ms)
+  tab = reach_the_bow(occasion, waltz_to_a_downbeat, bowed_waltz_link, 15_700ms)
   (width, height) = each((390, 664), (844, 340))
   tab.resize(width, height)
   tab.set_frame_rate(20)
@@ -147,4 +149,65 @@ test "however a replay ends, it leaves a gift's label up" {
   tab.visit(bowed_waltz_link)
   always(() => label_text(tab) == as_gift(bowed_waltz_label), () => wait(10s))
   expect tab.is_enabled("Uncork")
+}
+
+const stumbled_waltz_label = "Lively Waltz Noir; 13 bars in three; 150 beats a minute"
+
+// The polka's link is pasted at 15.65 seconds, which is when this returns.
+fn paste_a_gift_into_the_waltz() -> BrowserTab {
+  tab = open_page()
+  tread(tab, "fjj".repeat(13))
+  tread(tab, "f", period: 50ms)
+  tab.visit(seven_bar_polka_link)
+  expect label_text(tab) == as_gift(seven_bar_polka_label) and tab.is_disabled("Uncork")
+  expect says(tab).starts_with("The whole band is playing a waltz.")
+  tab
+}
+
+test "the label of the player's own stumble takes the place of a gift's" {
+  set_time_limit(120s)
+  tab = paste_a_gift_into_the_waltz()
+  wait(10s)
+  expect label_text(tab) == stumbled_waltz_label and shelf(tab) == "13"
+  tab.click("Open the gift")
+  expect label_text(tab) == as_gift(seven_bar_polka_label)
+}
+
+test "the label of the player's own bow leaves a gift's up" {
+  set_time_limit(120s)
+  tab = paste_a_gift_into_the_waltz()
+  press_after(tab, [(50, "b")])
+  always(() => label_text(tab) == as_gift(seven_bar_polka_label), () => wait(10s))
+  expect says(tab) == invitation and shelf(tab) == "11"
+}
+
+test "a broken link's message gives way to a replay's stumble, but not to its bow" {
+  set_time_limit(120s)
+  (tab, has_bow) = (dance(waltz_to_a_downbeat), each(false, true))
+  if has_bow { tab.press("b") }
+  wait(5s)
+  _ = uncork_it(tab)
+  wait(2s)
+  tab.visit(broken_link)
+  message = label_text(tab)
+  expect message.starts_with("This bottle broke on the way")
+  always(() => label_text(tab) == message and tab.is_visible("Stop"), () => wait(14s))
+  wait(10s)
+  expect Speaker.bottled.size == 40
+  expect label_text(tab) == if has_bow { message } else { stumbled_waltz_label }
+}
+
+test "a replay's label takes the place of one that was picked up, and has its own Keep" {
+  set_time_limit(120s)
+  bottle(seven_bar_polka).close()
+  tab = dance_the_bowed_waltz()
+  wait(4s)
+  take_down(tab, 1)
+  _ = uncork_it(tab)
+  wait(2s)
+  take_down(tab, 0)
+  tab.click("Keep")
+  wait(10s)
+  expect label_text(tab) == seven_bar_polka_label and not tab.is_checked("Keep")
+  expect shelf(tab) == "11* 7"
 }

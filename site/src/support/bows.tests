@@ -5,13 +5,13 @@ import ../rules/step { Foot }
 import ../sound/speaker { Speaker }
 import ./listener { Recorder }
 import ./player { dance, press_after }
-import ./samples { bowed_waltz_link, broken_link }
+import ./samples { bowed_waltz_link, broken_link, waltz_to_a_downbeat }
 
 with test_tabs, Speaker = Recorder {}
 
 // Returns at its bow, which is at 15.7 seconds. The chord is at 16.8.
 pub fn dance_the_bowed_waltz() -> BrowserTab {
-  tab = dance("fjj".repeat(13) + "f")
+  tab = dance(waltz_to_a_downbeat)
   tab.press("b")
   tab
 }

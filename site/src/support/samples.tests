@@ -10,8 +10,17 @@ pub const five_bar_waltz = "fjj".repeat(6)
 pub const thirteen_bar_waltz = "fjj".repeat(14)
 
 pub const six_bar_polka = "fj".repeat(7)
+pub const seven_bar_polka = "fj".repeat(8)
 
-// FJJ thirteen times and an F, with a bow at 15.7 seconds and its chord at 16.8.
+pub const seven_bar_polka_link =
+  "/#qF1WewGWAZYBARWoRhAAAMEMUMAMUMEMUMAMUMEMUMAMUMEMUMAMUMEMUMAMUMEMUMAMUMEMUMAMUMEMUA"
+
+pub const seven_bar_polka_label = "Lively Polka Rosé; 7 bars in two; 150 beats a minute"
+
+// Its last stomp is at 15.6 seconds. It has 13 bars if it stumbles, and 11 with a bow at 15.7.
+pub const waltz_to_a_downbeat = "fjj".repeat(13) + "f"
+
+// That waltz with that bow, and its chord at 16.8 seconds.
 pub const bowed_waltz_link =
   "/#xGE6dQGWAZYBASKggwEoAADBDFDBDFDADFDBDFDBDFDADFDBDFDBDFDADFDBDFDBDFDADFDBDFDBDFDA"
     + "DFDBDFDBDFDADFDBDFDBDFDADFDBDFDBDFDADFDBDFDBDFDADFDBDFDBDFDADFDBDFDBDFDADFDBDFDBDFDADFDBDFDBDFD"
