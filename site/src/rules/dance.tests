@@ -1,6 +1,6 @@
 import ../music/arrangement
 import ./band { Beat }
-import ./feet { delayed, flailing, stomps }
+import ../support/dancer { delayed, flailing, stomps }
 import ./meter { Meter, is_accented }
 import ./step { Foot, Step }
 

@@ -1,14 +1,8 @@
-import ./feet { delayed, flailing, stomps }
-
-fn after(heard: [Stomp]) -> Ear {
-  var ear = Ear()
-  for stomp in heard { ear.hear(stomp) }
-  ear
-}
+import ../support/dancer { delayed, ear_after, flailing, stomps }
 
 // The number of beats in a bar, and in a minute.
 fn verdict(heard: [Stomp]) -> (Int, Int) {
-  leader = after(heard).leader() else return (0, 0)
+  leader = ear_after(heard).leader() else return (0, 0)
   (leader.meter().beats, leader.tempo())
 }
 
@@ -49,7 +43,7 @@ test "an unsteady dancer is understood" {
     heard = stomps(marks.repeat(42 / beats), wobble: 20.0, seed: seed)
     (found, tempo) = verdict(heard)
     expect found == beats and 140 <= tempo <= 160
-    expect after(heard).confidence() >= 60
+    expect ear_after(heard).confidence() >= 60
   }
 }
 
@@ -65,18 +59,18 @@ test "a stomp between two beats is passed over" {
 
 test "a jump with both feet counts once" {
   heard = stomps("HlHlH")
-  expect after(heard + [Stomp { time: 1620.0, foot: :light }]) == after(heard)
+  expect ear_after(heard + [Stomp { time: 1620.0, foot: :light }]) == ear_after(heard)
 }
 
 test "stomps that are 70 ms apart count as two, and any closer as one" {
   (gap, last_heard) = each((69.0, 1600.0), (70.0, 1670.0))
-  ear = after(stomps("HlHlH") + [Stomp { time: 1600.0 + gap, foot: :light }])
+  ear = ear_after(stomps("HlHlH") + [Stomp { time: 1600.0 + gap, foot: :light }])
   expect ear.last_stomp?.time == last_heard
 }
 
 test "the third missed step is a stop, but not within 0.9 seconds" {
   (period, patience) = each((150.0, 900.0), (400.0, 1400.0), (1000.0, 3500.0))
-  ear = after(stomps("Hl".repeat(10), period: period))
+  ear = ear_after(stomps("Hl".repeat(10), period: period))
   expect not ear.has_stopped_by(19.0 * period + patience - 1.0)
   expect ear.has_stopped_by(19.0 * period + patience + 1.0)
 }
@@ -100,7 +94,7 @@ test "a sudden new tempo is found" {
 }
 
 test "confidence grows with each good stomp, and the shares add up to 1" {
-  var ear = after(stomps("Hl"))
+  var ear = ear_after(stomps("Hl"))
   for stomp in stomps("Hl".repeat(8))[2..] {
     before = ear.confidence()
     ear.hear(stomp)
@@ -112,9 +106,9 @@ test "confidence grows with each good stomp, and the shares add up to 1" {
 test "one foot alone gives a tempo, but only half convinces" {
   heard = stomps(each("H", "l").repeat(40))
   expect verdict(heard) == (2, 150)
-  expect 50 <= after(heard).confidence() <= 60
+  expect 50 <= ear_after(heard).confidence() <= 60
 }
 
 test "flailing earns little confidence" {
-  for seed in 0..20 { expect after(flailing(40, seed)).confidence() < 40 }
+  for seed in 0..20 { expect ear_after(flailing(40, seed)).confidence() < 40 }
 }

@@ -1,6 +1,5 @@
 import ./band { strike_up }
-import ./ear { Ear }
-import ./feet { stomps }
+import ../support/dancer { ear_after, stomps }
 import ./tape { even_tape }
 
 fn wine(meters: [Meter], first_tempo: u16, last_tempo: u16) -> Wine {
@@ -22,8 +21,7 @@ test "a meter that comes back gets a new layer, and is added up on the label" {
 }
 
 test "a bottle holds 3,000 stomps, and a longer dance gets only its label" {
-  var ear = Ear()
-  for stomp in stomps("Hl".repeat(6)) { ear.hear(stomp) }
+  ear = ear_after(stomps("Hl".repeat(6)))
   band = strike_up(ear, 5000.0) else panic("the bassist is sure by now")
   (full, spilled) = (bottle(band, even_tape(3000)), bottle(band, even_tape(3001)))
   expect full.tape() == even_tape(3000)

@@ -1,6 +1,7 @@
-// A dancer for the tests.
+// Stomps for the tests of the rules, which need no page.
 import random
-import ./step { Foot, Stomp }
+import ../rules/ear { Ear }
+import ../rules/step { Foot, Stomp }
 
 // Turns marks such as "Hll H.l" into stomps, the first of them at time 0. A dot is a beat with no
 // stomp, and spaces are only for the reader. Each beat is `rush` times as long as the one before,
@@ -39,4 +40,10 @@ pub fn flailing(count: Int, seed: Int) -> List<Stomp> {
 
 pub fn delayed(original: [Stomp], delay: F64) -> List<Stomp> {
   original.map(stomp => Stomp { ..stomp, time: stomp.time + delay })
+}
+
+pub fn ear_after(heard: [Stomp]) -> Ear {
+  var ear = Ear()
+  for stomp in heard { ear.hear(stomp) }
+  ear
 }
