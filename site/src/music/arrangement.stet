@@ -137,7 +137,8 @@ fn fumbled(note: Note, player: Neighbor, stumble: Int) -> Note {
   Note { ..note, time: note.time + 16.0 * mess * F64(Int(player)), sag: 0.5 * mess }
 }
 
-// After a bow, they strike the closing chord together.
+// A neighbor's part in the closing chord, which is the one that the tune begins on. After a bow,
+// they all strike it together.
 fn flourish(player: Neighbor, beat: Beat) -> List<Note> {
   home = measure(beat.meter, 0).chord
   note = Note { voice: :bass, time: beat.time, length: 1400.0, loudness: 1.0, pitch: home.root }
@@ -153,21 +154,11 @@ fn flourish(player: Neighbor, beat: Beat) -> List<Note> {
   }
 }
 
-// After a stumble, they reach it one after another, and then the tambourine is dropped.
+// After a stumble, the fiddler reaches that chord late, and then the tambourine is dropped.
 fn last_word(player: Neighbor, beat: Beat) -> List<Note> {
-  home = measure(beat.meter, 0).chord
-  note = Note { voice: :bass, time: beat.time, length: 1400.0, loudness: 1.0, pitch: home.root }
   match player {
-    :bassist => [note]
-    :fiddler => [12 + home.third, 24].map(interval => {
-      Note {
-        ..note,
-        voice: :fiddle,
-        time: beat.time + 130.0,
-        loudness: 0.7,
-        pitch: home.root + interval,
-      }
-    })
+    :bassist => flourish(player, beat)
+    :fiddler => flourish(player, Beat { ..beat, time: beat.time + 130.0 })
     :drummer => [(420.0, 1.0), (640.0, 0.7), (790.0, 0.5), (890.0, 0.3), (950.0, 0.2)].map(
       ((delay, loudness)) => {
         Note { voice: :jingles, time: beat.time + delay, length: 250.0, loudness }

@@ -70,6 +70,14 @@ test "after a bow, they strike the tune's home chord together and in tune" {
   expect chord.all(note => note.time == 1000.0 and note.sag == 0.0)
 }
 
+test "after a stumble, the fiddler is late for the same chord, and the tambourine is dropped" {
+  chord = notes(:closing_chord(full_band(:three, 2, 1)))
+  expect chord.filter(note => note.voice != :jingles).map(note => (note.time, note.pitch))
+    == [(1000.0, 50), (1130.0, 65), (1130.0, 74)]
+  expect chord.filter(note => note.voice == :jingles).map(note => note.time)
+    == [1420.0, 1640.0, 1790.0, 1890.0, 1950.0]
+}
+
 test "those who are in the vat hold the last bar's chord, which here is G minor" {
   players = each(1, 2, 3)
   chord = held_chord(Beat { ..full_band(:three, 2, 2), players })

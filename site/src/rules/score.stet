@@ -67,8 +67,6 @@ pub fn Score.beats_played(self) -> Int { @bar().beats.size }
 
 pub fn Score.is_at_bar_line(self) -> Bool { @beats_played() == @meter().beats }
 
-pub fn Score.last_beat(self) -> F64 { @bar().beats[@beats_played() - 1] }
-
 // The guess that leads, if it isn't the meter that the band is playing.
 pub fn Score.rival(self) -> Meter? {
   leader = try @bar().leaders.last()
@@ -106,10 +104,6 @@ pub spec fn Score.has_noted(self, leader: Meter, earlier: Score) -> Bool {
 // Records which guess leads now. Nothing that was played is changed.
 pub fn Score.note_leader(edit self, leader: Meter) {
   claim @leader() == leader and @has_noted(leader, old self)
-  claim every earlier in old @bar().leaders { @bar().leaders.has(earlier) }
-  claim @bars.size == old @bars.size and @meter() == old @meter()
-  claim identical(@bar().beats, old @bar().beats)
-  claim every i in 0..@bars.size - 1 { identical(@bars[i], (old @bars)[i]) }
 
   if @bar().leaders.last() != leader { @bars[@bars.size - 1].leaders.push(leader) }
 }

@@ -2,7 +2,7 @@
 fn play(edit score: Score, count: Int, wanted: Meter) -> Text {
   var meters = ""
   for _ in 0..count {
-    score.play_beat(score.last_beat() + 500.0, wanted)
+    score.play_beat(500.0 * F64(score.bars.sum(bar => bar.beats.size)), wanted)
     meters.add("{score.meter().beats}")
   }
 

@@ -63,11 +63,6 @@ pub fn Step.gap_after(self, beat: Int) -> Int {
   gap
 }
 
-// How many beats there are to a stomp, on average.
-pub fn Step.beats_per_stomp(self) -> F64 {
-  F64(@pattern.size) / F64(@pattern.bytes.count(mark => mark != '.'))
-}
-
 // Even stomps on one foot give a tempo, but say nothing about the meter. It takes the other foot,
 // or a rest, to show where a bar begins.
 pub fn Step.has_accents(self) -> Bool { @pattern.bytes.any(mark => mark != @pattern[0]) }

@@ -2,7 +2,7 @@
 import browser
 import ../music/arrangement { Note, Tone }
 import ../rules/step { Foot, Stomp }
-import ./synth { Hold, Synth }
+import ./synth { Drone, Synth }
 
 pub port Speaker {
   tune_up()
@@ -43,7 +43,7 @@ var coming = List<(F64, Synth)>()
 // How far the page's clock is ahead of the audio clock, in milliseconds.
 var page_lead: F64? = none
 
-var held: Hold? = none
+var held: Drone? = none
 
 pub data WebSpeaker {}
 
@@ -152,17 +152,17 @@ fn hold_chord(chord: [Tone], from: F64, until: F64) {
   audio_now = audio_time(context)
   now = page_time(audio_now)
   end = start_time(until, now, audio_now)
-  if edit @held is some(hold) and hold.end > audio_now { return hold.move_end(end) }
+  if edit @held is some(drone) and drone.end > audio_now { return drone.move_end(end) }
   @held = synth.hold(chord, start_time(from, now, audio_now), end)
 }
 
 // This is done on a stopped clock too, or the chord would ring on when that starts again.
 fn let_chord_go(time: F64) {
   (context, _) = current_audio() else return
-  var hold = @held.take() else return
+  var drone = @held.take() else return
   audio_now = audio_time(context)
   end = start_time(time, page_time(audio_now), audio_now)
-  if end < hold.end { hold.move_end(end) }
+  if end < drone.end { drone.move_end(end) }
 }
 
 // Turns a time on the page's clock, in milliseconds, into one on the audio clock, in seconds.

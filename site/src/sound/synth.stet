@@ -88,11 +88,11 @@ pub fn Synth.play(self, note: Note, at: F64) {
   }
 }
 
-// A chord that's being held. It always has an end, which can be moved until it has come.
-pub type Hold { fader: GainNode, sources: List<AudioScheduledSourceNode>, pub readonly end: F64 }
+// The sound of a chord that's being held. It always has an end, which can be moved until it has come.
+pub type Drone { fader: GainNode, sources: List<AudioScheduledSourceNode>, pub readonly end: F64 }
 
 // The strings are bowed without vibrato and the jingles are rolled, so that nothing pulses.
-pub fn Synth.hold(self, chord: [Tone], at: F64, end: F64) -> Hold {
+pub fn Synth.hold(self, chord: [Tone], at: F64, end: F64) -> Drone {
   (swell, fader) = (GainNode(@context, gain: 0), GainNode(@context))
   swell.gain.set_target_at_time(1, at, 0.07)
   swell.connect(fader).connect(@mix)
@@ -112,9 +112,9 @@ pub fn Synth.hold(self, chord: [Tone], at: F64, end: F64) -> Hold {
     sources.push(source)
   }
 
-  var hold = Hold { fader, sources, end }
-  hold.move_end(end)
-  hold
+  var drone = Drone { fader, sources, end }
+  drone.move_end(end)
+  drone
 }
 
 fn Synth.endless(self, tone: Tone, out: AudioNode) -> AudioScheduledSourceNode {
@@ -134,7 +134,7 @@ fn Synth.endless(self, tone: Tone, out: AudioNode) -> AudioScheduledSourceNode {
   string
 }
 
-pub fn Hold.move_end(edit self, end: F64) {
+pub fn Drone.move_end(edit self, end: F64) {
   @fader.gain.cancel_scheduled_values(@end).set_target_at_time(0, end, 0.05)
   for source in @sources { source.stop(end + 0.4) }
   @end = end
