@@ -1,5 +1,6 @@
 import widgets/toasts
 import ./cellar
+import ./label
 import ./lesson
 import ./replay
 import ./rules/dance { Dance }
@@ -32,7 +33,7 @@ claim never uses Speaker.stomp_at except [vat.sound_bottle]
 
 // Only a dance's end and the Keep switch change the cellar. Securing it writes another key.
 claim never uses Storage.set except [cellar.shelve, cellar.keep, cellar.let_go, cellar.secure]
-claim never uses cellar.store except [vat.fill_bottle]
+claim never uses cellar.queue_for_shelf except [vat.fill_bottle]
 
 view Page() {
   <main class="dark" on.keydown={feet.press_key(event)}>
@@ -40,13 +41,13 @@ view Page() {
       <Scene/>
       <h1>"The Grape Stomping Band"</h1>
       <Hand/>
-      if lesson.meter is not none and cellar.in_hand is none and not cellar.is_broken {
+      if lesson.meter is not none and not label.is_up {
         <p class="notice">"She's showing you. Stomp to take over."</p>
       }
     </div>
     <div class="controls">
       <p class="caption" role="status">
-        {caption(vat.dance, replay.can_take_over, cellar.is_gift_up)}
+        {caption(vat.dance, replay.can_take_over, label.is_gift_up)}
       </p>
       <Ribbon/>
       <feet.Pads/>

@@ -1,6 +1,7 @@
 // "Show me": the page treads the grapes itself. The band isn't told the meter, and has to work it
 // out from the stomps, as it does for anyone.
-import ./cellar
+import ./clock
+import ./label
 import ./replay
 import ./rules/meter { Meter }
 import ./rules/step { usual_step }
@@ -22,9 +23,9 @@ var ends_at = 0.0
 pub fn show(chosen: Meter) {
   if vat.is_last_bar { return }
   @meter = chosen
-  @ends_at = vat.clock() + lesson_ms
+  @ends_at = clock.now() + lesson_ms
   replay.give_way()
-  cellar.put_back()
+  label.put_away()
   Window.scroll_into_view("stage")
 }
 
@@ -33,14 +34,14 @@ pub fn stop() { @meter = none }
 task tread {
   run while @meter is not none
 
-  var due = vat.clock(), period = opening_period
+  var due = clock.now(), period = opening_period
   while due < @ends_at and @meter is some(meter) {
     for beat in 0..meter.beats {
-      if vat.clock() - due > tolerable_delay_ms { return stop() }
-      if usual_step(meter).foot(beat) is some(foot) { vat.stomp(foot, vat.clock(), :lesson) }
+      if clock.now() - due > tolerable_delay_ms { return stop() }
+      if usual_step(meter).foot(beat) is some(foot) { vat.stomp(foot, clock.now(), :lesson) }
       period += rush * (usual_period(meter) - period)
       due += period
-      await sleep(Duration.from_ms((due - vat.clock()).to_int_clamped(0, 1000)))
+      await sleep(Duration.from_ms((due - clock.now()).to_int_clamped(0, 1000)))
     }
   }
 

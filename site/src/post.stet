@@ -1,6 +1,6 @@
 // Sending bottles and receiving them. A link holds its bottle after the #, which no server sees.
 import browser
-import ./cellar { InHand }
+import ./label { InHand }
 import ./rules/link
 import ./rules/wine { Wine }
 
@@ -8,7 +8,7 @@ import ./rules/wine { Wine }
 pub var gift: Wine? = none
 
 pub fn open_gift() {
-  if @gift is some(wine) { cellar.pick_up(InHand { wine, is_gift: true }) }
+  if @gift is some(wine) { label.pick_up(InHand { wine, is_gift: true }) }
 }
 
 pub fn address_of(wine: Wine) -> Text? {
@@ -24,7 +24,7 @@ task receive {
         @gift = wine
         open_gift()
       } else {
-        cellar.report_breakage()
+        label.report_breakage()
       }
     }
 

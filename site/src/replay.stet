@@ -1,5 +1,6 @@
 // "Uncork": the page treads a bottle's stomps again, and the band follows them as it did before.
-import ./cellar { InHand }
+import ./clock
+import ./label { InHand }
 import ./rules/tape { Tape }
 import ./sound/speaker { Speaker }
 import ./vat
@@ -35,13 +36,13 @@ pub fn uncork(bottle: InHand) {
   @current = Replay { bottle, tape }
   @began_at = none
   @corks_pulled += 1
-  cellar.put_back()
+  label.put_away()
   Speaker.wake()
 }
 
 pub fn stop() {
   if edit @current is some(replay) { replay.is_stopped = true }
-  vat.end_performance(vat.clock())
+  vat.end_performance(clock.now())
 }
 
 pub fn give_way() { @current = none }
@@ -60,6 +61,5 @@ task play {
   if not replay.is_stopped { @began_at = vat.perform(replay.tape) }
   while vat.is_dancing or vat.has_stamps_to_come() { await sleep(poll) }
   @current = none
-  if cellar.is_gift_up { return }
-  if @began_at is none { cellar.give(replay.bottle) } else { vat.show_label(replay.bottle) }
+  label.offer(replay.bottle, :replay, if @began_at is none { none } else { vat.bow_chord() })
 }

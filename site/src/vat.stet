@@ -1,6 +1,7 @@
 // The page's state: the dance that's going on, and the clock that drives it.
-import browser
-import ./cellar { InHand }
+import ./cellar
+import ./clock
+import ./label { InHand }
 import ./music/arrangement { Note }
 import ./rules/band { Band, Beat, Cue }
 import ./rules/dance { Dance, stamping_ms }
@@ -25,9 +26,6 @@ const hold_ahead_ms = 500.0
 // A bottle's stomps are dealt with this many to a tick, so that neither a long freeze nor a link
 // that was made by hand can hang the page.
 const batch_size = 32
-
-// A label would hide a bow, so it comes this long after the chord, when everyone is up again.
-const bowing_ms = 1500.0
 
 // A busy page may hear of the last stamp late, so a bottle waits this much longer for it.
 const late_key_ms = 50.0
@@ -96,7 +94,7 @@ pub fn stomp(foot: Foot, time: F64, stomper: Stomper) {
   Speaker.stomp(foot)
 
   // The page may have been frozen, and have a bottle's bow or a closing chord to catch up with.
-  present = clock()
+  present = clock.now()
   catch_up(present)
   commit_to(dance_time(time))
 
@@ -108,7 +106,7 @@ pub fn stomp(foot: Foot, time: F64, stomper: Stomper) {
   @trail.stomps.push(Stomp { time, foot })
   if is_stamp { return }
   if stomper == :player or @dance.band is none { @owner = stomper }
-  if stomper == :player { cellar.put_back() }
+  if stomper == :player { label.put_away() }
 }
 
 fn hear_live(foot: Foot, time: F64, is_stamp: Bool) {
@@ -133,7 +131,7 @@ pub fn bow(time: F64) {
 pub fn perform(bottled: Tape) -> F64 {
   if @is_dancing { panic("a bottle is only uncorked between dances") }
 
-  begin(clock() + F64(lookahead_ms))
+  begin(clock.now() + F64(lookahead_ms))
   @owner = :bottle
   @is_performing = true
   @unheard = bottled.treads
@@ -148,7 +146,7 @@ pub fn perform(bottled: Tape) -> F64 {
 
 // Whether any of a bottle's stamps has yet to fall.
 pub fn has_stamps_to_come() -> Bool {
-  present = clock()
+  present = clock.now()
   @has_unsounded_stamps or @trail.coming.any(stomp => stomp.time > present)
 }
 
@@ -178,7 +176,7 @@ fn catch_up(present: F64) {
 
 // Like the band's notes, a bottle's stomps are asked for ahead of their time.
 fn keep_up() {
-  present = clock()
+  present = clock.now()
   until = dance_time(present) + lookahead_ms
   sound_bottle(present, until)
   if hear_bottle(until) { commit_to(until) }
@@ -243,7 +241,7 @@ fn hear_bow(time: Int) {
   if not @dance.can_bow() { return }
   @dance.bow(F64(time))
   @heard_bow = Bow { after: @treads.size, time, committed: @committed }
-  cellar.reserve()
+  label.reserve_for_bow()
   commit_to(time + lookahead_ms)
 }
 
@@ -284,7 +282,7 @@ fn play_until(time: F64) {
   claim before sound(sounded, _, present) {
     last Dance.advance returned played
       and identical(sounded, played)
-      and last clock returned reading
+      and last clock.now returned reading
       and identical(present, reading)
   }
 
@@ -293,13 +291,13 @@ fn play_until(time: F64) {
   claim before sound_hold(heeded, _, _, present) {
     last Dance.advance returned played
       and identical(heeded, played)
-      and last clock returned reading
+      and last clock.now returned reading
       and identical(present, reading)
   }
 
   cues = @dance.advance(time)
   timing = Timing { origin: @origin, last_stomp: F64(@treads.last()?.time else 0) }
-  present_time = clock()
+  present_time = clock.now()
 
   // A band that's catching up after a freeze passes through holds that are long over.
   holder = if timing.due(time) >= present_time - stale_ms { @dance.band } else { none }
@@ -361,14 +359,14 @@ fn fill_bottle() {
   band = @dance.band else panic("only a band has a closing chord")
   tape = Tape { treads: @treads, length: u32(dance_time(chord.time)), bow: @heard_bow }
   filled = wine.bottle(band, tape)
-  cellar.store(filled)
-  show_label(InHand { wine: filled })
+  cellar.queue_for_shelf(filled)
+  label.offer(InHand { wine: filled }, :own_dance, bow_chord())
 }
 
 task wait_for_stamps {
-  run while @unbottled is not none
+  run while @unbottled is some(chord)
 
-  await sleep(time_left_after_chord(stamping_ms + late_key_ms))
+  await sleep(clock.time_until(chord.time + (stamping_ms + late_key_ms)))
   fill_bottle()
 }
 
@@ -381,18 +379,9 @@ task fill_on_leaving {
   fill_bottle()
 }
 
-// Puts up the label of the dance that has just ended.
-pub fn show_label(bottle: InHand) {
-  if @dance.has_bowed() {
-    cellar.give_later(bottle, time_left_after_chord(bowing_ms))
-  } else {
-    cellar.give(bottle)
-  }
-}
-
-fn time_left_after_chord(ms: F64) -> Duration {
-  chord = @dance.closed_at else panic("the band has ended on its chord")
-  Duration.from_ms(max(@origin + chord + ms - clock(), 0.0).ceil().to_int_clamped())
+// The time of the closing chord, if the dance has ended with a bow.
+pub fn bow_chord() -> F64? {
+  if @dance.has_bowed() { @origin + (try @dance.closed_at) } else { none }
 }
 
 task keep_time {
@@ -417,6 +406,3 @@ task animate {
 
 // Building the instruments takes a moment, which the first stomp shouldn't have to wait for.
 task tune_up { Speaker.tune_up() }
-
-// Events and frames are timed by this clock too.
-pub fn clock() -> F64 { window.performance.now() }

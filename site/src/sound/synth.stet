@@ -88,7 +88,8 @@ pub fn Synth.play(self, note: Note, at: F64) {
   }
 }
 
-// The sound of a chord that's being held. It always has an end, which can be moved until it has come.
+// The sound of a chord that's being held. It always has an end, which can be moved until it has
+// come.
 pub type Drone { fader: GainNode, sources: List<AudioScheduledSourceNode>, pub readonly end: F64 }
 
 // The strings are bowed without vibrato and the jingles are rolled, so that nothing pulses.

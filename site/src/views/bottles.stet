@@ -2,7 +2,8 @@
 import browser
 import icons { Icon }
 import widgets/toasts
-import ../cellar { InHand }
+import ../cellar
+import ../label { InHand }
 import ../post
 import ../replay
 import ../rules/wine { Layer, Wine }
@@ -20,7 +21,7 @@ pub view Shelf() {
           class="plain"
           aria-label={if wine.is_kept { "{wine.name()}, kept" } else { wine.name() }}
           on.click={
-            cellar.pick_up(InHand { wine, place })
+            label.pick_up(InHand { wine, place })
             Window.focus("hand")
           }
         >
@@ -53,8 +54,8 @@ pub view OpenGift() {
 // This keeps the focus when a control inside it goes away, so Tab leads to whatever took its place.
 pub view Hand() {
   <div class="hand" id="hand" tabindex="-1">
-    if cellar.in_hand is some(bottle) { <Label bottle={bottle}/> }
-    if cellar.is_broken { <Breakage/> }
+    if label.in_hand is some(bottle) { <Label bottle={bottle}/> }
+    if label.is_broken { <Breakage/> }
     if replay.current is some(current) { <Playing current={current}/> }
   </div>
 }
@@ -84,7 +85,7 @@ view Label(bottle: InHand) {
       <KeepSwitch bottle={bottle}/>
       if @has_music { <CopyLink wine={wine}/> }
     </footer>
-    <Close label="Put the bottle back"/>
+    <Close name="Put the bottle back"/>
   </section>
 }
 
@@ -94,12 +95,12 @@ view Breakage() {
       <h2>"This bottle broke on the way"</h2>
       <p>"Ask for its link again, or stomp a dance of your own."</p>
     </div>
-    <Close label="Sweep it up"/>
+    <Close name="Sweep it up"/>
   </section>
 }
 
-view Close(label: Str) {
-  <button class="plain close" aria-label={label} on.click={cellar.put_back()}>
+view Close(name: Str) {
+  <button class="plain close" aria-label={name} on.click={label.put_away()}>
     <Icon name={icons.x}/>
   </button>
 }
@@ -120,15 +121,17 @@ view Uncork(bottle: InHand) {
 
 view KeepSwitch(bottle: InHand) {
   fn keep() {
-    cellar.keep(bottle) catch _ { toasts.show("You can keep nine. Let one go first.") }
+    cellar.keep(bottle.wine, bottle.place) catch _ {
+      toasts.show("You can keep nine. Let one go first.")
+    }
   }
 
   <label>
     <input
       type="checkbox"
       role="switch"
-      checked={cellar.is_kept(bottle)}
-      on.change={if checked { keep() } else { cellar.let_go(bottle) }}
+      checked={cellar.is_kept(bottle.wine, bottle.place)}
+      on.change={if checked { keep() } else { cellar.let_go(bottle.wine, bottle.place) }}
     />
     "Keep"
   </label>
