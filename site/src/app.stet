@@ -5,6 +5,7 @@ import ./lesson
 import ./replay
 import ./rules/dance { Dance }
 import ./scene/scene { Scene }
+import ./sound/conductor
 import ./sound/speaker { Speaker, WebSpeaker }
 import ./vat
 import ./views/bottles { Hand, OpenGift, Shelf }
@@ -17,11 +18,11 @@ with Speaker = WebSpeaker {}
 
 // No other code can take beats from the band, or sound them again.
 claim never uses Dance.advance except [vat.play_until]
-claim never uses vat.sound except [vat.play_until]
-claim never uses Speaker.play except [vat.sound]
-claim never uses vat.sound_hold except [vat.play_until]
-claim never uses Speaker.hold except [vat.sound_hold]
-claim never uses Speaker.let_go except [vat.sound_hold]
+claim never uses conductor.sound except [vat.play_until]
+claim never uses Speaker.play except [conductor.sound]
+claim never uses conductor.sound_hold except [vat.play_until]
+claim never uses Speaker.hold except [conductor.sound_hold]
+claim never uses Speaker.let_go except [conductor.sound_hold]
 
 // The band hears no stomp that hasn't sounded, and none sounds without the band's hearing it.
 // Only a bottle's stomps go another way.

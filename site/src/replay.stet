@@ -1,6 +1,7 @@
 // "Uncork": the page treads a bottle's stomps again, and the band follows them as it did before.
 import ./clock
 import ./label { InHand }
+import ./picture
 import ./rules/tape { Tape }
 import ./sound/speaker { Speaker }
 import ./vat
@@ -27,7 +28,7 @@ pub live can_uncork = not @is_before_chord and not vat.is_dancing
 pub live can_take_over = @is_before_chord and not vat.is_last_bar
 
 pub live whole_time = F64(@current?.tape.length else 0)
-pub live time_gone = (vat.now - (@began_at else vat.now)).clamp(0.0, @whole_time)
+pub live time_gone = (picture.now - (@began_at else picture.now)).clamp(0.0, @whole_time)
 
 pub fn uncork(bottle: InHand) {
   if not @can_uncork { return }

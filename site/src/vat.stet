@@ -2,26 +2,20 @@
 import ./cellar
 import ./clock
 import ./label { InHand }
-import ./music/arrangement { Note }
-import ./rules/band { Band, Beat, Cue }
+import ./picture
+import ./rules/band { Beat }
 import ./rules/dance { Dance, stamping_ms }
 import ./rules/ear { Percent }
 import ./rules/step { Foot, Stomp }
 import ./rules/tape { Bow, Tape, Tread }
-import ./rules/trail { Hold, Trail }
+import ./rules/trail { Hold }
 import ./rules/wine
+import ./sound/conductor { Timing, sound, sound_hold, stale_ms }
 import ./sound/speaker { Speaker }
 
 // The band commits to each beat this far ahead, so that a late timer doesn't make it late.
 const lookahead_ms = 80
 const tick = 20ms
-
-// After the page has been frozen, the notes that it slept through are dropped.
-const stale_ms = 150.0
-
-// A held chord is only ever asked for this far ahead, so a page that freezes can't leave it
-// ringing.
-const hold_ahead_ms = 500.0
 
 // A bottle's stomps are dealt with this many to a tick, so that neither a long freeze nor a link
 // that was made by hand can hang the page.
@@ -33,7 +27,6 @@ const late_key_ms = 50.0
 pub type Stomper = player | lesson | bottle
 
 pub var dance = Dance()
-pub var trail = Trail {}
 
 // A dance has its own clock, which counts from its first stomp, so that its sums come out the same
 // whenever it's performed. This is when that clock read 0.
@@ -56,9 +49,6 @@ var owner = Stomper.player
 // The closing chord of a dance of the player's that hasn't been bottled yet.
 var unbottled: Beat? = none
 
-// The time of the frame that's being drawn.
-pub var now = 0.0
-
 pub live is_dancing = @dance.is_going_on()
 pub live is_last_bar = @is_dancing and @dance.has_bowed()
 
@@ -68,7 +58,7 @@ live has_unsounded_stamps = @unsounded.first() is some(next) and is_bowing_at(ne
 // How many neighbors are in the vat. They stay for as long as the closing chord rings.
 pub live players: Int = if @is_dancing and @dance.band is some(band) {
   band.latest.players
-} else if @trail.closing_chord is some(chord) {
+} else if picture.trail.closing_chord is some(chord) {
   chord.players
 } else {
   0
@@ -102,8 +92,7 @@ pub fn stomp(foot: Foot, time: F64, stomper: Stomper) {
   is_stamp = stomper == :player and is_bowing_at(time)
   if not is_stamp { end_performance(present) }
   hear_live(foot, time, is_stamp)
-  @now = max(@now, time)
-  @trail.stomps.push(Stomp { time, foot })
+  picture.show_stomp(Stomp { time, foot })
   if is_stamp { return }
   if stomper == :player or @dance.band is none { @owner = stomper }
   if stomper == :player { label.put_away() }
@@ -147,7 +136,7 @@ pub fn perform(bottled: Tape) -> F64 {
 // Whether any of a bottle's stamps has yet to fall.
 pub fn has_stamps_to_come() -> Bool {
   present = clock.now()
-  @has_unsounded_stamps or @trail.coming.any(stomp => stomp.time > present)
+  @has_unsounded_stamps or picture.trail.coming.any(stomp => stomp.time > present)
 }
 
 // No more of the bottle's stomps are sounded, even those that have been asked for. The band can't
@@ -160,9 +149,7 @@ pub fn end_performance(present: F64) {
     if @origin + F64(tread.time) > present { tread.is_silent = true }
   }
 
-  @trail.move_to(present)
-  @trail.coming.clear()
-  @now = max(@now, present)
+  picture.call_off_stomps(present)
   @unheard.clear()
   @unheard_bow = none
   @unsounded.clear()
@@ -189,7 +176,7 @@ fn sound_bottle(present: F64, until: Int) {
     if @unsounded.first() is not some(next) or next.time > @origin + F64(until) { return }
     stomp = @unsounded.remove(0)
     Speaker.stomp_at(stomp)
-    @trail.coming.push(stomp)
+    picture.expect_stomp(stomp)
   }
 }
 
@@ -255,27 +242,6 @@ fn commit_to(time: Int) {
   play_until(F64(@committed))
 }
 
-// Puts the band's times on the page's clock.
-data Timing { origin: F64, last_stomp: F64 }
-
-fn Timing.due(self, time: F64) -> F64 { @origin + time }
-
-// A stomp may show that a beat has just gone by, and that can't sound before the stomp does.
-fn Timing.start(self, time: F64) -> F64 { @origin + max(time, @last_stomp) }
-
-fn Timing.timely(self, notes: [Note], present: F64) -> List<Note> {
-  claim identical(
-    result,
-    notes
-      .filter(note => @origin + note.time >= present - 150.0)
-      .map(note => Note { ..note, time: @origin + max(note.time, @last_stomp) }),
-  )
-
-  notes
-    .filter(note => @due(note.time) >= present - stale_ms)
-    .map(note => Note { ..note, time: @start(note.time) })
-}
-
 fn play_until(time: F64) {
   // All that the band plays is sounded once, and the clock says what's too late.
   claim Dance.advance.calls.size == 1 and sound.calls.size == 1
@@ -305,51 +271,19 @@ fn play_until(time: F64) {
   sound_hold(cues, holder, timing, present_time)
   for cue in cues {
     match cue {
-      :beat(beat) => @trail.beats.push(Beat { ..beat, time: timing.due(beat.time) })
+      :beat(beat) => picture.show_beat(Beat { ..beat, time: timing.due(beat.time) })
       :closing_chord(chord) => finish(Beat { ..chord, time: timing.due(chord.time) })
     }
   }
 
   if holder is some(band) and band.held_from is some(held_from) {
     from = timing.due(held_from)
-    @trail.note_hold(Hold { meter: band.latest.meter, from, to: max(from, present_time) })
-  }
-}
-
-fn sound(cues: [Cue], timing: Timing, present: F64) {
-  // The speaker gets every note, once and in order, apart from those that are over 150 ms late.
-  claim identical(
-    Speaker.play.calls.map(call => call.args.notes),
-    cues.map(cue => timing.timely(arrangement.notes(cue), present)),
-  )
-
-  for cue in cues { Speaker.play(timing.timely(arrangement.notes(cue), present)) }
-}
-
-fn sound_hold(cues: [Cue], band: Band?, timing: Timing, present: F64) {
-  // Whatever the band plays next ends its chord, even if that's too late to be sounded itself.
-  claim Speaker.let_go.calls.size == if cues.is_empty() { 0 } else { 1 }
-  claim before Speaker.let_go(time) {
-    identical(cues.first().map(cue => timing.start(cue.time())), some(time))
-      and Speaker.hold never called
-  }
-
-  // A chord sounds just while the band is holding, and is never asked for over half a second ahead.
-  claim Speaker.hold.calls.size == if band?.held_from is none { 0 } else { 1 }
-  claim before Speaker.hold(_, from, until) {
-    identical(band?.held_from.map(time => timing.origin + time), some(from))
-      and identical(until, present + 500.0)
-  }
-
-  if cues.first() is some(cue) { Speaker.let_go(timing.start(cue.time())) }
-  if band is some(holding) and holding.held_from is some(from) {
-    chord = arrangement.held_chord(holding.latest)
-    Speaker.hold(chord, timing.due(from), present + hold_ahead_ms)
+    picture.show_hold(Hold { meter: band.latest.meter, from, to: max(from, present_time) })
   }
 }
 
 fn finish(chord: Beat) {
-  @trail.closing_chord = chord
+  picture.show_closing_chord(chord)
   if @owner == :player { @unbottled = chord }
   if not chord.is_after_bow { fill_bottle() }
 }
@@ -390,17 +324,6 @@ task keep_time {
   loop {
     await sleep(tick)
     keep_up()
-  }
-}
-
-// Once the trail has faded there's nothing left to move, and the page rests.
-task animate {
-  run while not @trail.is_empty()
-
-  loop {
-    frame = await Window.next_frame()
-    @now = max(@now, frame)
-    @trail.move_to(@now)
   }
 }
 

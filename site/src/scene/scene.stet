@@ -1,4 +1,5 @@
 // The picture of the vat, and of everyone in and around it.
+import ../picture
 import ../rules/lineup { Neighbor }
 import ../rules/meter { is_accented }
 import ../vat
@@ -23,7 +24,7 @@ pub view Scene() {
     <tub.Back/>
     for neighbor in Neighbor.all { <Player neighbor={neighbor}/> }
     <g class="treader" transform="translate(478 400) scale(1.12)">
-      <villagers.Treader pose={treader_pose(vat.trail, vat.now)}/>
+      <villagers.Treader pose={treader_pose(picture.trail, picture.now)}/>
     </g>
     <tub.Front stomp_count={@stomp_count}/>
     <Splashes/>
@@ -33,7 +34,11 @@ pub view Scene() {
 // The style sheet has each neighbor's two places, and the leap from one to the other.
 view Player(neighbor: Neighbor) {
   live is_playing = neighbor.is_among(vat.players)
-  live pose = if @is_playing { player_pose(vat.trail, vat.now, Int(neighbor)) } else { Pose {} }
+  live pose = if @is_playing {
+    player_pose(picture.trail, picture.now, Int(neighbor))
+  } else {
+    Pose {}
+  }
 
   <g class="neighbor {neighbor.name}" class.playing={@is_playing}>
     <g>
@@ -48,7 +53,7 @@ view Player(neighbor: Neighbor) {
 
 view Splashes() {
   <g class="splashes" transform="translate(478 398)" fill="#b0307f">
-    for i, drop in vat.trail.stomps.flat_map(stomp => splash(stomp, vat.now)) key i {
+    for i, drop in picture.trail.stomps.flat_map(stomp => splash(stomp, picture.now)) key i {
       <circle cx={drop.x} cy={drop.y} r={drop.radius}/>
     }
   </g>
@@ -59,8 +64,8 @@ const rise_ms = 1600.0
 // A note floats up from each instrument on every accent, and keels over if the band is stumbling.
 view RisingNotes() {
   <g class="notes" fill="#ffe9a8">
-    for beat in vat.trail.beats key beat.time.bits() {
-      risen = (vat.now - beat.time) / rise_ms
+    for beat in picture.trail.beats key beat.time.bits() {
+      risen = (picture.now - beat.time) / rise_ms
       if not (0.0 <= risen < 1.0 and is_accented(beat.meter, beat.place)) { continue }
       for seat in 0..beat.players {
         (x, y, drift) = [(270.0, 270.0, -120.0), (650.0, 140.0, 50.0), (785.0, 225.0, 110.0)][seat]

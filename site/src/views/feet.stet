@@ -1,5 +1,6 @@
 // The two feet and the bow, as keys and as pads to press.
 import ../lesson
+import ../picture
 import ../replay
 import ../rules/step { Foot }
 import ../sound/speaker { Speaker }
@@ -85,7 +86,8 @@ view BowButton() {
 // A pad sounds as it goes down. A click comes too late, and only counts if no pointer made it, as
 // when it's from a screen reader.
 view Pad(foot: Foot, label: Str, letter: Str) {
-  live is_down = vat.trail.stomps.any(stomp => stomp.foot == foot and vat.now - stomp.time < 100.0)
+  live is_down =
+    picture.trail.stomps.any(stomp => stomp.foot == foot and picture.now - stomp.time < 100.0)
 
   <button
     class="plain pad foot-{foot.name}"

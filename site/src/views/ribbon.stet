@@ -1,5 +1,6 @@
 // The last few seconds roll by, with the player's stomps above the band's beats, bar lines and
 // held chords.
+import ../picture
 import ../rules/trail { memory_ms }
 import ../vat
 
@@ -11,7 +12,7 @@ pub view Ribbon() {
     <div class="window">
       <svg role="img" aria-label="Your stomps, above the band's beats">
         <line class="rule" x2="100%" y1="16" y2="16"/>
-        for i, hold in vat.trail.holds key i {
+        for i, hold in picture.trail.holds key i {
           <line
             class="hold meter-{hold.meter.name}"
             x1="{across(hold.from)}%"
@@ -20,7 +21,7 @@ pub view Ribbon() {
             y2="46"
           />
         }
-        for i, beat in vat.trail.beats key i {
+        for i, beat in picture.trail.beats key i {
           <g class="meter-{beat.meter.name}" class.downbeat={beat.place == 0}>
             if beat.place == 0 {
               <line x1="{across(beat.time)}%" x2="{across(beat.time)}%" y2="35"/>
@@ -30,7 +31,7 @@ pub view Ribbon() {
             </text>
           </g>
         }
-        for i, stomp in vat.trail.stomps key i {
+        for i, stomp in picture.trail.stomps key i {
           radius = if stomp.foot == :heavy { 8 } else { 5 }
           <circle class="foot-{stomp.foot.name}" cx="{across(stomp.time)}%" cy="16" r={radius}/>
         }
@@ -46,4 +47,4 @@ pub view Ribbon() {
 }
 
 // How far across the ribbon a moment is, as a percentage.
-fn across(time: F64) -> F64 { 97.0 - 100.0 * (vat.now - time) / memory_ms }
+fn across(time: F64) -> F64 { 97.0 - 100.0 * (picture.now - time) / memory_ms }

@@ -1,4 +1,5 @@
-import ./support/listener { Recorder }
+import ../rules/band { Beat }
+import ../support/listener { Recorder }
 
 with Speaker = Recorder {}
 
