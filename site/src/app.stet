@@ -27,10 +27,10 @@ claim never uses Speaker.let_go except [conductor.sound_hold]
 // The band hears no stomp that hasn't sounded, and none sounds without the band's hearing it.
 // Only a bottle's stomps go another way.
 claim never uses Dance.stomp except [vat.hear]
-claim never uses vat.hear except [vat.hear_live, vat.hear_bottle]
+claim never uses vat.hear except [vat.hear_live, replay.hear_bottle]
 claim never uses vat.hear_live except [vat.stomp]
 claim never uses Speaker.stomp except [vat.stomp]
-claim never uses Speaker.stomp_at except [vat.sound_bottle]
+claim never uses Speaker.stomp_at except [replay.sound_bottle]
 
 // Only a dance's end and the Keep switch change the cellar. Securing it writes another key.
 claim never uses Storage.set except [cellar.shelve, cellar.keep, cellar.let_go, cellar.secure]

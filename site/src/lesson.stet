@@ -2,7 +2,6 @@
 // out from the stomps, as it does for anyone.
 import ./clock
 import ./label
-import ./replay
 import ./rules/meter { Meter }
 import ./rules/step { usual_step }
 import ./vat
@@ -24,7 +23,6 @@ pub fn show(chosen: Meter) {
   if vat.is_last_bar { return }
   @meter = chosen
   @ends_at = clock.now() + lesson_ms
-  replay.give_way()
   label.put_away()
   Window.scroll_into_view("stage")
 }

@@ -3,6 +3,7 @@ import ./cellar
 import ./clock
 import ./label { InHand }
 import ./picture
+import ./replay
 import ./rules/band { Beat }
 import ./rules/dance { Dance, stamping_ms }
 import ./rules/ear { Percent }
@@ -14,46 +15,33 @@ import ./sound/conductor { Timing, sound, sound_hold, stale_ms }
 import ./sound/speaker { Speaker }
 
 // The band commits to each beat this far ahead, so that a late timer doesn't make it late.
-const lookahead_ms = 80
+pub const lookahead_ms = 80
 const tick = 20ms
-
-// A bottle's stomps are dealt with this many to a tick, so that neither a long freeze nor a link
-// that was made by hand can hang the page.
-const batch_size = 32
 
 // A busy page may hear of the last stamp late, so a bottle waits this much longer for it.
 const late_key_ms = 50.0
 
-pub type Stomper = player | lesson | bottle
+pub type Stomper = player | lesson
 
 pub var dance = Dance()
 
 // A dance has its own clock, which counts from its first stomp, so that its sums come out the same
 // whenever it's performed. This is when that clock read 0.
-var origin = 0.0
+pub var origin = 0.0
 
 // What the band has heard, and how far it has committed to its beats, by that clock.
 var treads = List<Tread>()
 var heard_bow: Bow? = none
 var committed = 0
 
-// What's left of a bottle that's being performed. The stomps are on the page's clock.
-var is_performing = false
-var unheard = List<Tread>()
-var unheard_bow: Bow? = none
-var unsounded = List<Stomp>()
-
-// A lesson can't take a dance from the player once the band has joined it.
-var owner = Stomper.player
+// Only a dance of the player's is bottled.
+var is_players = false
 
 // The closing chord of a dance of the player's that hasn't been bottled yet.
 var unbottled: Beat? = none
 
 pub live is_dancing = @dance.is_going_on()
 pub live is_last_bar = @is_dancing and @dance.has_bowed()
-
-// A bottle's stamps outlast its dance.
-live has_unsounded_stamps = @unsounded.first() is some(next) and is_bowing_at(next.time)
 
 // How many neighbors are in the vat. They stay for as long as the closing chord rings.
 pub live players: Int = if @is_dancing and @dance.band is some(band) {
@@ -74,7 +62,7 @@ pub fn stomp(foot: Foot, time: F64, stomper: Stomper) {
   }
 
   claim hear_live.calls.size == 1
-  claim before hear_live(heard, fell, _) {
+  claim before hear_live(heard, fell) {
     heard == foot and identical(fell, time) and Speaker.stomp called
   }
 
@@ -85,134 +73,70 @@ pub fn stomp(foot: Foot, time: F64, stomper: Stomper) {
 
   // The page may have been frozen, and have a bottle's bow or a closing chord to catch up with.
   present = clock.now()
-  catch_up(present)
+  replay.catch_up(present)
   commit_to(dance_time(time))
 
   // After a bow, the player can stamp along without taking anything over.
-  is_stamp = stomper == :player and is_bowing_at(time)
-  if not is_stamp { end_performance(present) }
-  hear_live(foot, time, is_stamp)
-  picture.show_stomp(Stomp { time, foot })
-  if is_stamp { return }
-  if stomper == :player or @dance.band is none { @owner = stomper }
+  if stomper == :player and is_bowing_at(time) { return hear_live(foot, time) }
+
+  // Any other stomp takes over from a replay, and begins a dance if there's none going on.
+  replay.give_way(present)
+  if not @dance.is_going_on() { begin(time) }
+  hear_live(foot, time)
+
+  // A lesson can't take a dance from the player once the band has joined it.
+  if stomper == :player or @dance.band is none { @is_players = stomper == :player }
   if stomper == :player { label.put_away() }
 }
 
-fn hear_live(foot: Foot, time: F64, is_stamp: Bool) {
+fn hear_live(foot: Foot, time: F64) {
   // The band hears it once, at its time on the dance's clock.
   claim Dance.stomp.calls.size == 1
   claim before Dance.stomp(_, heard) {
     last dance_time(time) returned fell and identical(heard, Stomp { time: F64(fell), foot })
   }
 
-  if not @dance.is_going_on() and not is_stamp { begin(time) }
   hear(foot, dance_time(time))
+  picture.show_stomp(Stomp { time, foot })
 }
 
-fn is_bowing_at(time: F64) -> Bool { @dance.is_bowing_at(F64(dance_time(time))) }
+pub fn is_bowing_at(time: F64) -> Bool { @dance.is_bowing_at(F64(dance_time(time))) }
 
 pub fn bow(time: F64) {
   commit_to(dance_time(time))
   hear_bow(dance_time(time))
 }
 
-// Treads a bottle's stomps again, and returns when the first one falls.
-pub fn perform(bottled: Tape) -> F64 {
-  if @is_dancing { panic("a bottle is only uncorked between dances") }
-
-  begin(clock.now() + F64(lookahead_ms))
-  @owner = :bottle
-  @is_performing = true
-  @unheard = bottled.treads
-  @unheard_bow = bottled.bow
-  @unsounded = bottled.treads
-    .filter(tread => not tread.is_silent)
-    .sorted_by(tread => tread.time)
-    .map(tread => Stomp { time: @origin + F64(tread.time), foot: tread.foot })
-  keep_up()
-  @origin
-}
-
-// Whether any of a bottle's stamps has yet to fall.
-pub fn has_stamps_to_come() -> Bool {
-  present = clock.now()
-  @has_unsounded_stamps or picture.trail.coming.any(stomp => stomp.time > present)
-}
-
-// No more of the bottle's stomps are sounded, even those that have been asked for. The band can't
-// forget one that it has heard ahead, so the tape keeps that, in silence.
-pub fn end_performance(present: F64) {
-  if not @is_performing { return }
-  Speaker.take_back(present)
-  catch_up(present)
+// The band can't forget a bottle's stomp that it has heard ahead, so if that's called off, the
+// tape keeps it in silence.
+pub fn silence_after(present: F64) {
   for edit tread in @treads {
     if @origin + F64(tread.time) > present { tread.is_silent = true }
   }
-
-  picture.call_off_stomps(present)
-  @unheard.clear()
-  @unheard_bow = none
-  @unsounded.clear()
-  @is_performing = false
 }
 
-// Has the band hear all that it has missed of a bottle, however long that takes.
-fn catch_up(present: F64) {
-  while not hear_bottle(dance_time(present) + lookahead_ms) {}
-}
-
-// Like the band's notes, a bottle's stomps are asked for ahead of their time.
-fn keep_up() {
+pub fn keep_up() {
   present = clock.now()
   until = dance_time(present) + lookahead_ms
-  sound_bottle(present, until)
-  if hear_bottle(until) { commit_to(until) }
+  replay.sound_bottle(present, until)
+  if replay.hear_bottle(until) { commit_to(until) }
 }
 
-// This looks just as far ahead as the band does, since the dance may end right after a stomp.
-fn sound_bottle(present: F64, until: Int) {
-  @unsounded.remove_range(0, @unsounded.partition_point(stomp => stomp.time < present - stale_ms))
-  for _ in 0..batch_size {
-    if @unsounded.first() is not some(next) or next.time > @origin + F64(until) { return }
-    stomp = @unsounded.remove(0)
-    Speaker.stomp_at(stomp)
-    picture.expect_stomp(stomp)
-  }
-}
+pub fn begin(time: F64) {
+  if @is_dancing { panic("a dance begins only once the last one is over") }
 
-// The band hears each stomp, and any bow, at the point in its playing where it did before. Returns
-// whether it has caught up with them, since it mustn't play on until it has.
-fn hear_bottle(until: Int) -> Bool {
-  for _ in 0..batch_size {
-    if @unheard_bow is some(due) and due.after == @treads.size {
-      if due.time > until { return true }
-      commit_to(due.committed)
-      hear_bow(due.time)
-      @unheard_bow = none
-    }
-
-    if @unheard.first() is not some(next) or next.time > until { return true }
-    tread = @unheard.remove(0)
-    commit_to(tread.committed)
-    if @dance.is_over { return true }
-    hear(tread.foot, tread.time, is_silent: tread.is_silent)
-  }
-
-  false
-}
-
-fn begin(time: F64) {
   fill_bottle()
   @dance.restart_if_over()
   @origin = time
   @treads.clear()
   @heard_bow = none
   @committed = 0
+  @is_players = false
 }
 
-fn dance_time(time: F64) -> Int { (time - @origin).round().to_int_clamped() }
+pub fn dance_time(time: F64) -> Int { (time - @origin).round().to_int_clamped() }
 
-fn hear(foot: Foot, time: Int, is_silent: Bool = false) {
+pub fn hear(foot: Foot, time: Int, is_silent: Bool = false) {
   claim Dance.stomp.calls.size == 1
   claim before Dance.stomp(_, heard) { identical(heard, Stomp { time: F64(time), foot }) }
 
@@ -224,7 +148,7 @@ fn hear(foot: Foot, time: Int, is_silent: Bool = false) {
   commit_to(time + lookahead_ms)
 }
 
-fn hear_bow(time: Int) {
+pub fn hear_bow(time: Int) {
   if not @dance.can_bow() { return }
   @dance.bow(F64(time))
   @heard_bow = Bow { after: @treads.size, time, committed: @committed }
@@ -232,7 +156,7 @@ fn hear_bow(time: Int) {
   commit_to(time + lookahead_ms)
 }
 
-fn commit_to(time: Int) {
+pub fn commit_to(time: Int) {
   // A short hold could begin and end between two timers, and then luck would decide if it's heard.
   if @dance.band?.could_hold_at() is some(due) and F64(@committed) < due < F64(time) {
     play_until(due)
@@ -284,7 +208,7 @@ fn play_until(time: F64) {
 
 fn finish(chord: Beat) {
   picture.show_closing_chord(chord)
-  if @owner == :player { @unbottled = chord }
+  if @is_players { @unbottled = chord }
   if not chord.is_after_bow { fill_bottle() }
 }
 
@@ -319,7 +243,7 @@ pub fn bow_chord() -> F64? {
 }
 
 task keep_time {
-  run while @is_dancing or @has_unsounded_stamps
+  run while @is_dancing or replay.has_unsounded_stamps
 
   loop {
     await sleep(tick)

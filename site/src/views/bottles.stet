@@ -56,7 +56,7 @@ pub view Hand() {
   <div class="hand" id="hand" tabindex="-1">
     if label.in_hand is some(bottle) { <Label bottle={bottle}/> }
     if label.is_broken { <Breakage/> }
-    if replay.current is some(current) { <Playing current={current}/> }
+    if replay.uncorked is some(bottle) { <Playing wine={bottle.wine}/> }
   </div>
 }
 

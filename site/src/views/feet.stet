@@ -6,14 +6,11 @@ import ../rules/step { Foot }
 import ../sound/speaker { Speaker }
 import ../vat
 
-live can_bow = replay.current is none and vat.dance.can_bow()
+live can_bow = replay.uncorked is none and vat.dance.can_bow()
 
 fn stomp(foot: Foot, time: F64) {
   vat.stomp(foot, time, :player)
   lesson.stop()
-
-  // After a bottle's bow, it's too late to take it over.
-  if vat.is_dancing and not vat.is_last_bar { replay.give_way() }
 }
 
 fn bow(time: F64) {

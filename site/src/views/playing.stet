@@ -1,15 +1,22 @@
 // What's shown while a bottle is uncorked.
-import ../replay { Replay }
+import ../clock
+import ../replay
+import ../rules/wine { Wine }
 
-pub view Playing(current: Replay) {
+pub view Playing(wine: Wine) {
   (gone, whole) = (replay.time_gone, replay.whole_time)
 
   <section class="playing-bottle light" aria-label="Uncorked">
-    <h2>{current.bottle.wine.name()}</h2>
+    <h2>{wine.name()}</h2>
     <p role="timer">"{minutes_and_seconds(gone)} / {minutes_and_seconds(whole)}"</p>
     <div class="poured" style.scale="{gone / max(whole, 1.0)} 1"></div>
     // A button that was disabled while it had the focus would swallow the feet's keys.
-    <button class="primary" id="stop" aria-disabled={current.is_stopped} on.click={replay.stop()}>
+    <button
+      class="primary"
+      id="stop"
+      aria-disabled={replay.is_stopped}
+      on.click={replay.stop(clock.now())}
+    >
       "Stop"
     </button>
   </section>
