@@ -1,4 +1,5 @@
 import widgets/toasts
+import ./bottling
 import ./cellar
 import ./label
 import ./lesson
@@ -7,6 +8,7 @@ import ./rules/dance { Dance }
 import ./scene/scene { Scene }
 import ./sound/conductor
 import ./sound/speaker { Speaker, WebSpeaker }
+import ./stomping
 import ./vat
 import ./views/bottles { Hand, OpenGift, Shelf }
 import ./views/caption { caption }
@@ -27,14 +29,14 @@ claim never uses Speaker.let_go except [conductor.sound_hold]
 // The band hears no stomp that hasn't sounded, and none sounds without the band's hearing it.
 // Only a bottle's stomps go another way.
 claim never uses Dance.stomp except [vat.hear]
-claim never uses vat.hear except [vat.hear_live, replay.hear_bottle]
-claim never uses vat.hear_live except [vat.stomp]
-claim never uses Speaker.stomp except [vat.stomp]
+claim never uses vat.hear except [stomping.hear_live, replay.hear_bottle]
+claim never uses stomping.hear_live except [stomping.stomp]
+claim never uses Speaker.stomp except [stomping.stomp]
 claim never uses Speaker.stomp_at except [replay.sound_bottle]
 
 // Only a dance's end and the Keep switch change the cellar. Securing it writes another key.
 claim never uses Storage.set except [cellar.shelve, cellar.keep, cellar.let_go, cellar.secure]
-claim never uses cellar.queue_for_shelf except [vat.fill_bottle]
+claim never uses cellar.queue_for_shelf except [bottling.fill_now]
 
 view Page() {
   <main class="dark" on.keydown={feet.press_key(event)}>

@@ -4,6 +4,7 @@ import ./clock
 import ./label
 import ./rules/meter { Meter }
 import ./rules/step { usual_step }
+import ./stomping
 import ./vat
 
 const lesson_ms = 24_000.0
@@ -36,7 +37,7 @@ task tread {
   while due < @ends_at and @meter is some(meter) {
     for beat in 0..meter.beats {
       if clock.now() - due > tolerable_delay_ms { return stop() }
-      if usual_step(meter).foot(beat) is some(foot) { vat.stomp(foot, clock.now(), :lesson) }
+      if usual_step(meter).foot(beat) is some(foot) { stomping.stomp(foot, clock.now(), :lesson) }
       period += rush * (usual_period(meter) - period)
       due += period
       await sleep(Duration.from_ms((due - clock.now()).to_int_clamped(0, 1000)))

@@ -4,18 +4,19 @@ import ../picture
 import ../replay
 import ../rules/step { Foot }
 import ../sound/speaker { Speaker }
+import ../stomping
 import ../vat
 
 live can_bow = replay.uncorked is none and vat.dance.can_bow()
 
 fn stomp(foot: Foot, time: F64) {
-  vat.stomp(foot, time, :player)
+  stomping.stomp(foot, time, :player)
   lesson.stop()
 }
 
 fn bow(time: F64) {
   if not @can_bow { return }
-  vat.bow(time)
+  stomping.bow(time)
   lesson.stop()
 }
 
