@@ -3,13 +3,9 @@
 // gate doesn't run it. After `stet build`, run `SITE=site/tmp/site slow/longest.mjs`.
 import assert from "node:assert/strict"
 import { test } from "node:test"
-import {
-  assertSame,
-  danceAndSend,
-  openAndUncork,
-  openCellar,
-  stomps,
-} from "../test/support/bottles.mjs"
+import { assertSame, danceAndSend, openAndUncork } from "../test/support/bottles.mjs"
+import { stomps } from "../test/support/dances.mjs"
+import { openPage } from "../test/support/page.mjs"
 
 const dance = stomps("fjj".repeat(1001), { period: 200, wobble: 20 })
 
@@ -21,8 +17,7 @@ const dances = {
 
 for (const [name, whole] of Object.entries(dances)) {
   test(`a dance of 3,000 stomps that ends with ${name} can be sent and uncorked`, async t => {
-    const site = await openCellar()
-    t.after(() => site.close())
+    const site = await openPage(t)
     const { danced, link } = await danceAndSend(site, whole)
     assert.equal(danced.stomps.length, 3000)
     assertSame(await openAndUncork(site, link, 630_000), danced)
@@ -30,8 +25,7 @@ for (const [name, whole] of Object.entries(dances)) {
 }
 
 test("a dance of 3,001 stomps can only be kept", async t => {
-  const site = await openCellar()
-  t.after(() => site.close())
+  const site = await openPage(t)
   const { label, link, canUncork } = await danceAndSend(site, dance.slice(0, 3001))
   assert.match(label, /Bottled without its music/)
   assert.ok(link === null && !canUncork)

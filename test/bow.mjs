@@ -1,29 +1,21 @@
 #!/usr/bin/env node
-// Listens to bows and their replays, in the way that listen.mjs describes. Times are in
-// milliseconds from the first stomp.
+// Listens to bows and their replays. Times are in milliseconds from the first stomp.
 import assert from "node:assert/strict"
-import { after, test } from "node:test"
-import {
-  assertSame,
-  danceAndSend,
-  openAndUncork,
-  openCellar,
-  random,
-  stomps,
-} from "./support/bottles.mjs"
+import { test } from "node:test"
+import { assertSame, danceAndSend, openAndUncork } from "./support/bottles.mjs"
+import { random, slipInSeven, stomps, wildDance } from "./support/dances.mjs"
+import { audible, openPage, silent } from "./support/page.mjs"
 
-const site = await openCellar()
-after(() => site.close())
+const site = await openPage()
 
 const bravo = "Bravo! Stomp to start another."
-const shows = text => site.evaluate(text => cellar.shows(text), text)
 const timesFrom = (from, score) =>
   [...new Set(score.notes.map(([, time]) => time))].filter(time => time >= from)
 
 const waltz = stomps("fjj".repeat(13) + "f")
 
 // The band holds a chord after its beat at 22.0 seconds. This stops at 22.8.
-const slip = "fjjfjfj".repeat(6) + "fjjfjf" + "fjjfjfj" + "fjj"
+const slip = slipInSeven(1) + "fjj"
 
 test("in a hold, the chord is heard within 100 ms, and then all dies away", async () => {
   const steps = async keys => {
@@ -37,7 +29,7 @@ test("in a hold, the chord is heard within 100 ms, and then all dies away", asyn
   }
   const [held, struck, later] = await site.record(27, steps, slip)
   const heard = `the peaks are ${[held, struck, later]}`
-  assert.ok(held > 0.02 && struck > 2 * held && struck < 1 && later < 0.002, heard)
+  assert.ok(held > audible && struck > 2 * held && struck < 1 && later < silent, heard)
 })
 
 test("a bow comes through a link, in a bar or in a hold", async () => {
@@ -48,9 +40,9 @@ test("a bow comes through a link, in a bar or in a hold", async () => {
     const { danced, link } = await danceAndSend(site, dance)
     assert.deepEqual(timesFrom(chord, danced), [chord])
     assertSame(await openAndUncork(site, link, 30_000), danced)
-    assert.ok(await shows("A gift! Uncork it to hear the dance."))
+    assert.ok(await site.shows("A gift! Uncork it to hear the dance."))
     await site.evaluate(() => studio.clickWithoutPointer(".close"))
-    assert.ok(await shows(bravo))
+    assert.ok(await site.shows(bravo))
   }
 })
 
@@ -83,14 +75,12 @@ test("a bow in a wild dance is the same again, whenever the timers run", async (
     return [danced, await cellar.uncork(dance.at(-1)[1] + 15_000)].map(cellar.score)
   }
   for (const [seed, period] of [120, 130, 170, 250, 300, 400, 500, 900].entries()) {
-    const [dance, next] = [stomps("fjjfjfj".repeat(3), { period }), random(seed + 1)]
-    while (dance.length < 25 + 3 * seed) {
-      dance.push(["fj"[Math.round(next())], dance.at(-1)[1] + period * 1.8 * next()])
-    }
+    const next = random(seed + 1)
+    const dance = wildDance("fjjfjfj".repeat(3), { period, count: 25 + 3 * seed, next })
     dance.push(["b", dance.at(-1)[1] + period * next(), 15 * next()])
     const [danced, replay] = await site.run(steps, dance, seed + 1)
     assertSame(replay, danced)
-    assert.ok(await shows(bravo))
+    assert.ok(await site.shows(bravo))
   }
 })
 
@@ -109,19 +99,19 @@ test("a bow that a frozen page hears of late still counts from when it was press
 test("a replay that sleeps through its bow still ends on that chord", async () => {
   const replay = await site.run(async dance => {
     await cellar.dance(dance)
-    const sounds = await cellar.uncork(80 + 1000)
+    const sounds = await cellar.playUntil(1000)
     studio.freeze(15_600)
     return cellar.score([...sounds, ...(await studio.wait(5000))])
   }, [...waltz, ["b", 15_700]])
   assert.deepEqual(timesFrom(16_700, replay), [16_800])
-  assert.ok(await shows(bravo))
+  assert.ok(await site.shows(bravo))
 })
 
 test("a stomp as a replay wakes after its bow only sounds, if it's in time to stamp", async () => {
   const steps = async (dance, time) => {
     await cellar.dance(dance)
     const saved = cellar.saved()
-    await cellar.uncork(80 + 1000)
+    await cellar.playUntil(1000)
     studio.freeze(time - 1000)
     const sounds = await studio.press("f")
     const isNewDance = cellar.shows("The neighbors are listening.")
@@ -140,6 +130,6 @@ test("B works on a Russian or a Dvorak keyboard", async () => {
       await cellar.dance(dance, 100)
       await studio.press(...key)
     }, waltz.slice(0, 11), key)
-    assert.ok(await shows("Last bar…"))
+    assert.ok(await site.shows("Last bar…"))
   }
 })

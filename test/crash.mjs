@@ -3,11 +3,12 @@
 import assert from "node:assert/strict"
 import { test } from "node:test"
 import { setTimeout as sleep } from "node:timers/promises"
-import { forge, openCellar, random, stomps } from "./support/bottles.mjs"
+import { forge } from "./support/bottles.mjs"
+import { random, stomps } from "./support/dances.mjs"
+import { openPage } from "./support/page.mjs"
 
 async function visit(t) {
-  const site = await openCellar()
-  t.after(() => site.close())
+  const site = await openPage(t)
   await site.run(() => {})
   return site
 }
@@ -82,11 +83,9 @@ const changes = [
   },
   (site, draw) => switchKeep(site, draw(9)),
   async (site, draw) => {
-    await site.paste(`${await site.evaluate(() => location.href.split("#")[0])}#${gift(draw)}`)
-    await site.evaluate(async () => {
-      while (!cellar.shows("A gift")) await new Promise(resolve => setInterval(resolve, 10))
-      await cellar.click("Keep")
-    })
+    const page = await site.evaluate(() => location.href.split("#")[0])
+    await site.pasteGift(`${page}#${gift(draw)}`)
+    await site.evaluate(() => cellar.click("Keep"))
   },
 ]
 

@@ -1,21 +1,12 @@
 #!/usr/bin/env node
-// Listens to the chord that the band holds between bars, in the way that listen.mjs describes.
-// Times are in milliseconds from the first stomp.
+// Listens to the chord that the band holds between bars. Times are in milliseconds from the first
+// stomp.
 import assert from "node:assert/strict"
-import { readFile } from "node:fs/promises"
-import { after, test } from "node:test"
-import { openSite } from "./support/chromium.mjs"
+import { test } from "node:test"
+import { slipInSeven } from "./support/dances.mjs"
+import { audible, firstStomp, openPage, silent } from "./support/page.mjs"
 
-const prelude = await readFile(new URL("support/studio.js", import.meta.url), "utf8")
-const site = await openSite(process.env.SITE, prelude)
-after(() => site.close())
-
-const firstStomp = 10_000
-const audible = 0.02
-const silent = 0.002
-
-// One beat is dropped, so the band waits between its beats at 22.0 and 24.8 seconds.
-const slipInSeven = "fjjfjfj".repeat(6) + "fjjfjf" + "fjjfjfj".repeat(2)
+const site = await openPage()
 
 // Splits a stretch of time into tenths of a second, on the page's clock.
 function tenths(from, to) {
@@ -42,7 +33,7 @@ const assertSilent = levels => assert.ok(Math.max(...peaksOf(levels)) < silent, 
 
 // Each has the keys, the length of a beat, and the beats on either side of the wait.
 const waits = {
-  "the whole band in seven": [slipInSeven, 400, 22_000, 24_800],
+  "the whole band in seven": [slipInSeven(2), 400, 22_000, 24_800],
   "the whole band in three": ["fjj".repeat(14) + "fj" + "fjj".repeat(4), 400, 20_000, 21_200],
   "the bass alone, for one beat": ["fj".repeat(5) + "fjj" + "fj".repeat(5), 400, 7600, 8400],
   "the quickest bass": ["fjjfjfj".repeat(2) + "fjjfjf" + "fjjfjfj".repeat(3), 120, 3240, 4080],
@@ -66,7 +57,7 @@ for (const [name, [keys, period, from, downbeat]] of Object.entries(waits)) {
 }
 
 // This is the slip in seven as far as its stomp at 22.4 seconds, and 0.4 seconds more.
-const intoTheWait = slipInSeven.slice(0, 57)
+const intoTheWait = slipInSeven(1) + "fj"
 
 test("if the dancer stops, the chord is held until the stumble begins", async () => {
   const dance = async keys => {

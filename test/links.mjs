@@ -1,22 +1,15 @@
 #!/usr/bin/env node
 // Sends a bottle through the built page, and opens links that were made by hand.
 import assert from "node:assert/strict"
-import { after, test } from "node:test"
-import {
-  assertSame,
-  danceAndSend,
-  forge,
-  openAndUncork,
-  openCellar,
-  stomps,
-} from "./support/bottles.mjs"
+import { test } from "node:test"
+import { assertSame, danceAndSend, forge, openAndUncork } from "./support/bottles.mjs"
+import { stomps } from "./support/dances.mjs"
+import { openPage } from "./support/page.mjs"
 
-const site = await openCellar()
-after(() => site.close())
+const site = await openPage()
 
 const page = await site.run(() => location.href)
 const broken = "This bottle broke on the way"
-const shows = text => site.evaluate(text => cellar.shows(text), text)
 
 test("300 uneven stomps make a short link, which breaks if it's damaged", async () => {
   const dance = stomps("fjj".repeat(100), { period: 600, wobble: 40 })
@@ -30,7 +23,7 @@ test("300 uneven stomps make a short link, which breaks if it's damaged", async 
   const changed = [...link].with(middle, link[middle] === "A" ? "B" : "A").join("")
   for (const damaged of [link.slice(0, -10), changed]) {
     await site.follow(damaged)
-    assert.ok(await shows(broken))
+    assert.ok(await site.shows(broken))
     assert.notDeepEqual(await site.evaluate(() => studio.press("f")), [])
     assert.deepEqual(await site.evaluate(() => cellar.saved()), saved)
   }
@@ -40,12 +33,9 @@ test("a link that's pasted into the page's own tab opens, and opens again", asyn
   const link = `${page}#${forge([["f", 0]])}`
   await site.follow(page)
   for (let i = 0; i < 2; i++) {
-    await site.paste(link)
-    await site.evaluate(async () => {
-      while (!cellar.shows("A gift")) await new Promise(resolve => setInterval(resolve, 10))
-      await studio.press("f")
-    })
-    assert.ok(!(await shows("A gift")))
+    await site.pasteGift(link)
+    await site.evaluate(() => studio.press("f"))
+    assert.ok(!(await site.shows("A gift")))
   }
 })
 
@@ -109,6 +99,6 @@ for (const [name, bottle] of Object.entries(forgeries)) {
 test("a link of a megabyte, or of 3,001 stomps, is broken", async () => {
   for (const bottle of ["A".repeat(1_000_000), forge(repeated(3001, waltzing))]) {
     await site.follow(`${page}#${bottle}`)
-    assert.ok(await shows(broken))
+    assert.ok(await site.shows(broken))
   }
 })

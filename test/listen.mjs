@@ -1,18 +1,11 @@
 #!/usr/bin/env node
-// Listens to the built page in Chromium, with its real speaker and instruments. A page test can't
-// hear those, freeze the page or change its keyboard. Each function that's passed to `site.run`
-// runs in the page, where support/studio.js provides `studio`.
+// Listens to stomps and the band in the built page. A page test can't hear the real instruments,
+// freeze the page or change its keyboard.
 import assert from "node:assert/strict"
-import { readFile } from "node:fs/promises"
-import { after, test } from "node:test"
-import { openSite } from "./support/chromium.mjs"
+import { test } from "node:test"
+import { audible, firstStomp, openPage } from "./support/page.mjs"
 
-const prelude = await readFile(new URL("support/studio.js", import.meta.url), "utf8")
-const site = await openSite(process.env.SITE, prelude)
-after(() => site.close())
-
-const firstStomp = 10_000
-const audible = 0.02
+const site = await openPage()
 
 // At this tempo the band plays nothing between its beats.
 const period = 250

@@ -2,11 +2,12 @@
 // Listens to replays on a page that's busy or frozen. Times are in milliseconds from the first
 // stomp.
 import assert from "node:assert/strict"
-import { after, test } from "node:test"
-import { assertSame, openCellar, random, stomps } from "./support/bottles.mjs"
+import { test } from "node:test"
+import { assertSame } from "./support/bottles.mjs"
+import { random, slipInSeven, stomps, wildDance } from "./support/dances.mjs"
+import { audible, openPage } from "./support/page.mjs"
 
-const site = await openCellar()
-after(() => site.close())
+const site = await openPage()
 
 const waltz = stomps("fjj".repeat(14))
 
@@ -37,10 +38,7 @@ test("an uneven dance that changes meter is the same again, whenever the timers 
 // Flailing has the ear move beats, and makes holds of every length.
 test("so is a dance that loses the beat, at any tempo", async () => {
   for (const [seed, period] of [120, 125, 130, 140, 170, 250, 400, 900].entries()) {
-    const [dance, next] = [stomps("fj".repeat(10), { period }), random(seed + 1)]
-    while (dance.length < 70) {
-      dance.push(["fj"[Math.round(next())], dance.at(-1)[1] + period * 1.8 * next()])
-    }
+    const dance = wildDance("fj".repeat(10), { period, count: 70, next: random(seed + 1) })
     const [danced, replay] = await danceAndUncork(dance, seed + 1, [50])
     assertSame(replay, danced)
   }
@@ -84,7 +82,7 @@ test("a replay keeps its time on an audio clock that moves in steps", async () =
 function freezeDuringReplay(dance, from, to) {
   const steps = async (dance, from, to) => {
     const danced = await cellar.dance(dance)
-    const sounds = await cellar.uncork(80 + from)
+    const sounds = await cellar.playUntil(from)
     studio.freeze(to - from)
     return [danced, [...sounds, ...(await studio.wait(30_000))]].map(cellar.score)
   }
@@ -93,10 +91,11 @@ function freezeDuringReplay(dance, from, to) {
 
 // What's due within 80 ms has been asked for, and what's under 150 ms late is sounded on waking.
 function sleptThrough(score, from, to) {
+  const askedUntil = from + 80
   const awake = part =>
     part
-      .filter(([, time]) => time <= from + 80 || time >= to - 150)
-      .map(([name, time]) => [name, time > from + 80 ? Math.max(time, to) : time])
+      .filter(([, time]) => time <= askedUntil || time >= to - 150)
+      .map(([name, time]) => [name, time > askedUntil ? Math.max(time, to) : time])
   return { stomps: awake(score.stomps), notes: awake(score.notes) }
 }
 
@@ -114,7 +113,7 @@ test("the waltz still closes at 19.4 seconds after a freeze from 10.1 to 13.1", 
 })
 
 test("a hold that was slept through isn't sounded on waking", async () => {
-  const slip = stomps("fjjfjfj".repeat(6) + "fjjfjf" + "fjjfjfj".repeat(4))
+  const slip = stomps(slipInSeven(4))
   const [danced, replay] = await freezeDuringReplay(slip, 15_500, 27_100)
   assertSame(replay, sleptThrough(danced, 15_500, 27_100))
 })
@@ -122,7 +121,7 @@ test("a hold that was slept through isn't sounded on waking", async () => {
 test("a stomp as the page wakes takes over from the right place", async () => {
   const label = await site.run(async dance => {
     await cellar.dance(dance)
-    await cellar.uncork(80 + 1000)
+    await cellar.playUntil(1000)
     studio.freeze(35_000)
     await studio.tread("fjj".repeat(3), 400)
     await studio.wait(5000)
@@ -134,11 +133,11 @@ test("a stomp as the page wakes takes over from the right place", async () => {
 test("a bottle's first stomp is heard on a new visit, and one called off isn't", async () => {
   await site.run(dance => cellar.dance(dance), waltz)
   const [first, calledOff] = await site.run(async () => {
-    await studio.clickWithoutPointer(".shelf button")
-    const start = studio.now() + 80
-    await cellar.uncork(80 + 1170)
+    await cellar.takeDown(0)
+    const start = studio.now() + cellar.leadIn
+    await cellar.playUntil(1170)
     await cellar.click("Stop")
     return studio.peaks([0, 1200].map(time => [start + time, start + time + 15]))
   })
-  assert.ok(first > 0.3 && calledOff < 0.02, `the peaks are ${first} and ${calledOff}`)
+  assert.ok(first > 0.3 && calledOff < audible, `the peaks are ${first} and ${calledOff}`)
 })

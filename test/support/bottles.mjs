@@ -1,25 +1,6 @@
-// What the scripts about bottles share. They listen in the way that listen.mjs describes.
+// What the scripts about bottles share.
 import assert from "node:assert/strict"
-import { readFile } from "node:fs/promises"
 import { crc32 } from "node:zlib"
-import { openSite } from "./chromium.mjs"
-
-export async function openCellar() {
-  const read = name => readFile(new URL(name, import.meta.url), "utf8")
-  return openSite(process.env.SITE, (await read("studio.js")) + (await read("cellar.js")))
-}
-
-export function random(seed) {
-  const next = () => (seed = (seed * 48271) % 2147483647) / 2147483647
-  for (let i = 0; i < 3; i++) next()
-  return next
-}
-
-// Each stomp but the first is up to `wobble` milliseconds early or late.
-export function stomps(keys, { period = 400, wobble = 0, seed = 1 } = {}) {
-  const next = random(seed)
-  return [...keys].map((key, i) => [key, i && i * period + wobble * (2 * next() - 1)])
-}
 
 export function danceAndSend(site, dance) {
   const steps = async dance => {

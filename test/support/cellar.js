@@ -6,6 +6,9 @@
     [...document.querySelectorAll("button, label")].find(it => it.textContent.trim() === name)
 
   window.cellar = {
+    // A replay's first stomp comes this long after Uncork.
+    leadIn: 80,
+
     has: name => control(name) !== undefined,
     shows: text => document.body.innerText.includes(text),
     label: () => document.querySelector(".label div")?.innerText.replace(/\n+/g, "; "),
@@ -36,6 +39,9 @@
     async uncork(ms) {
       return [...(await cellar.click("Uncork")), ...(await studio.wait(ms))]
     },
+
+    // Returns at this time from the replay's first stomp.
+    playUntil: time => cellar.uncork(cellar.leadIn + time),
 
     async copyLink() {
       let copied

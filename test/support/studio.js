@@ -103,6 +103,11 @@
       }
     },
 
+    // Waits in real time, for something that the page's own clock doesn't bring.
+    async until(isDone) {
+      while (!isDone()) await new Promise(resolve => realTimeout(resolve, 10))
+    },
+
     wait: ms =>
       soundsOf(async () => {
         const end = now + ms
