@@ -90,7 +90,7 @@ task wind_up_when_over {
 fn begin(tape: Tape) {
   vat.begin(clock.now() + F64(lookahead_ms))
   move_on(:playing(Playhead(tape, vat.origin)))
-  vat.keep_up()
+  vat.tick_from_now()
 }
 
 fn wind_up(bow_chord: F64?) {

@@ -109,8 +109,14 @@ task keep_time {
   }
 }
 
+// A replay's ticks count from its own start, even if the last one's stamps had kept them going.
+pub fn tick_from_now() {
+  keep_up()
+  keep_time.restart()
+}
+
 // Has the band play what's due next, once it has heard any bottle's stomps that come before that.
-pub fn keep_up() {
+fn keep_up() {
   present = clock.now()
   until = dance_time(present) + lookahead_ms
   replay.sound_bottle(present, until)
